@@ -1,0 +1,69 @@
+// Rebuilds a room's log as one member is entitled to see it.
+import ./events { Event, Log, Person, Seq }
+import ./presence { ReadMarks }
+
+pub data Entry { seq: Seq, at: Moment, item: Item }
+pub type Item = joined(Person) | left(Person) | message(Message)
+
+pub data Message { author: Person, body: Body, unread: Int }
+pub type Body = original(Text) | edited(Text) | deleted
+
+// Returns the message that this event shows to have been deleted. Erased text counts, because the
+// `delete` event itself may have happened after the export began.
+fn deletion_shown_by(event: Event) -> Seq? {
+  match event.change {
+    :delete(deletion) => deletion.message
+    :message(post) if post.text is none => event.seq
+    :revise(revision) if revision.text is none => revision.message
+    :message(_) | :revise(_) | :join(_) | :leave(_) | :reaction(_) => none
+  }
+}
+
+// Returns what's left of each message that the member saw. A deletion applies wherever the member
+// was, but an edit applies only if they were there for it.
+fn bodies_seen(events: [Event], was_there: [Bool]) -> Map<Seq, Body> {
+  require was_there.size == events.size
+
+  deleted = Set.of(events.filter_map(deletion_shown_by))
+  var bodies = Map<Seq, Body>()
+  for i, event in events {
+    if not was_there[i] { continue }
+    if event.change is :message(post) {
+      is_kept = not deleted.has(event.seq)
+      bodies[event.seq] = if is_kept and post.text is some(text) {
+        :original(text)
+      } else {
+        :deleted
+      }
+    } else if event.change is :revise(revision) and revision.text is some(text) {
+      if bodies.has(revision.message) and not deleted.has(revision.message) {
+        bodies[revision.message] = :edited(text)
+      }
+    }
+  }
+
+  bodies
+}
+
+// Returns the messages, arrivals and departures that the member was there for, oldest first.
+pub fn rebuild(log: Log, member: Person, marks: ReadMarks) -> List<Entry> {
+  was_there = presence.attendance(log.events, member)
+  unread = presence.unread_counts(log.events, marks)
+  bodies = bodies_seen(log.events, was_there)
+
+  var entries = List<Entry>()
+  for i, event in log.events {
+    item: Item = match event.change {
+      :join(visit) if was_there[i] or visit.person == member => :joined(visit.person)
+      :leave(visit) if was_there[i] => :left(visit.person)
+      :message(post) if was_there[i] => {
+        :message(Message { author: post.author, body: bodies[event.seq], unread: unread[i] })
+      }
+      :join(_) | :leave(_) | :message(_) | :revise(_) | :delete(_) | :reaction(_) => continue
+    }
+
+    entries.push(Entry { seq: event.seq, at: event.at, item })
+  }
+
+  entries
+}

@@ -1,0 +1,68 @@
+import ./events { Change, Revision }
+import ./stories { deletes, edits, erased, haeun, joins, leaves, log_of, minji, says, seojun }
+
+// Each story is told from Minji's side.
+fn items(story: [Change]) -> List<Item> {
+  rebuild(log_of(story), minji, Map()).map(entry => entry.item)
+}
+
+fn messages(story: [Change]) -> List<Message> {
+  items(story).filter_map(item => if item is :message(message) { message } else { none })
+}
+
+fn bodies(story: [Change]) -> List<Body> { messages(story).map(message => message.body) }
+
+test "nothing appears from before joining, between stays or after leaving" {
+  story = [
+    joins(seojun),
+    says(seojun, "before"),
+    joins(minji),
+    says(seojun, "first"),
+    leaves(minji),
+    says(seojun, "between"),
+    joins(haeun),
+    joins(minji),
+    leaves(haeun),
+    says(seojun, "second"),
+    leaves(minji),
+    says(seojun, "after"),
+    leaves(seojun),
+  ]
+  expect items(story) == [
+    :joined(minji),
+    :message(Message { author: seojun, body: :original("first"), unread: 1 }),
+    :left(minji),
+    :joined(minji),
+    :left(haeun),
+    :message(Message { author: seojun, body: :original("second"), unread: 1 }),
+    :left(minji),
+  ]
+}
+
+test "the last edit that the member was there for wins, even after they rejoin" {
+  story = [
+    joins(minji),
+    says(seojun, "one"),
+    edits(2, "two"),
+    edits(2, "three"),
+    leaves(minji),
+    edits(2, "secret"),
+    joins(minji),
+  ]
+  expect bodies(story) == [:edited("three")]
+}
+
+test "an edit doesn't bring in a message that the member missed" {
+  expect bodies([says(seojun, "secret"), joins(minji), edits(1, "secret!")]).is_empty()
+}
+
+test "a deletion applies while the member is away, and no edit undoes it" {
+  expect bodies([joins(minji), says(seojun, "oops"), leaves(minji), deletes(2)]) == [:deleted]
+  expect bodies([joins(minji), says(seojun, "oops"), deletes(2), edits(2, "back")]) == [:deleted]
+}
+
+test "erased text marks a message as deleted, even with no delete event" {
+  erased_edit = Change.revise(Revision { message: 2, text: none })
+  expect bodies([joins(minji), erased(seojun), edits(2, "oops")]) == [:deleted]
+  expect bodies([joins(minji), says(seojun, "oops"), erased_edit]) == [:deleted]
+}
