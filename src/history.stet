@@ -5,8 +5,14 @@ import ./presence { ReadMarks }
 pub data Entry { seq: Seq, at: Moment, item: Item }
 pub type Item = joined(Person) | left(Person) | message(Message)
 
-pub data Message { author: Person, body: Body, unread: Int }
+pub data Message { author: Person, body: Body, quote: Quote? = none, unread: Int }
 pub type Body = original(Text) | edited(Text) | deleted
+
+// Nothing is told of an original that the member never saw, not even who wrote it.
+pub type Quote = of(Said) | unavailable
+
+// A message as it now stands for the member.
+pub data Said { author: Person, at: Moment, body: Body }
 
 // Returns the message that this event shows to have been deleted. Erased text counts, because the
 // `delete` event itself may have happened after the export began.
@@ -21,35 +27,37 @@ fn deletion_shown_by(event: Event) -> Seq? {
 
 // Returns what's left of each message that the member saw. A deletion applies wherever the member
 // was, but an edit applies only if they were there for it.
-fn bodies_seen(events: [Event], was_there: [Bool]) -> Map<Seq, Body> {
+fn messages_seen(events: [Event], was_there: [Bool]) -> Map<Seq, Said> {
   require was_there.size == events.size
 
   deleted = Set.of(events.filter_map(deletion_shown_by))
-  var bodies = Map<Seq, Body>()
+  var seen = Map<Seq, Said>()
   for i, event in events {
     if not was_there[i] { continue }
     if event.change is :message(post) {
-      is_kept = not deleted.has(event.seq)
-      bodies[event.seq] = if is_kept and post.text is some(text) {
-        :original(text)
-      } else {
-        :deleted
-      }
-    } else if event.change is :revise(revision) and revision.text is some(text) {
-      if bodies.has(revision.message) and not deleted.has(revision.message) {
-        bodies[revision.message] = :edited(text)
+      var body = Body.deleted
+      if post.text is some(text) and not deleted.has(event.seq) { body = :original(text) }
+      seen[event.seq] = Said { author: post.author, at: event.at, body }
+    } else if event.change is :revise(revision) and not deleted.has(revision.message) {
+      if revision.text is some(text) and edit seen.get(revision.message) is some(said) {
+        said.body = :edited(text)
       }
     }
   }
 
-  bodies
+  seen
+}
+
+// A quotation comes from the same place as the message that it quotes, so it can never show more.
+fn quotation(seen: Map<Seq, Said>, original: Seq?) -> Quote? {
+  if seen.get(try original) is some(said) { :of(said) } else { :unavailable }
 }
 
 // Returns the messages, arrivals and departures that the member was there for, oldest first.
 pub fn rebuild(log: Log, member: Person, marks: ReadMarks) -> List<Entry> {
   was_there = presence.attendance(log.events, member)
   unread = presence.unread_counts(log.events, marks)
-  bodies = bodies_seen(log.events, was_there)
+  seen = messages_seen(log.events, was_there)
 
   var entries = List<Entry>()
   for i, event in log.events {
@@ -57,7 +65,9 @@ pub fn rebuild(log: Log, member: Person, marks: ReadMarks) -> List<Entry> {
       :join(visit) if was_there[i] or visit.person == member => :joined(visit.person)
       :leave(visit) if was_there[i] => :left(visit.person)
       :message(post) if was_there[i] => {
-        :message(Message { author: post.author, body: bodies[event.seq], unread: unread[i] })
+        body = seen[event.seq].body
+        quote = if body is :deleted { none } else { quotation(seen, post.reply_to) }
+        :message(Message { author: post.author, body, quote, unread: unread[i] })
       }
       :join(_) | :leave(_) | :message(_) | :revise(_) | :delete(_) | :reaction(_) => continue
     }

@@ -1,5 +1,7 @@
 import ./events { Change, Revision }
-import ./stories { deletes, edits, erased, haeun, joins, leaves, log_of, minji, says, seojun }
+import ./stories {
+  deletes, edits, erased, haeun, joins, leaves, log_of, minji, replies, says, seojun, time_of,
+}
 
 // Each story is told from Minji's side.
 fn items(story: [Change]) -> List<Item> {
@@ -65,4 +67,31 @@ test "erased text marks a message as deleted, even with no delete event" {
   erased_edit = Change.revise(Revision { message: 2, text: none })
   expect bodies([joins(minji), erased(seojun), edits(2, "oops")]) == [:deleted]
   expect bodies([joins(minji), says(seojun, "oops"), erased_edit]) == [:deleted]
+}
+
+// What the story's last message quotes.
+fn quote(story: [Change]) -> Quote? { (try messages(story).last()).quote }
+
+test "a reply quotes the original as it now stands" {
+  story = [joins(minji), says(seojun, "at 7"), replies(haeun, 2, "ok")]
+  said = Said { author: seojun, at: time_of(2), body: :original("at 7") }
+  expect quote(story) == :of(said)
+  expect quote(story + [edits(2, "at 8")]) == :of(Said { ..said, body: :edited("at 8") })
+  expect quote(story + [leaves(minji), edits(2, "secret")]) == :of(said)
+  expect quote(story + [leaves(minji), deletes(2)]) == :of(Said { ..said, body: :deleted })
+}
+
+test "a reply can't quote what the member missed, or what isn't a message" {
+  story = [
+    says(seojun, "secret"),
+    joins(minji),
+    leaves(minji),
+    says(seojun, "secret"),
+    joins(minji),
+  ]
+  expect quote(story + [replies(haeun, each(1, 2, 4, 99), "ok")]) == :unavailable
+}
+
+test "a deleted reply quotes nothing" {
+  expect quote([joins(minji), says(seojun, "a"), replies(haeun, 2, "b"), deletes(3)]) is none
 }
