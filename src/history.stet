@@ -5,7 +5,15 @@ import ./presence { ReadMarks }
 pub data Entry { seq: Seq, at: Moment, item: Item }
 pub type Item = joined(Person) | left(Person) | message(Message)
 
-pub data Message { author: Person, body: Body, quote: Quote? = none, unread: Int }
+pub data Message {
+  author: Person,
+  body: Body,
+  quote: Quote? = none,
+  reactions: List<Emote> = [],
+  unread: Int,
+}
+
+pub data Emote { person: Person, emoji: Text }
 pub type Body = original(Text) | edited(Text) | deleted
 
 // Nothing is told of an original that the member never saw, not even who wrote it.
@@ -48,6 +56,22 @@ fn messages_seen(events: [Event], was_there: [Bool]) -> Map<Seq, Said> {
   seen
 }
 
+// Returns each message's reactions as the member last saw them, oldest first.
+fn reactions_seen(events: [Event], was_there: [Bool]) -> Map<Seq, List<Emote>> {
+  require was_there.size == events.size
+
+  var reactions = Map<Seq, List<Emote>>()
+  for i, event in events {
+    if was_there[i] and event.change is :reaction(reaction) {
+      edit emotes = reactions.get_or_insert(reaction.message, [])
+      emotes.retain(emote => emote.person != reaction.person)
+      if reaction.emoji is some(emoji) { emotes.push(Emote { person: reaction.person, emoji }) }
+    }
+  }
+
+  reactions
+}
+
 // A quotation comes from the same place as the message that it quotes, so it can never show more.
 fn quotation(seen: Map<Seq, Said>, original: Seq?) -> Quote? {
   if seen.get(try original) is some(said) { :of(said) } else { :unavailable }
@@ -58,6 +82,7 @@ pub fn rebuild(log: Log, member: Person, marks: ReadMarks) -> List<Entry> {
   was_there = presence.attendance(log.events, member)
   unread = presence.unread_counts(log.events, marks)
   seen = messages_seen(log.events, was_there)
+  reactions = reactions_seen(log.events, was_there)
 
   var entries = List<Entry>()
   for i, event in log.events {
@@ -65,9 +90,13 @@ pub fn rebuild(log: Log, member: Person, marks: ReadMarks) -> List<Entry> {
       :join(visit) if was_there[i] or visit.person == member => :joined(visit.person)
       :leave(visit) if was_there[i] => :left(visit.person)
       :message(post) if was_there[i] => {
-        body = seen[event.seq].body
-        quote = if body is :deleted { none } else { quotation(seen, post.reply_to) }
-        :message(Message { author: post.author, body, quote, unread: unread[i] })
+        var message = Message { author: post.author, body: seen[event.seq].body, unread: unread[i] }
+        if message.body is not :deleted {
+          message.quote = quotation(seen, post.reply_to)
+          message.reactions = reactions.get(event.seq) else []
+        }
+
+        :message(message)
       }
       :join(_) | :leave(_) | :message(_) | :revise(_) | :delete(_) | :reaction(_) => continue
     }

@@ -1,6 +1,7 @@
 import ./events { Change, Revision }
 import ./stories {
-  deletes, edits, erased, haeun, joins, leaves, log_of, minji, replies, says, seojun, time_of,
+  deletes, edits, erased, haeun, joins, leaves, log_of, minji, reacts, replies, says, seojun,
+  time_of,
 }
 
 // Each story is told from Minji's side.
@@ -94,4 +95,21 @@ test "a reply can't quote what the member missed, or what isn't a message" {
 
 test "a deleted reply quotes nothing" {
   expect quote([joins(minji), says(seojun, "a"), replies(haeun, 2, "b"), deletes(3)]) is none
+}
+
+fn emotes(later: [Change]) -> List<(Person, Text)> {
+  first = messages([joins(minji), says(minji, "a"), reacts(seojun, 2, "👍")] + later)[0]
+  first.reactions.map(emote => (emote.person, emote.emoji))
+}
+
+test "each person has one reaction to a message, which they can change or withdraw" {
+  expect emotes([reacts(haeun, 2, "👍")]) == [(seojun, "👍"), (haeun, "👍")]
+  expect emotes([reacts(seojun, 2, "😢")]) == [(seojun, "😢")]
+  expect emotes([reacts(seojun, 2, none)]).is_empty()
+}
+
+test "reactions stay as the member last saw them, and go when their message is deleted" {
+  expect emotes([leaves(minji), reacts(seojun, 2, "😢"), reacts(haeun, 2, "😢"), joins(minji)])
+    == [(seojun, "👍")]
+  expect emotes([deletes(2)]).is_empty()
 }
