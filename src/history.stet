@@ -1,6 +1,7 @@
 // Rebuilds a room's log as one member is entitled to see it.
+import ./entitlement { erases, saw_message, saw_text, was_deleted }
 import ./events { Event, Log, Person, Seq }
-import ./presence { ReadMarks }
+import ./presence { ReadMarks, is_present, unread_after }
 
 pub data Entry { seq: Seq, at: Moment, item: Item }
 pub type Item = joined(Person) | left(Person) | message(Message)
@@ -17,14 +18,27 @@ pub data Emote { person: Person, emoji: Text }
 pub type Body = original(Text) | edited(Text) | deleted
 
 // Nothing is told of an original that the member never saw, not even who wrote it.
-pub type Quote = of(Said) | unavailable
+pub type Quote = of(Seq, Said) | unavailable
 
 // A message as it now stands for the member.
 pub data Said { author: Person, at: Moment, body: Body }
 
+// The member saw this message. It's marked as deleted exactly if it was, and otherwise has text
+// that was written while they were in the room.
+pub spec fn may_show(events: [Event], member: Person, message: Seq, body: Body) -> Bool {
+  saw_message(events, member, message) and match body {
+    :original(text) | :edited(text) => {
+      saw_text(events, member, message, text) and not was_deleted(events, message)
+    }
+    :deleted => was_deleted(events, message)
+  }
+}
+
 // Returns the message that this event shows to have been deleted. Erased text counts, because the
 // `delete` event itself may have happened after the export began.
 fn deletion_shown_by(event: Event) -> Seq? {
+  claim every message: Seq { (result == message) == erases(event, message) }
+
   match event.change {
     :delete(deletion) => deletion.message
     :message(post) if post.text is none => event.seq
@@ -33,14 +47,28 @@ fn deletion_shown_by(event: Event) -> Seq? {
   }
 }
 
+fn deleted_messages(events: [Event]) -> Set<Seq> {
+  claim every message: Seq { result.has(message) == was_deleted(events, message) }
+
+  var deleted = Set<Seq>()
+  for event in events {
+    if deletion_shown_by(event) is some(message) { deleted.add(message) }
+  }
+
+  deleted
+}
+
 // Returns what's left of each message that the member saw. A deletion applies wherever the member
 // was, but an edit applies only if they were there for it.
-fn messages_seen(events: [Event], was_there: [Bool]) -> Map<Seq, Said> {
-  require was_there.size == events.size
+fn messages_seen(events: [Event], member: Person) -> Map<Seq, Said> {
+  claim every message, said in result { may_show(events, member, message, said.body) }
 
-  deleted = Set.of(events.filter_map(deletion_shown_by))
+  was_there = presence.attendance(events, member)
+  deleted = deleted_messages(events)
   var seen = Map<Seq, Said>()
   for i, event in events {
+    invariant every message, said in seen { may_show(events, member, message, said.body) }
+
     if not was_there[i] { continue }
     if event.change is :message(post) {
       var body = Body.deleted
@@ -74,14 +102,40 @@ fn reactions_seen(events: [Event], was_there: [Bool]) -> Map<Seq, List<Emote>> {
 
 // A quotation comes from the same place as the message that it quotes, so it can never show more.
 fn quotation(seen: Map<Seq, Said>, original: Seq?) -> Quote? {
-  if seen.get(try original) is some(said) { :of(said) } else { :unavailable }
+  seq = try original
+  if seen.get(seq) is some(said) { :of(seq, said) } else { :unavailable }
 }
 
 // Returns the messages, arrivals and departures that the member was there for, oldest first.
 pub fn rebuild(log: Log, member: Person, marks: ReadMarks) -> List<Entry> {
+  // No text appears that was sent during an absence or was deleted, even in a quotation.
+  claim every entry in result {
+    if entry.item is :message(message) {
+      may_show(log.events, member, entry.seq, message.body)
+        and if message.quote is some(:of(original, said)) {
+          may_show(log.events, member, original, said.body)
+        }
+    }
+  }
+
+  // Entries are in order, so none comes twice.
+  claim every i in 1..result.size { result[i - 1].seq < result[i].seq }
+
+  // Every message that the member was there for appears, with its author and its unread count.
+  claim every i in 0..log.events.size {
+    if log.events[i].change is :message(post) and is_present(log.events[..i], member) {
+      any entry in result {
+        entry.seq == log.events[i].seq
+          and entry.item is :message(message)
+          and message.author == post.author
+          and message.unread == unread_after(log.events[..i], marks, entry.seq, post.author)
+      }
+    }
+  }
+
   was_there = presence.attendance(log.events, member)
   unread = presence.unread_counts(log.events, marks)
-  seen = messages_seen(log.events, was_there)
+  seen = messages_seen(log.events, member)
   reactions = reactions_seen(log.events, was_there)
 
   var entries = List<Entry>()

@@ -76,10 +76,10 @@ fn quote(story: [Change]) -> Quote? { (try messages(story).last()).quote }
 test "a reply quotes the original as it now stands" {
   story = [joins(minji), says(seojun, "at 7"), replies(haeun, 2, "ok")]
   said = Said { author: seojun, at: time_of(2), body: :original("at 7") }
-  expect quote(story) == :of(said)
-  expect quote(story + [edits(2, "at 8")]) == :of(Said { ..said, body: :edited("at 8") })
-  expect quote(story + [leaves(minji), edits(2, "secret")]) == :of(said)
-  expect quote(story + [leaves(minji), deletes(2)]) == :of(Said { ..said, body: :deleted })
+  expect quote(story) == :of(2, said)
+  expect quote(story + [edits(2, "at 8")]) == :of(2, Said { ..said, body: :edited("at 8") })
+  expect quote(story + [leaves(minji), edits(2, "secret")]) == :of(2, said)
+  expect quote(story + [leaves(minji), deletes(2)]) == :of(2, Said { ..said, body: :deleted })
 }
 
 test "a reply can't quote what the member missed, or what isn't a message" {

@@ -1,0 +1,40 @@
+// What a member may see, in SPEC.md's terms. Only claims use these, and they share no code with
+// the functions that they judge.
+import ./events { Event, Person, Seq }
+import ./presence { is_present }
+
+pub spec fn writes(event: Event, message: Seq, text: Str) -> Bool {
+  match event.change {
+    :message(post) => event.seq == message and post.text is some(sent) and sent == text
+    :revise(revision) =>
+      revision.message == message and revision.text is some(sent) and sent == text
+    else => false
+  }
+}
+
+pub spec fn erases(event: Event, message: Seq) -> Bool {
+  match event.change {
+    :delete(deletion) => deletion.message == message
+    :message(post) => event.seq == message and post.text is none
+    :revise(revision) => revision.message == message and revision.text is none
+    else => false
+  }
+}
+
+pub spec fn was_deleted(events: [Event], message: Seq) -> Bool {
+  any event in events { erases(event, message) }
+}
+
+// The message was sent while the member was in the room.
+pub spec fn saw_message(events: [Event], member: Person, message: Seq) -> Bool {
+  any i in 0..events.size {
+    events[i].seq == message and events[i].change is :message(_) and is_present(events[..i], member)
+  }
+}
+
+// The message was given this text while the member was in the room.
+pub spec fn saw_text(events: [Event], member: Person, message: Seq, text: Str) -> Bool {
+  any i in 0..events.size {
+    writes(events[i], message, text) and is_present(events[..i], member)
+  }
+}
