@@ -1,0 +1,96 @@
+// Writes a member's history as text for a person to read.
+//
+// Each line of a message goes behind a mark of ours, so that nothing typed in the chat can begin a
+// line and pass for another entry. Names aren't unique, so each is followed by its owner's id.
+import printf
+import time
+import ./events { Person }
+import ./history { Body, Emote, Entry, Quote }
+
+pub type Names = Map<Person, Text>
+
+// Korea has had no summer time since 1988.
+const korean_offset = 9h
+
+const weekdays: [Str; 7] = [
+  "Monday", "Tuesday", "Wednesday", "Thursday", "Friday", "Saturday", "Sunday",
+]
+
+fn korean_date(at: Moment) -> time.Date { time.date(at + korean_offset) }
+
+fn korean_time(at: Moment) -> Text {
+  clock = time.time_of_day(at + korean_offset)
+  "{clock.hour.zero_pad(2)}:{clock.minute.zero_pad(2)}"
+}
+
+// Replaces whatever could break a line or steer a terminal. Tabs do neither.
+fn printable(text: Str) -> Text {
+  text.split('\t').map(piece => printf.replace_control_chars(piece)).join("\t")
+}
+
+fn name_of(names: Names, person: Person) -> Text {
+  "{printable(names.get(person) else "Unknown")} ({person})"
+}
+
+table remark(body: Body) -> Str {
+  :original(_) => ""
+  :edited(_)   => " · edited"
+  :deleted     => " · deleted"
+}
+
+fn add_body(edit out: Text, mark: Str, body: Body) {
+  match body {
+    :original(text) | :edited(text) => for line in text.lines() {
+      out.add("  {mark} {printable(line)}\n")
+    }
+    :deleted => {}
+  }
+}
+
+fn add_quote(edit out: Text, quote: Quote, names: Names) {
+  match quote {
+    :of(seq, said) => {
+      sent = "{korean_date(said.at)} {korean_time(said.at)}"
+      out.add("  ↳ reply to {name_of(names, said.author)} · #{seq} · {sent}{remark(said.body)}\n")
+      add_body(edit out, ">", said.body)
+    }
+    :unavailable => out.add("  ↳ reply to a message that isn't available to you\n")
+  }
+}
+
+fn add_reactions(edit out: Text, reactions: [Emote], names: Names) {
+  for emoji, emotes in reactions.group_by(emote => emote.emoji) {
+    people = emotes.map(emote => name_of(names, emote.person)).join(", ")
+    out.add("  + {printable(emoji)} {people}\n")
+  }
+}
+
+fn add_entry(edit out: Text, entry: Entry, names: Names) {
+  out.add("{korean_time(entry.at)} ")
+  match entry.item {
+    :joined(person) => out.add("* {name_of(names, person)} joined\n")
+    :left(person) => out.add("* {name_of(names, person)} left\n")
+    :message(message) => {
+      author = name_of(names, message.author)
+      out.add("{author} · #{entry.seq} · {message.unread} unread{remark(message.body)}\n")
+      if message.quote is some(quote) { add_quote(edit out, quote, names) }
+      add_body(edit out, "|", message.body)
+      add_reactions(edit out, message.reactions, names)
+    }
+  }
+}
+
+pub fn write(title: Str, member: Person, names: Names, entries: [Entry]) -> Text {
+  var out = "Room: {printable(title)}\n"
+  out.add("Copy for {name_of(names, member)}. Times are in Korean time (UTC+9).\n")
+
+  var last_date: time.Date? = none
+  for entry in entries {
+    date = korean_date(entry.at)
+    if last_date != date { out.add("\n--- {weekdays[date.weekday() - 1]} {date} ---\n") }
+    last_date = date
+    add_entry(edit out, entry, names)
+  }
+
+  out
+}

@@ -1,0 +1,88 @@
+import ./events { Change }
+import ./history
+import ./stories {
+  deletes, edits, haeun, joins, leaves, log_of, minji, reacts, replies, says, seojun, time_of,
+}
+
+const names: Names = Map.of_pairs([(minji, "김민지"), (seojun, "박서준")])
+
+fn written(story: [Change]) -> Text {
+  write("등산", minji, names, history.rebuild(log_of(story), minji, Map.of_pairs([(minji, 4)])))
+}
+
+test "every kind of entry" {
+  story = [
+    joins(seojun),
+    says(seojun, "secret"),
+    joins(minji),
+    says(seojun, "7시"),
+    joins(haeun),
+    edits(4, "8시\n정문"),
+    replies(minji, 4, "네"),
+    replies(haeun, 2, "?"),
+    says(haeun, "oops"),
+    replies(seojun, 9, "ㅋㅋ"),
+    deletes(9),
+    reacts(seojun, 7, "👍"),
+    reacts(haeun, 7, "👍"),
+    reacts(minji, 7, "🙂"),
+    leaves(minji),
+  ]
+  expect written(story) == """
+    Room: 등산
+    Copy for 김민지 (1). Times are in Korean time (UTC+9).
+
+    --- Monday 2027-01-04 ---
+    09:03 * 김민지 (1) joined
+    09:04 박서준 (2) · #4 · 0 unread · edited
+      | 8시
+      | 정문
+    09:05 * Unknown (3) joined
+    09:07 김민지 (1) · #7 · 2 unread
+      ↳ reply to 박서준 (2) · #4 · 2027-01-04 09:04 · edited
+      > 8시
+      > 정문
+      | 네
+      + 👍 박서준 (2), Unknown (3)
+      + 🙂 김민지 (1)
+    09:08 Unknown (3) · #8 · 2 unread
+      ↳ reply to a message that isn't available to you
+      | ?
+    09:09 Unknown (3) · #9 · 2 unread · deleted
+    09:10 박서준 (2) · #10 · 2 unread
+      ↳ reply to Unknown (3) · #9 · 2027-01-04 09:09 · deleted
+      | ㅋㅋ
+    09:15 * 김민지 (1) left
+
+    """
+}
+
+test "a new day begins at midnight in Korea" {
+  entries = [
+    Entry { seq: 1, at: time_of(899), item: :joined(minji) },
+    Entry { seq: 2, at: time_of(900), item: :left(minji) },
+  ]
+  expect write("", minji, names, entries).lines().last_items(4)
+    == ["23:59 * 김민지 (1) joined", "", "--- Tuesday 2027-01-05 ---", "00:00 * 김민지 (1) left"]
+}
+
+test printable {
+  "a\tb"                => "a\tb"
+  "👩‍👧 ❤️"               => "👩‍👧 ❤️"
+  "\u{1b}[2J\r\u{202e}" => "\u{fffd}[2J\u{fffd}\u{fffd}"
+}
+
+test "whatever is typed, it can't begin a line or steer a terminal" (random: Text) {
+  text = each(random, "a\n09:00 김민지 (1) · #9 · 0 unread\r\n\u{1b}[A\r\u{2028}b")
+  story = [joins(minji), says(minji, text), replies(minji, 2, text), reacts(minji, 3, text)]
+  out = write(
+    text,
+    minji,
+    Map.of_pairs([(minji, text)]),
+    history.rebuild(log_of(story), minji, Map()),
+  )
+
+  // Four lines come before the three entries.
+  expect out.lines().count(line => not line.starts_with("  ")) == 7
+  expect out.char_list().all(c => c is '\n' | '\t' or not c.is_unsafe_to_print())
+}
