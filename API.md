@@ -31,3 +31,16 @@ A request may add one filter. The answer then covers F to B − 1 in the same wa
 |-|-|
 | `&only=membership` | each `join` and `leave` |
 | `&message=N` | message N, and each `edit` and `delete` of it |
+
+## Moving to the archive
+The recent server holds the newest events, and the archive the oldest. Events are copied to the archive before the recent server drops them, so the two overlap, and that may happen at any point in an export. If neither has an event for a moment, both are asked again, five times over 15 seconds.
+
+## The room, on the recent server
+
+    GET /rooms/ROOM
+    {"title": "주말 등산", "last_seq": 14, "people": [{"id": 1, "name": "김민지", "last_read": 12}]}
+
+`last_seq` is the newest event, even if that has been archived, or 0 if there's none. `people` lists present and former members once each, and `last_read` is the last event that each has read. A 404 means that there's no such room.
+
+## Credentials
+Each request has the header `Authorization: Bearer TOKEN`, with that server's own token. The tokens must allow reading the whole log, so the command is for the service's staff, and only its output is for the member.

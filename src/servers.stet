@@ -1,0 +1,100 @@
+// The recent server and the archive, read together as one log (API.md).
+import json { Json }
+import tasks
+import web
+import ./events { Event, Person, Seq }
+import ./pages { Cursor, Filter, Page }
+
+pub type Servers { recent: web.Client, archive: web.Client }
+
+// Says why part of a room couldn't be fetched.
+pub data FetchFailure { message: LogLine }
+
+table Source | title: LogLine {
+  recent     | "the recent server"
+  archive    | "the archive"
+}
+
+// Every call only reads, so any that fails can be made again.
+fn patient(api: web.Client) -> web.Client {
+  retry = web.Retry { max_attempts: 5, statuses: [429, 500, 502, 503, 504], first_delay: 500ms }
+  web.Client { ..api, timeout: 30s, retry }
+}
+
+pub fn Servers.from_env() -> Servers {
+  Servers {
+    recent: patient(web.from_env(url: "RECENT_URL", bearer: "RECENT_TOKEN")),
+    archive: patient(web.from_env(url: "ARCHIVE_URL", bearer: "ARCHIVE_TOKEN")),
+  }
+}
+
+pub data Room { title: Text, last_seq: LastSeq, people: List<Profile> }
+  where Set.of(people.map(profile => profile.id)).size == people.size, "lists someone twice"
+
+pub Room is Json
+
+pub type LastSeq = Int where 0 <= it < 1 << 53
+pub data Profile { id: Person, name: Text, last_read: LastSeq }
+
+// Returns none if there's no such room.
+pub fn Servers.room(self, room: Str) -> Room? {
+  @recent.get_json<Room>("/rooms/{room}") catch e {
+    if e.cause is :missing { return none }
+    fail FetchFailure { message: "{Source.recent.title}: {e}" }
+  }
+}
+
+// The matching events from `from` up to the point where reading began, newest first.
+pub data Stretch { from: Cursor, events: List<Event> }
+
+fn Servers.page(self, source: Source, room: Str, filter: Filter, before: Cursor) -> Stretch {
+  path: Url = match filter {
+    :everything => "/rooms/{room}/events?before={before}"
+    :membership => "/rooms/{room}/events?before={before}&only=membership"
+    :about(message) => "/rooms/{room}/events?before={before}&message={message}"
+  }
+
+  api = if source is :recent { @recent } else { @archive }
+  page = api.get_json<Page>(path) catch e { fail FetchFailure { message: "{source.title}: {e}" } }
+  found = page.checked_events(before, filter) catch flaw {
+    fail FetchFailure { message: "{source.title}: {flaw.message}" }
+  }
+
+  Stretch { from: page.from, events: found }
+}
+
+const pauses: [Duration; 5] = [0s, 1s, 2s, 4s, 8s]
+
+// Returns the page that ends at `before`, from whichever server has it. It asks `source` first, and
+// leaves it as the one that answered.
+fn Servers.next_page(
+  self,
+  edit source: Source,
+  room: Str,
+  filter: Filter,
+  before: Cursor,
+) -> Stretch {
+  for pause in pauses {
+    if tasks.sleep(pause) is not :woke { fail FetchFailure { message: "interrupted" } }
+    for _ in Source.all {
+      page = @page(source, room, filter, before)
+      if page.from < before { return page }
+      source = if source is :recent { :archive } else { :recent }
+    }
+  }
+
+  fail FetchFailure { message: "neither server has event {before - 1}" }
+}
+
+// Pages backward from `before` to `first`. The cursor is a position in the log and not in a server,
+// so it doesn't matter where the boundary between the two is, or how it moves between requests.
+pub fn Servers.read_back(self, room: Str, filter: Filter, first: Seq, before: Cursor) -> Stretch {
+  var stretch = Stretch { from: before, events: [] }, source = Source.recent
+  while stretch.from > first {
+    page = @next_page(edit source, room, filter, stretch.from)
+    stretch.from = page.from
+    stretch.events.append(page.events)
+  }
+
+  stretch
+}
