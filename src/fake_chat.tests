@@ -1,0 +1,84 @@
+// The two servers of API.md, with one room, called "hike".
+import format
+import json
+import server/scenarios { FakeResponse, PeerRequest, Peers }
+import ./events { Change, Event, Post, Revision }
+import ./pages { Page, Record }
+import ./servers { Profile, Room }
+
+pub data Storage {
+  page_size: Int = 3,
+  dropped: Int = 0,  // The recent server no longer has this many of the oldest events.
+  overlap: Int = 2,  // The archive has those, and this many more.
+  drift: Int = 1,    // This many more are dropped after each request.
+}
+
+pub shared type FakeChat {
+  pub events: List<Event> = [],
+  pub upcoming: List<Event> = [],  // One of these happens after each request.
+  pub people: List<Profile> = [],
+  pub storage: Storage = Storage {},
+}
+
+pub FakeChat is Peers {
+  fn respond(edit self, request: PeerRequest) -> FakeResponse {
+    expect request.header("authorization") == "Bearer {request.peer}-token"
+
+    response = match request.route {
+      ["GET", "rooms", "hike"] if request.peer == "recent" => FakeResponse {
+        body: json.encode(Room { title: "등산", last_seq: @events.size, people: @people }),
+      }
+      ["GET", "rooms", "hike", "events"] => FakeResponse {
+        body: json.encode(page(@events, @storage, request)),
+      }
+      else => FakeResponse { status: 404 }
+    }
+
+    @storage.dropped = min(@storage.dropped + @storage.drift, @events.size)
+    if not @upcoming.is_empty() { @events.push(@upcoming.remove(0)) }
+    response
+  }
+}
+
+fn page(log: [Event], storage: Storage, request: PeerRequest) -> Page {
+  before = request.query["before"].to_int() else panic("`before` is a number")
+  is_recent = request.peer == "recent"
+  oldest = if is_recent { storage.dropped + 1 } else { 1 }
+  newest = if is_recent { log.size } else { storage.dropped + storage.overlap }
+  if not (oldest <= before - 1 <= newest) { return Page { from: before, events: [] } }
+
+  from = max(oldest, before - storage.page_size)
+  wanted = log[from - 1..before - 1].reversed().filter(event => is_wanted(event, request))
+  records = wanted.map(event => {
+    change = if is_recent { without_deleted_text(log, event) } else { event.change }
+    Record { seq: event.seq, at: event.at, change: format.Flat(change) }
+  })
+
+  Page { from, events: records }
+}
+
+fn is_wanted(event: Event, request: PeerRequest) -> Bool {
+  if request.query.get("only") == "membership" { return event.change is :join(_) | :leave(_) }
+  message = request.query.get("message") else return true
+  match event.change {
+    :message(_) => message == "{event.seq}"
+    :revise(revision) => message == "{revision.message}"
+    :delete(deletion) => message == "{deletion.message}"
+    else => false
+  }
+}
+
+// Only the recent server erases text. The archive keeps it for ever.
+fn without_deleted_text(log: [Event], event: Event) -> Change {
+  match event.change {
+    :message(post) if is_deleted(log, event.seq) => :message(Post { ..post, text: none })
+    :revise(revision) if is_deleted(log, revision.message) => {
+      :revise(Revision { ..revision, text: none })
+    }
+    else => event.change
+  }
+}
+
+fn is_deleted(log: [Event], message: Int) -> Bool {
+  log.any(event => event.change is :delete(deletion) and deletion.message == message)
+}

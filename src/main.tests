@@ -1,0 +1,97 @@
+// These tests run the real main against fakes of the two servers, on a simulated network and clock.
+import server/scenarios { CommandResult, Peers, peer_address, read_file, run_command }
+import ./events { Change }
+import ./fake_chat { FakeChat, Storage }
+import ./servers { Profile }
+import ./stories {
+  deletes, edits, haeun, joins, leaves, minji, numbered, reacts, replies, says, seojun,
+}
+
+with scenarios
+with Peers = FakeChat {}
+
+fn with_room(story: [Change], scene: fn()) {
+  Peers.events = numbered(story)
+  Peers.people = [
+    Profile { id: minji, name: "김민지", last_read: 99 },
+    Profile { id: seojun, name: "박서준", last_read: 6 },
+    Profile { id: haeun, name: "이하은", last_read: 0 },
+  ]
+  variables: [Str] = [
+    "RECENT_URL={peer_address("recent")}",
+    "RECENT_TOKEN=recent-token",
+    "ARCHIVE_URL={peer_address("archive")}",
+    "ARCHIVE_TOKEN=archive-token",
+  ]
+  scenarios.run(main, autostart: false, settings: variables, scene)
+}
+
+fn hike() -> List<Change> {
+  [
+    joins(seojun),
+    says(seojun, "secret"),
+    joins(minji),
+    says(seojun, "7시"),
+    says(seojun, "oops"),
+    edits(4, "8시"),
+    leaves(minji),
+    says(seojun, "secret"),
+    deletes(5),
+    edits(4, "secret"),
+    joins(haeun),
+    joins(minji),
+    replies(haeun, 8, "?"),
+    replies(minji, 4, "네"),
+    reacts(haeun, 14, "👍"),
+  ]
+}
+
+const hike_for_minji = """
+  Room: 등산
+  Copy for 김민지 (1). Times are in Korean time (UTC+9).
+
+  --- Monday 2027-01-04 ---
+  09:03 * 김민지 (1) joined
+  09:04 박서준 (2) · #4 · 0 unread · edited
+    | 8시
+  09:05 박서준 (2) · #5 · 0 unread · deleted
+  09:07 * 김민지 (1) left
+  09:12 * 김민지 (1) joined
+  09:13 이하은 (3) · #13 · 1 unread
+    ↳ reply to a message that isn't available to you
+    | ?
+  09:14 김민지 (1) · #14 · 2 unread
+    ↳ reply to 박서준 (2) · #4 · 2027-01-04 09:04 · edited
+    > 8시
+    | 네
+    + 👍 이하은 (3)
+
+  """
+
+test "the transcript is the same wherever the events are, and however fast they move" {
+  with_room(hike(), () => {
+    Peers.storage = Storage { dropped: each(0, 6, 15), overlap: each(0, 4), drift: each(0, 1, 5) }
+    expect run_command("hike --member 1") == CommandResult { stdout: hike_for_minji }
+  })
+}
+
+test "--out saves the transcript and prints nothing" {
+  with_room(hike(), () => {
+    expect run_command("hike --member 1 --out copy.txt") == CommandResult {}
+    expect read_file("copy.txt") == hike_for_minji
+    expect run_command("hike --member 1 --out missing/copy.txt").exit_code == 4
+  })
+}
+
+test "an unknown room, a stranger and a missing option are refused" {
+  with_room(hike(), () => {
+    expect run_command("swim --member 1")
+      == CommandResult { exit_code: 1, stderr: "chat-history: there's no such room\n" }
+    expect run_command("hike --member 9") == CommandResult {
+      exit_code: 1,
+      stderr: "chat-history: that person has never been in the room\n",
+    }
+
+    expect run_command("hike").exit_code == 2
+  })
+}
