@@ -1,19 +1,48 @@
 // Fetches the part of a room's log that one member's history depends on.
-import ./events { Log, Person }
+import tasks
+import ./events { Event, Log, Person, Seq }
 import ./pages { Cursor }
-import ./servers { Servers }
+import ./servers { Servers, Stretch }
+
+// Events' times needn't rise with their numbers, so paging goes on this far past the time wanted.
+const clock_tolerance = 24h
+
+// Returns the messages that the window's replies quote from before it. One from before the member
+// first joined can't be shown, so it isn't worth fetching.
+fn missing_originals(window: Stretch, first_join: Seq) -> Set<Seq> {
+  var originals = Set<Seq>()
+  for event in window.events {
+    if event.change is :message(post) and post.reply_to is some(original) {
+      if first_join < original < window.from { originals.add(original) }
+    }
+  }
+
+  originals
+}
+
+// Fetches each message along with the edits and deletions that came between it and `before`.
+fn fetch_originals(chat: Servers, room: Str, originals: [Seq], before: Cursor) -> List<Event> {
+  stretches = tasks.map(originals, max_tasks: 8, original => {
+    chat.read_back(room, :about(original), original, before)
+  })
+
+  stretches.flat_map(stretch => stretch.events)
+}
 
 // Returns none if the member never joined. Events from `end` on are left out, so that every part of
-// the log is read as of the same moment.
-pub fn log_for(chat: Servers, room: Str, member: Person, end: Cursor) -> Log? {
+// the log is read as of the same moment. With `since`, the log is complete only from that time on.
+pub fn log_for(chat: Servers, room: Str, member: Person, since: Moment?, end: Cursor) -> Log? {
   // Who was present for a message may depend on a join from long before it.
   visits = chat.read_back(room, :membership, 1, end).events
   first_join =
-    try visits.last_where(event => event.change is :join(visit) and visit.person == member)
+    try visits.last_where(event => { event.change is :join(visit) and visit.person == member })
 
   // This includes the times when the member was away, because deletions made then still apply.
-  window = chat.read_back(room, :everything, first_join.seq, end)
-  earlier = visits.filter(event => event.seq < window.from)
+  horizon = since.map(start => start - clock_tolerance)
+  window = chat.read_back(room, :everything, first_join.seq, end, horizon)
 
-  Log.of(window.events + earlier) else panic("no event is in two of these lists")
+  earlier_visits = visits.filter(event => event.seq < window.from)
+  quoted = missing_originals(window, first_join.seq).keys()
+  originals = fetch_originals(chat, room, quoted, window.from)
+  Log.of(window.events + earlier_visits + originals) else panic("no event is in two of these lists")
 }

@@ -4,6 +4,7 @@
 // ARCHIVE_URL say where the two servers are, and RECENT_TOKEN and ARCHIVE_TOKEN are their tokens.
 import cli
 import io
+import time
 import ./events { Person }
 import ./gather
 import ./history
@@ -13,11 +14,14 @@ import ./transcript
 // Writes a transcript of a group chat as one member is entitled to see it.
 data Options {
   room: Text,
-  member: Person,  // the member that the copy is for
-  out: cli.File?,  // save it in this file, which only you can read, and don't print it
+  member: Person,     // the member that the copy is for
+  since: time.Date?,  // begin on this day in Korea, such as 2027-01-04
+  out: cli.File?,     // save it in this file, which only you can read, and don't print it
 }
 
-Options is cli.Cli { room as "ROOM", member as "--member ID", out as "--out FILE" }
+Options is cli.Cli {
+  room as "ROOM", member as "--member ID", since as "--since DATE", out as "--out FILE"
+}
 
 table Refusal  | message: LogLine {
   no_room      | "there's no such room"
@@ -26,12 +30,16 @@ table Refusal  | message: LogLine {
 
 fn export(chat: Servers, options: Options) -> Text {
   room = chat.room(options.room) else fail Refusal.no_room
-  log = gather.log_for(chat, options.room, options.member, room.last_seq + 1)
+  start = options.since.map(transcript.korean_midnight)
+  log = gather.log_for(chat, options.room, options.member, start, room.last_seq + 1)
     else fail Refusal.never_joined
 
   marks = Map.of(room.people, profile => (profile.id, Int(profile.last_read)))
+  var entries = history.rebuild(log, options.member, marks)
+  if start is some(moment) { entries.retain(entry => entry.at >= moment) }
+
   names = Map.of(room.people, profile => (profile.id, profile.name))
-  transcript.write(room.title, options.member, names, history.rebuild(log, options.member, marks))
+  transcript.write(room.title, options.member, names, entries, options.since)
 }
 
 fn deliver(text: Str, out: cli.File?) {

@@ -1,5 +1,5 @@
 // These tests run the real main against fakes of the two servers, on a simulated network and clock.
-import server/scenarios { CommandResult, Peers, peer_address, read_file, run_command }
+import server/scenarios { CommandResult, Peers, checkpoint, peer_address, read_file, run_command }
 import ./events { Change }
 import ./fake_chat { FakeChat, Storage }
 import ./servers { Profile }
@@ -93,5 +93,61 @@ test "an unknown room, a stranger and a missing option are refused" {
     }
 
     expect run_command("hike").exit_code == 2
+  })
+}
+
+// Moves the events from this number on to a week later, on 2027-01-11.
+fn delay_from(seq: Int) {
+  for i in seq - 1..Peers.events.size { Peers.events[i].at += 24h * 7 }
+}
+
+test "--since fetches older originals, and quotes them only as the member may see them" {
+  old_news = [
+    joins(minji),
+    says(seojun, "7시"),
+    says(seojun, "oops"),
+    edits(2, "8시"),
+    leaves(minji),
+    says(seojun, "secret"),
+    edits(2, "secret"),
+    deletes(3),
+    joins(minji),
+    joins(haeun),
+  ]
+  filler = List.filled(5, says(seojun, "…"))
+  news = [replies(seojun, 2, "a"), replies(seojun, 3, "b"), replies(seojun, 6, "c")]
+  with_room(old_news + filler + news, () => {
+    delay_from(16)
+    Peers.storage = Storage { dropped: each(0, 5, 18), drift: each(0, 1) }
+    start = checkpoint()
+    expect run_command("hike --member 1 --since 2027-01-11").stdout == """
+      Room: 등산
+      Copy for 김민지 (1). Times are in Korean time (UTC+9).
+      Anything before 2027-01-11 is left out.
+
+      --- Monday 2027-01-11 ---
+      09:16 박서준 (2) · #16 · 1 unread
+        ↳ reply to 박서준 (2) · #2 · 2027-01-04 09:02 · edited
+        > 8시
+        | a
+      09:17 박서준 (2) · #17 · 1 unread
+        ↳ reply to 박서준 (2) · #3 · 2027-01-04 09:03 · deleted
+        | b
+      09:18 박서준 (2) · #18 · 1 unread
+        ↳ reply to a message that isn't available to you
+        | c
+
+      """
+    expect start.outgoing_calls("GET").any(call => call.contains("message=2"))
+  })
+}
+
+test "--since begins at midnight in Korea, even if the clock then stepped back" {
+  with_room([joins(minji), says(minji, "new"), says(minji, "old")], () => {
+    Peers.storage = Storage { page_size: 1 }
+    Peers.events[1].at = time.parse("2027-01-04T15:00:00Z") else panic("it's a time")
+    Peers.events[2].at = Peers.events[1].at - 1ms
+    out = run_command("hike --member 1 --since 2027-01-05").stdout
+    expect out.contains("| new") and not out.contains("| old")
   })
 }

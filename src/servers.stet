@@ -88,12 +88,22 @@ fn Servers.next_page(
 
 // Pages backward from `before` to `first`. The cursor is a position in the log and not in a server,
 // so it doesn't matter where the boundary between the two is, or how it moves between requests.
-pub fn Servers.read_back(self, room: Str, filter: Filter, first: Seq, before: Cursor) -> Stretch {
+// It stops sooner at a page whose events are all dated before `horizon`.
+pub fn Servers.read_back(
+  self,
+  room: Str,
+  filter: Filter,
+  first: Seq,
+  before: Cursor,
+  horizon: Moment? = none,
+) -> Stretch {
   var stretch = Stretch { from: before, events: [] }, source = Source.recent
   while stretch.from > first {
     page = @next_page(edit source, room, filter, stretch.from)
     stretch.from = page.from
+    is_past_horizon = horizon is some(limit) and page.events.all(event => event.at < limit)
     stretch.events.append(page.events)
+    if is_past_horizon { break }
   }
 
   stretch

@@ -16,6 +16,8 @@ const weekdays: [Str; 7] = [
   "Monday", "Tuesday", "Wednesday", "Thursday", "Friday", "Saturday", "Sunday",
 ]
 
+pub fn korean_midnight(date: time.Date) -> Moment { date.start_of_day() - korean_offset }
+
 fn korean_date(at: Moment) -> time.Date { time.date(at + korean_offset) }
 
 fn korean_time(at: Moment) -> Text {
@@ -80,9 +82,16 @@ fn add_entry(edit out: Text, entry: Entry, names: Names) {
   }
 }
 
-pub fn write(title: Str, member: Person, names: Names, entries: [Entry]) -> Text {
+pub fn write(
+  title: Str,
+  member: Person,
+  names: Names,
+  entries: [Entry],
+  since: time.Date? = none,
+) -> Text {
   var out = "Room: {printable(title)}\n"
   out.add("Copy for {name_of(names, member)}. Times are in Korean time (UTC+9).\n")
+  if since is some(date) { out.add("Anything before {date} is left out.\n") }
 
   var last_date: time.Date? = none
   for entry in entries {
