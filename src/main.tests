@@ -1,7 +1,9 @@
 // These tests run the real main against fakes of the two servers, on a simulated network and clock.
+import random
 import server/scenarios { CommandResult, Peers, checkpoint, peer_address, read_file, run_command }
 import ./events { Change }
 import ./fake_chat { FakeChat, Storage }
+import ./model { Model }
 import ./servers { Profile }
 import ./stories {
   deletes, edits, haeun, joins, leaves, minji, numbered, reacts, replies, says, seojun,
@@ -149,5 +151,48 @@ test "--since begins at midnight in Korea, even if the clock then stepped back" 
     Peers.events[2].at = Peers.events[1].at - 1ms
     out = run_command("hike --member 1 --since 2027-01-05").stdout
     expect out.contains("| new") and not out.contains("| old")
+  })
+}
+
+// Each text is different, and most events are about a recent message, so that they often collide.
+fn random_change(edit rng: random.Rng, seq: Int) -> Change {
+  person = 1 + rng.below(3)
+  target = max(1, seq - 1 - rng.below(if rng.below(2) == 0 { 4 } else { seq }))
+  match rng.below(14) {
+    0..=1 => joins(person)
+    2 => leaves(person)
+    3..=5 => says(person, "text {seq}")
+    6..=8 => replies(person, target, "reply {seq}")
+    9..=10 => edits(target, "edit {seq}")
+    11 => deletes(target)
+    else => reacts(person, target, if rng.below(4) == 0 { none } else { "e{rng.below(2)}" })
+  }
+}
+
+test "the transcript matches a plain model, for any room and any way of storing it" (seed: u64) {
+  var rng = random.new(seed), story = List<Change>()
+  for seq in 1..=60 { story.push(random_change(edit rng, seq)) }
+
+  with_room(story, () => {
+    for i in 0..story.size { Peers.events[i].at += 5h * i }
+    for i in 0..3 { Peers.people[i].last_read = rng.below(61) }
+    for member in 1..=3 {
+      Peers.storage = Storage {
+        page_size: 1 + rng.below(9),
+        dropped: rng.below(61),
+        overlap: rng.below(5),
+        drift: rng.below(4),
+      }
+
+      since = if rng.below(2) == 0 { model.day(Peers.events[rng.below(60)]) } else { "" }
+      run = run_command(
+        "hike --member {member}" + if since == "" { "" } else { " --since {since}" }
+      )
+
+      entries = run.stdout.lines().filter(line => line.starts_with("  ") or line.get(2) == ':')
+      expect entries.map(line => "{line}\n").join("")
+        == Model { log: Peers.events, people: Peers.people, member }.entries(since)
+      expect run.exit_code == if story.has(joins(member)) { 0 } else { 1 }
+    }
   })
 }

@@ -1,0 +1,99 @@
+// A slow, plain version of the whole transcript, which searches the log afresh for every answer. It
+// must call nothing of the program's. Its texts and names have to be single, printable lines.
+import time
+import ./events { Event, Person, Seq }
+import ./servers { Profile }
+
+pub data Model { log: List<Event>, people: List<Profile>, member: Person }
+
+fn Model.was_in(self, person: Person, seq: Seq) -> Bool {
+  earlier = @log[..seq - 1]
+  joined = earlier.find_last_where(event => event.change is :join(v) and v.person == person)
+  left = earlier.find_last_where(event => event.change is :leave(v) and v.person == person)
+  (joined else -1) > (left else -1)
+}
+
+fn Model.witnessed(self) -> List<Event> { @log.filter(event => @was_in(@member, event.seq)) }
+
+fn Model.is_deleted(self, seq: Seq) -> Bool {
+  @log.any(event => event.change is :delete(deletion) and deletion.message == seq)
+}
+
+fn Model.name(self, person: Person) -> Text { "{@people[person - 1].name} ({person})" }
+
+// The end of a message's heading, and then its text behind `mark`.
+fn Model.wording(self, seq: Seq, mark: Str) -> Text {
+  if @is_deleted(seq) { return " · deleted\n" }
+  var wording = ""
+  for event in @witnessed() {
+    if event.change is :message(post) and event.seq == seq {
+      wording = "\n  {mark} {post.text else ""}\n"
+    } else if event.change is :revise(revision) and revision.message == seq and event.seq > seq {
+      wording = " · edited\n  {mark} {revision.text else ""}\n"
+    }
+  }
+
+  wording
+}
+
+fn Model.quote(self, seq: Seq) -> Text {
+  for event in @witnessed() {
+    if event.seq == seq and event.change is :message(post) {
+      sent = "{day(event)} {minute(event)}"
+      return "  ↳ reply to {@name(post.author)} · #{seq} · {sent}{@wording(seq, ">")}"
+    }
+  }
+
+  "  ↳ reply to a message that isn't available to you\n"
+}
+
+fn Model.reactions(self, seq: Seq) -> Text {
+  made = @witnessed().filter_map(event => {
+    if event.change is :reaction(reaction) and reaction.message == seq { reaction } else { none }
+  })
+
+  var names_by_emoji = Map<Text, List<Text>>()
+  for i, reaction in made {
+    is_latest = not made[i + 1..].any(later => later.person == reaction.person)
+    if is_latest and reaction.emoji is some(emoji) {
+      names_by_emoji.get_or_insert(emoji, []).push(@name(reaction.person))
+    }
+  }
+
+  names_by_emoji.map((emoji, names) => "  + {emoji} {names.join(", ")}\n").join("")
+}
+
+fn Model.entry(self, event: Event) -> Text? {
+  is_seen = @was_in(@member, event.seq)
+  match event.change {
+    :join(visit) if is_seen or visit.person == @member => "* {@name(visit.person)} joined\n"
+    :leave(visit) if is_seen => "* {@name(visit.person)} left\n"
+    :message(post) if is_seen => {
+      unread = @people.count(other => {
+        other.id != post.author and @was_in(other.id, event.seq) and other.last_read < event.seq
+      })
+
+      heading = "{@name(post.author)} · #{event.seq} · {unread} unread"
+      wording = @wording(event.seq, "|")
+      if @is_deleted(event.seq) { return heading + wording }
+
+      (remark, text) = wording.cut('\n')
+      quote = if post.reply_to is some(original) { @quote(original) } else { "" }
+      "{heading}{remark}\n{quote}{text else ""}{@reactions(event.seq)}"
+    }
+    else => none
+  }
+}
+
+pub fn day(event: Event) -> Text { time.format(event.at + 9h)[..10] }
+fn minute(event: Event) -> Text { time.format(event.at + 9h)[11..16] }
+
+// The transcript's entries from the day `since` on, without its heading or the lines between days.
+pub fn Model.entries(self, since: Str) -> Text {
+  var out = ""
+  for event in @log {
+    if day(event) >= since and @entry(event) is some(entry) { out.add("{minute(event)} {entry}") }
+  }
+
+  out
+}
