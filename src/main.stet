@@ -47,10 +47,16 @@ fn deliver(text: Str, out: cli.File?) {
 }
 
 fn main() -> u8 {
+  // Nothing is written unless the whole history was fetched.
+  claim before deliver(text, _) {
+    any export(_, _) returned whole { whole == text }
+  }
+
+  claim never uses files except [deliver]
+
   options = cli.read<Options>("chat-history") catch e { return cli.report(e) }
   chat = Servers.from_env() catch e { return io.report(2, "chat-history: {e}") }
 
-  // Nothing is written until the whole history has been fetched.
   text = export(chat, options) catch e {
     return match e {
       Refusal(refusal) => io.report(1, "chat-history: {refusal.message}")

@@ -1,6 +1,10 @@
 // These tests run the real main against fakes of the two servers, on a simulated network and clock.
 import random
-import server/scenarios { CommandResult, Peers, checkpoint, peer_address, read_file, run_command }
+import tasks
+import server/scenarios {
+  Behavior, CommandResult, Peers, checkpoint, peer_address, read_file, run_command, set_peer,
+  set_peer_behavior, write_file,
+}
 import ./events { Change }
 import ./fake_chat { FakeChat, Storage }
 import ./model { Model }
@@ -95,6 +99,75 @@ test "an unknown room, a stranger and a missing option are refused" {
     }
 
     expect run_command("hike").exit_code == 2
+  })
+}
+
+test "what happens during an export is left for the next one" {
+  story = hike() + [says(seojun, "late"), edits(14, "late"), leaves(minji), joins(seojun)]
+  with_room(story, () => {
+    Peers.upcoming = Peers.events.split_off(hike().size)
+    expect run_command("hike --member 1") == CommandResult { stdout: hike_for_minji }
+  })
+}
+
+test "a deletion during an export applies if the recent server has already erased the text" {
+  with_room(hike() + [deletes(4)], () => {
+    Peers.upcoming = Peers.events.split_off(hike().size)
+    Peers.storage = Storage { dropped: each(0, 4), drift: 0 }
+    run = run_command("hike --member 1")
+    expect run.exit_code == 0 and not run.stdout.contains("7시") and not run.stdout.contains("8시")
+  })
+}
+
+test "an event that both servers have lost stops the export" {
+  with_room(hike(), () => {
+    Peers.storage = Storage { dropped: 8, overlap: -1, drift: 0 }
+    expect run_command("hike --member 1") == CommandResult {
+      exit_code: 3,
+      stderr: "chat-history: no transcript was written: neither server has event 8\n",
+    }
+  })
+}
+
+test "a server that refuses, fails or talks nonsense leaves an earlier copy alone" {
+  with_room(hike(), () => {
+    Peers.storage = Storage { dropped: 8 }
+    write_file("copy.txt", "earlier")
+    behavior = each(
+      Behavior { response: :status(401) },
+      Behavior { response: :status(404) },
+      Behavior { response: :status(503) },
+      Behavior { delay: 1h },
+      Behavior { body: "<html>secret" },
+      Behavior { body: `{"from": 99, "events": []}` },
+    )
+    set_peer_behavior("archive", behavior)
+    run = run_command("hike --member 1 --out copy.txt")
+    expect run.exit_code == 3 and run.stderr.contains("the archive: ")
+    expect not run.stderr.contains("secret") and not run.stderr.contains("-token")
+    expect read_file("copy.txt") == "earlier"
+  })
+}
+
+test "whatever fails, the transcript is whole or isn't written" {
+  with_room(hike(), () => {
+    run = simulate(() => run_command("hike --member 1 --out copy.txt"))
+    saved = read_file("copy.txt")
+    expect saved == hike_for_minji or (saved is none and run.exit_code != 0)
+  })
+}
+
+test "exports that run at once against flaky servers are each whole or not written" {
+  with_room(hike(), () => {
+    set_peer("recent", :flaky(20))
+    set_peer("archive", :flaky(20))
+    runs = simulate(only: [], () => tasks.map_index(3, _ => run_command("hike --member 1")))
+    for run in runs {
+      expect (run.exit_code, run.stdout) == (0, hike_for_minji)
+        or (run.exit_code, run.stdout) == (3, "")
+    }
+
+    expect runs.any(run => run.exit_code == 0)
   })
 }
 

@@ -47,6 +47,11 @@ pub fn Servers.room(self, room: Str) -> Room? {
 // The matching events from `from` up to the point where reading began, newest first.
 pub data Stretch { from: Cursor, events: List<Event> }
 
+pub spec fn Stretch.descends_from(self, before: Int) -> Bool {
+  (every event in @events { @from <= event.seq < before })
+    and every i in 1..@events.size { @events[i - 1].seq > @events[i].seq }
+}
+
 fn Servers.page(self, source: Source, room: Str, filter: Filter, before: Cursor) -> Stretch {
   path: Url = match filter {
     :everything => "/rooms/{room}/events?before={before}"
@@ -74,6 +79,9 @@ fn Servers.next_page(
   filter: Filter,
   before: Cursor,
 ) -> Stretch {
+  claim if succeeds { result.from < before and result.descends_from(before) }
+  claim if succeeds and filter is :everything { result.events.size == before - result.from }
+
   for pause in pauses {
     if tasks.sleep(pause) is not :woke { fail FetchFailure { message: "interrupted" } }
     for _ in Source.all {
@@ -97,8 +105,15 @@ pub fn Servers.read_back(
   before: Cursor,
   horizon: Moment? = none,
 ) -> Stretch {
+  // No event comes twice, and none is skipped.
+  claim if succeeds { result.descends_from(before) }
+  claim if succeeds and filter is :everything { result.events.size == before - result.from }
+  claim if succeeds and horizon is none { result.from <= first }
+
   var stretch = Stretch { from: before, events: [] }, source = Source.recent
   while stretch.from > first {
+    invariant stretch.from <= before and stretch.descends_from(before)
+
     page = @next_page(edit source, room, filter, stretch.from)
     stretch.from = page.from
     is_past_horizon = horizon is some(limit) and page.events.all(event => event.at < limit)
