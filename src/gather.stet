@@ -2,7 +2,7 @@
 import tasks
 import ./events { Event, Log, Person, Seq }
 import ./pages { Cursor }
-import ./servers { Servers, Stretch }
+import ./servers { FetchFailure, Servers, Stretch }
 
 // Events' times needn't rise with their numbers, so paging goes on this far past the time wanted.
 const clock_tolerance = 24h
@@ -29,8 +29,16 @@ fn fetch_originals(chat: Servers, room: Str, originals: [Seq], before: Cursor) -
   stretches.flat_map(stretch => stretch.events)
 }
 
-// Returns none if the member never joined. Events from `end` on are left out, so that every part of
-// the log is read as of the same moment. With `since`, the log is complete only from that time on.
+// An export can take minutes, and the archive goes on holding text that's deleted meanwhile.
+fn deletions_from(chat: Servers, room: Str, first: Cursor) -> List<Event> {
+  now = chat.room(room) else fail FetchFailure { message: "the room has been removed" }
+  if now.last_seq < first { return [] }
+  later = chat.read_back(room, :everything, first, now.last_seq + 1).events
+  later.filter(event => event.seq >= first and event.change is :delete(_))
+}
+
+// Returns none if the member never joined. Events from `end` on are left out, apart from deletions,
+// so that the log agrees with the read marks. With `since`, it's complete only from that time on.
 pub fn log_for(chat: Servers, room: Str, member: Person, since: Moment?, end: Cursor) -> Log? {
   // Who was present for a message may depend on a join from long before it.
   visits = chat.read_back(room, :membership, 1, end).events
@@ -44,5 +52,7 @@ pub fn log_for(chat: Servers, room: Str, member: Person, since: Moment?, end: Cu
   earlier_visits = visits.filter(event => event.seq < window.from)
   quoted = missing_originals(window, first_join.seq).keys()
   originals = fetch_originals(chat, room, quoted, window.from)
-  Log.of(window.events + earlier_visits + originals) else panic("no event is in two of these lists")
+  late_deletions = deletions_from(chat, room, end)
+  Log.of(window.events + earlier_visits + originals + late_deletions)
+    else panic("no event is in two of these lists")
 }

@@ -35,7 +35,7 @@ pub spec fn may_show(events: [Event], member: Person, message: Seq, body: Body) 
 }
 
 // Returns the message that this event shows to have been deleted. Erased text counts, because the
-// `delete` event itself may have happened after the export began.
+// `delete` event itself may have happened too late to be fetched.
 fn deletion_shown_by(event: Event) -> Seq? {
   claim every message: Seq { (result == message) == erases(event, message) }
 

@@ -102,7 +102,7 @@ test "an unknown room, a stranger and a missing option are refused" {
   })
 }
 
-test "what happens during an export is left for the next one" {
+test "what else happens during an export is left for the next one" {
   story = hike() + [says(seojun, "late"), edits(14, "late"), leaves(minji), joins(seojun)]
   with_room(story, () => {
     Peers.upcoming = Peers.events.split_off(hike().size)
@@ -110,10 +110,10 @@ test "what happens during an export is left for the next one" {
   })
 }
 
-test "a deletion during an export applies if the recent server has already erased the text" {
+test "a deletion during an export applies, even to text that comes from the archive" {
   with_room(hike() + [deletes(4)], () => {
     Peers.upcoming = Peers.events.split_off(hike().size)
-    Peers.storage = Storage { dropped: each(0, 4), drift: 0 }
+    Peers.storage = Storage { dropped: each(0, 4, 15), drift: 0 }
     run = run_command("hike --member 1")
     expect run.exit_code == 0 and not run.stdout.contains("7시") and not run.stdout.contains("8시")
   })
