@@ -30,7 +30,7 @@ A request may add one filter. The answer then covers F to B − 1 in the same wa
 | Filter | Matches |
 |-|-|
 | `&only=membership` | each `join` and `leave` |
-| `&message=N` | message N, and each `edit` and `delete` of it |
+| `&messages=N,M,…` | those messages, at most 100, and each `edit` and `delete` of them |
 
 ## Moving to the archive
 The recent server holds the newest events, and the archive the oldest. Events are copied to the archive before the recent server drops them, so the two overlap, and that may happen at any point in an export. If neither has an event for a moment, both are asked again, five times over 15 seconds.

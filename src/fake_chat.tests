@@ -59,11 +59,11 @@ fn page(log: [Event], storage: Storage, request: PeerRequest) -> Page {
 
 fn is_wanted(event: Event, request: PeerRequest) -> Bool {
   if request.query.get("only") == "membership" { return event.change is :join(_) | :leave(_) }
-  message = request.query.get("message") else return true
+  messages = (request.query.get("messages") else return true).split(',').list()
   match event.change {
-    :message(_) => message == "{event.seq}"
-    :revise(revision) => message == "{revision.message}"
-    :delete(deletion) => message == "{deletion.message}"
+    :message(_) => messages.has("{event.seq}")
+    :revise(revision) => messages.has("{revision.message}")
+    :delete(deletion) => messages.has("{deletion.message}")
     else => false
   }
 }

@@ -1,11 +1,12 @@
 // Fetches the part of a room's log that one member's history depends on.
-import tasks
 import ./events { Event, Log, Person, Seq }
 import ./pages { Cursor }
 import ./servers { FetchFailure, Servers, Stretch }
 
 // Events' times needn't rise with their numbers, so paging goes on this far past the time wanted.
 const clock_tolerance = 24h
+
+const originals_per_request = 100
 
 // Returns the messages that the window's replies quote from before it. One from before the member
 // first joined can't be shown, so it isn't worth fetching.
@@ -20,13 +21,15 @@ fn missing_originals(window: Stretch, first_join: Seq) -> Set<Seq> {
   originals
 }
 
-// Fetches each message along with the edits and deletions that came between it and `before`.
+// Fetches each message along with the edits and deletions that came between it and `before`. They
+// go in batches, since a server may take many pages to get back that far.
 fn fetch_originals(chat: Servers, room: Str, originals: [Seq], before: Cursor) -> List<Event> {
-  stretches = tasks.map(originals, max_tasks: 8, original => {
-    chat.read_back(room, :about(original), original, before)
-  })
+  var found = List<Event>()
+  for batch in originals.sorted().chunks(originals_per_request) {
+    found.append(chat.read_back(room, :about(copy batch), batch[0], before).events)
+  }
 
-  stretches.flat_map(stretch => stretch.events)
+  found
 }
 
 // An export can take minutes, and the archive goes on holding text that's deleted meanwhile.

@@ -213,7 +213,7 @@ test "--since fetches older originals, and quotes them only as the member may se
         | c
 
       """
-    expect start.outgoing_calls("GET").any(call => call.contains("message=2"))
+    expect start.outgoing_calls("GET").any(call => call.contains("messages=2"))
   })
 }
 

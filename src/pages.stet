@@ -5,16 +5,16 @@ import time
 import ./events { Change, Event, Seq }
 
 // Which events a request asks for.
-pub type Filter = everything | membership | about(Seq)
+pub type Filter = everything | membership | about(List<Seq>)
 
 pub fn Filter.matches(self, event: Event) -> Bool {
   match self {
     :everything => true
     :membership => event.change is :join(_) | :leave(_)
-    :about(message) => match event.change {
-      :message(_) => event.seq == message
-      :revise(revision) => revision.message == message
-      :delete(deletion) => deletion.message == message
+    :about(messages) => match event.change {
+      :message(_) => messages.has(event.seq)
+      :revise(revision) => messages.has(revision.message)
+      :delete(deletion) => messages.has(deletion.message)
       :join(_) | :leave(_) | :reaction(_) => false
     }
   }

@@ -10,7 +10,7 @@ test "a page gives the events in its range, without those that overlap the last 
   expect kept(3, [5, 4, 3]) == [5, 4, 3]
   expect kept(4, [7, 6, 5, 4]) == [5, 4]
   expect kept(6, []).is_empty()
-  expect kept(1, [5, 2], :about(2)) == [2]
+  expect kept(1, [5, 2], :about([2])) == [2]
   expect kept(1, [], :membership).is_empty()
 }
 
@@ -36,7 +36,8 @@ test "each filter matches what API.md says" {
     leaves(minji),
   ])
   expect story.filter(event => Filter.membership.matches(event)).map(event => event.seq) == [1, 9]
-  expect story.filter(event => Filter.about(2).matches(event)).map(event => event.seq) == [2, 4, 7]
+  expect story.filter(event => Filter.about([2]).matches(event)).map(event => event.seq)
+    == [2, 4, 7]
 }
 
 test "a page is read from JSON, without the server's own copy of a quotation" {

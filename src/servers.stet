@@ -56,7 +56,10 @@ fn Servers.page(self, source: Source, room: Str, filter: Filter, before: Cursor)
   path: Url = match filter {
     :everything => "/rooms/{room}/events?before={before}"
     :membership => "/rooms/{room}/events?before={before}&only=membership"
-    :about(message) => "/rooms/{room}/events?before={before}&message={message}"
+    :about(messages) => {
+      numbers = messages.map(seq => "{seq}").join(",")
+      "/rooms/{room}/events?before={before}&messages={numbers}"
+    }
   }
 
   api = if source is :recent { @recent } else { @archive }
