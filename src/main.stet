@@ -13,10 +13,17 @@ import ./transcript
 
 // Writes a transcript of a group chat as one member is entitled to see it.
 data Options {
-  room: Text,
+  room: RoomName,
   member: Person,     // the member that the copy is for
   since: time.Date?,  // begin on this day in Korea, such as 2027-01-04
   out: cli.File?,     // save it in this file, which only you can read, and don't print it
+}
+
+type RoomName = Text where is_room_name(it), "can't be empty, or have . or .. as a part"
+
+// The name goes into a URL's path, where those would point somewhere else.
+fn is_room_name(name: Str) -> Bool {
+  not name.is_empty() and name.split('/').all(part => part != "." and part != "..")
 }
 
 Options is cli.Cli {

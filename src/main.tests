@@ -99,6 +99,7 @@ test "an unknown room, a stranger and a missing option are refused" {
     }
 
     expect run_command("hike").exit_code == 2
+    expect run_command("{each("..", "a/../hike")} --member 1").exit_code == 2
   })
 }
 
