@@ -14,7 +14,7 @@ Everything that happens in a room is an event. Events are numbered by `seq`, fro
 | `delete` | `message` | That message was deleted for everyone. |
 | `reaction` | `message`, `person`, `emoji` | Their reaction to that message is now `emoji`, or none if that's null. |
 
-When a message is deleted, a server may erase the `text` of the message and its edits by making it null, or may go on holding it. Either way, the `delete` event is in the log.
+When a message is deleted, a server may erase the `text` of the message and its edits by making it null or leaving it out, or may go on holding it. Either way, the `delete` event is in the log.
 
 Unknown fields are ignored, including any copy of quoted text in a reply. An unknown `type` stops the run, since it might be a new way to leave or to delete.
 
