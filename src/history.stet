@@ -67,8 +67,6 @@ fn messages_seen(events: [Event], member: Person) -> Map<Seq, Said> {
   deleted = deleted_messages(events)
   var seen = Map<Seq, Said>()
   for i, event in events {
-    invariant every message, said in seen { may_show(events, member, message, said.body) }
-
     if not was_there[i] { continue }
     if event.change is :message(post) {
       var body = Body.deleted

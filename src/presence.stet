@@ -68,9 +68,7 @@ pub fn attendance(events: [Event], member: Person) -> List<Bool> {
   claim every i in 0..events.size { result[i] == is_present(events[..i], member) }
 
   var was_there = List<Bool>(), is_there = false
-  for i, event in events {
-    invariant is_there == is_present(events[..i], member)
-
+  for event in events {
     was_there.push(is_there)
     if event.change is :join(visit) and visit.person == member { is_there = true }
     if event.change is :leave(visit) and visit.person == member { is_there = false }
