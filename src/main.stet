@@ -60,6 +60,7 @@ fn main() -> u8 {
   }
 
   claim never uses files except [deliver]
+  claim never uses Stdout except [deliver, cli.read, cli.report]  // Those two print --help.
 
   options = cli.read<Options>("chat-history") catch e { return cli.report(e) }
   chat = Servers.from_env() catch e { return io.report(2, "chat-history: {e}") }
