@@ -18,7 +18,7 @@ SPEC.md is a short brief, so these were decided here. Each is worth a look from 
 
 ## Other rules
 - The order of the log decides who was present and what comes first. Times only label entries and apply `--since`.
-- A transcript has the messages and read marks as of the export's start, and the deletions up to when its fetching ends.
+- A transcript has the messages and read marks as of the export's start, and the deletions up to when all of those messages have been fetched.
 - A deleted message keeps its heading and unread count, and loses its text, quotation and reactions.
 - A quotation shows the original as it now stands for the member, and not as it was when quoted. It goes one level deep.
 - Of an original that the member missed, nothing is shown, not even its author or whether it was deleted.
@@ -27,5 +27,5 @@ SPEC.md is a short brief, so these were decided here. Each is worth a look from 
 - The member counts as unread like anyone else. Someone who rejoins and reads on counts as having read all that came before their mark.
 - The room's title and people's names are today's. Someone that the room doesn't list is "Unknown", and has read nothing.
 - Control characters and direction marks are replaced with U+FFFD, apart from tabs and a message's line breaks.
-- `--since` stops paging at a page whose events are all dated over a day before that date, so it supposes that the servers' clocks are right to within a day.
+- `--since` stops paging at a page whose events are all dated over two days before that date, so it supposes that the servers' clocks are right to within a day.
 - A request that fails or gets a 429, 500, 502, 503 or 504 is tried up to five times, for up to 30 seconds each.

@@ -11,6 +11,7 @@ pub data Storage {
   dropped: Int = 0,  // The recent server no longer has this many of the oldest events.
   overlap: Int = 2,  // The archive has those, and this many more.
   drift: Int = 1,    // This many more are dropped after each request.
+  spill: Int = 0,    // A page also has up to this many events from `before` on.
 }
 
 pub shared type FakeChat {
@@ -18,7 +19,11 @@ pub shared type FakeChat {
   pub upcoming: List<Event> = [],  // One of these happens after each request.
   pub people: List<Profile> = [],
   pub storage: Storage = Storage {},
+  pub answered: List<Answered> = [],
 }
+
+// A request for a page, and how many events there were before the next request.
+pub data Answered { before: Int, last_seq: Int }
 
 pub FakeChat is Peers {
   fn respond(edit self, request: PeerRequest) -> FakeResponse {
@@ -36,6 +41,10 @@ pub FakeChat is Peers {
 
     @storage.dropped = min(@storage.dropped + @storage.drift, @events.size)
     if not @upcoming.is_empty() { @events.push(@upcoming.remove(0)) }
+    if request.query.get("before")?.to_int() is some(before) {
+      @answered.push(Answered { before, last_seq: @events.size })
+    }
+
     response
   }
 }
@@ -48,7 +57,8 @@ fn page(log: [Event], storage: Storage, request: PeerRequest) -> Page {
   if not (oldest <= before - 1 <= newest) { return Page { from: before, events: [] } }
 
   from = max(oldest, before - storage.page_size)
-  wanted = log[from - 1..before - 1].reversed().filter(event => is_wanted(event, request))
+  last = min(before - 1 + storage.spill, min(newest, log.size))
+  wanted = log[from - 1..last].reversed().filter(event => is_wanted(event, request))
   records = wanted.map(event => {
     change = if is_recent { without_deleted_text(log, event) } else { event.change }
     Record { seq: event.seq, at: event.at, change: format.Flat(change) }

@@ -4,7 +4,8 @@ import ./pages { Cursor }
 import ./servers { FetchFailure, Servers, Stretch }
 
 // Events' times needn't rise with their numbers, so paging goes on this far past the time wanted.
-const clock_tolerance = 24h
+// One event's clock may be a day fast, and the next one's a day slow.
+const clock_tolerance = 48h
 
 const originals_per_request = 100
 

@@ -228,6 +228,17 @@ test "--since begins at midnight in Korea, even if the clock then stepped back" 
   })
 }
 
+test "--since keeps a message from a clock a day fast, that's followed by one from a day slow" {
+  with_room([joins(minji), says(minji, "fast"), says(minji, "slow")], () => {
+    Peers.storage = Storage { page_size: 1 }
+    both_sent = time.parse("2027-01-05T15:00:00Z") else panic("it's a time")
+    Peers.events[1].at = both_sent + 24h
+    Peers.events[2].at = both_sent - 24h
+    out = run_command("hike --member 1 --since 2027-01-07").stdout
+    expect out.contains("| fast") and not out.contains("| slow")
+  })
+}
+
 // Each text is different, and most events are about a recent message, so that they often collide.
 fn random_change(edit rng: random.Rng, seq: Int) -> Change {
   person = 1 + rng.below(3)
@@ -243,30 +254,49 @@ fn random_change(edit rng: random.Rng, seq: Int) -> Change {
   }
 }
 
+// Gives the room 60 random events over about 12 days, with 30 more to come. In half of the rooms,
+// each event's clock is wrong by up to a day.
+fn start_room(edit rng: random.Rng, story: [Change]) {
+  Peers.events = numbered(story)
+  skew = if rng.below(2) == 0 { 0h } else { 1h }
+  for i in 0..story.size { Peers.events[i].at += 5h * i + skew * (rng.below(49) - 24) }
+  Peers.upcoming = Peers.events.split_off(60)
+  Peers.answered = []
+  Peers.storage = Storage {
+    page_size: 1 + rng.below(9),
+    dropped: rng.below(61),
+    overlap: rng.below(5),
+    drift: rng.below(4),
+    spill: rng.below(4),
+  }
+}
+
 test "the transcript matches a plain model, for any room and any way of storing it" (seed: u64) {
   var rng = random.new(seed), story = List<Change>()
-  for seq in 1..=60 { story.push(random_change(edit rng, seq)) }
+  for seq in 1..=90 { story.push(random_change(edit rng, seq)) }
 
   with_room(story, () => {
-    for i in 0..story.size { Peers.events[i].at += 5h * i }
     for i in 0..3 { Peers.people[i].last_read = rng.below(61) }
+    if rng.below(2) == 0 { _ = Peers.people.remove(rng.below(3)) }
     for member in 1..=3 {
-      Peers.storage = Storage {
-        page_size: 1 + rng.below(9),
-        dropped: rng.below(61),
-        overlap: rng.below(5),
-        drift: rng.below(4),
-      }
-
+      start_room(edit rng, story)
       since = if rng.below(2) == 0 { model.day(Peers.events[rng.below(60)]) } else { "" }
       run = run_command(
         "hike --member {member}" + if since == "" { "" } else { " --since {since}" }
       )
 
+      // Deletions count until the last page of the first 60 events has been sent.
+      last_page = Peers.answered.last_where(page => page.before <= 61) else panic("it read a page")
+      expected = Model {
+        log: Peers.events[..60],
+        later: Peers.events[60..last_page.last_seq],
+        people: Peers.people,
+        member,
+      }
+
       entries = run.stdout.lines().filter(line => line.starts_with("  ") or line.get(2) == ':')
-      expect entries.map(line => "{line}\n").join("")
-        == Model { log: Peers.events, people: Peers.people, member }.entries(since)
-      expect run.exit_code == if story.has(joins(member)) { 0 } else { 1 }
+      expect entries.map(line => "{line}\n").join("") == expected.entries(since)
+      expect run.exit_code == if story[..60].has(joins(member)) { 0 } else { 1 }
     }
   })
 }

@@ -4,7 +4,8 @@ import time
 import ./events { Event, Person, Seq }
 import ./servers { Profile }
 
-pub data Model { log: List<Event>, people: List<Profile>, member: Person }
+// `log` is the room when the export began, and `later` is what happened while that was fetched.
+pub data Model { log: List<Event>, later: List<Event>, people: List<Profile>, member: Person }
 
 fn Model.was_in(self, person: Person, seq: Seq) -> Bool {
   earlier = @log[..seq - 1]
@@ -16,10 +17,20 @@ fn Model.was_in(self, person: Person, seq: Seq) -> Bool {
 fn Model.witnessed(self) -> List<Event> { @log.filter(event => @was_in(@member, event.seq)) }
 
 fn Model.is_deleted(self, seq: Seq) -> Bool {
-  @log.any(event => event.change is :delete(deletion) and deletion.message == seq)
+  (@log + @later).any(event => event.change is :delete(deletion) and deletion.message == seq)
 }
 
-fn Model.name(self, person: Person) -> Text { "{@people[person - 1].name} ({person})" }
+fn Model.profile(self, person: Person) -> Profile {
+  @people.first_where(profile => profile.id == person)
+    else Profile { id: person, name: "Unknown", last_read: 0 }
+}
+
+fn Model.name(self, person: Person) -> Text { "{@profile(person).name} ({person})" }
+
+fn Model.everyone(self) -> List<Person> {
+  joiners = @log.filter_map(event => if event.change is :join(visit) { visit.person } else { none })
+  Set.of(joiners).keys()
+}
 
 // The end of a message's heading, and then its text behind `mark`.
 fn Model.wording(self, seq: Seq, mark: Str) -> Text {
@@ -69,8 +80,8 @@ fn Model.entry(self, event: Event) -> Text? {
     :join(visit) if is_seen or visit.person == @member => "* {@name(visit.person)} joined\n"
     :leave(visit) if is_seen => "* {@name(visit.person)} left\n"
     :message(post) if is_seen => {
-      unread = @people.count(other => {
-        other.id != post.author and @was_in(other.id, event.seq) and other.last_read < event.seq
+      unread = @everyone().count(other => {
+        other != post.author and @was_in(other, event.seq) and @profile(other).last_read < event.seq
       })
 
       heading = "{@name(post.author)} · #{event.seq} · {unread} unread"
