@@ -38,3 +38,16 @@ pub spec fn saw_text(events: [Event], member: Person, message: Seq, text: Str) -
     writes(events[i], message, text) and is_present(events[..i], member)
   }
 }
+
+// The text of the message's latest edit that the member was there for.
+pub spec fn last_edit(events: [Event], member: Person, message: Seq) -> Text? {
+  claim result is none or any event in events { event.seq > message }
+
+  last = events.last() else return none
+  earlier = events[..events.size - 1]
+  if last.change is :revise(revision) and revision.message == message and message < last.seq {
+    if is_present(earlier, member) { return revision.text }
+  }
+
+  last_edit(earlier, member, message)
+}

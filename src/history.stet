@@ -1,6 +1,6 @@
 // Rebuilds a room's log as one member is entitled to see it.
-import ./entitlement { erases, saw_message, saw_text, was_deleted }
-import ./events { Event, Log, Person, Seq }
+import ./entitlement { erases, last_edit, saw_message, saw_text, was_deleted }
+import ./events { Event, Log, Person, Post, Seq }
 import ./presence { ReadMarks, is_present, unread_after }
 
 pub data Entry { seq: Seq, at: Moment, item: Item }
@@ -34,6 +34,42 @@ pub spec fn may_show(events: [Event], member: Person, message: Seq, body: Body) 
   }
 }
 
+// Unless the message was deleted, this is its latest wording that the member was there for.
+pub spec fn is_latest(
+  events: [Event],
+  member: Person,
+  message: Seq,
+  post: Post,
+  body: Body,
+) -> Bool {
+  match body {
+    :original(text) => post.text == text and last_edit(events, member, message) is none
+    :edited(text) => last_edit(events, member, message) == text
+    :deleted => true
+  }
+}
+
+// This is the message's own author, time and latest wording.
+pub spec fn describes(events: [Event], member: Person, message: Seq, said: Said) -> Bool {
+  any event in events {
+    event.seq == message
+      and event.change is :message(post)
+      and said.author == post.author
+      and said.at == event.at
+      and is_latest(events, member, message, post, said.body)
+  }
+}
+
+// A reply quotes the message that it names, and that's withheld only if the member never saw it.
+pub spec fn quotes_rightly(events: [Event], member: Person, post: Post, quote: Quote?) -> Bool {
+  original = post.reply_to else return quote is none
+  match quote {
+    some(:of(quoted, said)) => quoted == original and describes(events, member, original, said)
+    some(:unavailable) => not saw_message(events, member, original)
+    none => false
+  }
+}
+
 // Returns the message that this event shows to have been deleted. Erased text counts, because the
 // `delete` event itself may have happened too late to be fetched.
 fn deletion_shown_by(event: Event) -> Seq? {
@@ -61,12 +97,37 @@ fn deleted_messages(events: [Event]) -> Set<Seq> {
 // Returns what's left of each message that the member saw. A deletion applies wherever the member
 // was, but an edit applies only if they were there for it.
 fn messages_seen(events: [Event], member: Person) -> Map<Seq, Said> {
+  proved require every j in 0..events.size {
+    every i in 0..j { events[i].seq < events[j].seq }
+  }
+
   claim every message, said in result { may_show(events, member, message, said.body) }
+  claim every message, said in result { describes(events, member, message, said) }
+  claim every message: Seq { result.has(message) == saw_message(events, member, message) }
 
   was_there = presence.attendance(events, member)
   deleted = deleted_messages(events)
   var seen = Map<Seq, Said>()
   for i, event in events {
+    invariant every message, _ in seen {
+      any k in 0..i { events[k].seq == message }
+    }
+
+    invariant every message, said in seen { (said.body is :deleted) == deleted.has(message) }
+    invariant every k in 0..i {
+      if events[k].change is :message(post) and seen.get(events[k].seq) is some(said) {
+        said.author == post.author
+          and said.at == events[k].at
+          and is_latest(events[..i], member, events[k].seq, post, said.body)
+      }
+    }
+
+    prove last_edit(events[..i + 1], member, event.seq) is none
+
+    prove if event.change is :revise(revision) and revision.text is none {
+      deleted.has(revision.message)
+    }
+
     if not was_there[i] { continue }
     if event.change is :message(post) {
       var body = Body.deleted
@@ -113,6 +174,22 @@ pub fn rebuild(log: Log, member: Person, marks: ReadMarks) -> List<Entry> {
         and if message.quote is some(:of(original, said)) {
           may_show(log.events, member, original, said.body)
         }
+    }
+  }
+
+  // A message has its latest wording, and quotes what it replies to, unless it was deleted.
+  claim every entry in result {
+    if entry.item is :message(message) {
+      any event in log.events {
+        event.seq == entry.seq
+          and event.change is :message(post)
+          and is_latest(log.events, member, entry.seq, post, message.body)
+          and if message.body is :deleted {
+            message.quote is none
+          } else {
+            quotes_rightly(log.events, member, post, message.quote)
+          }
+      }
     }
   }
 
