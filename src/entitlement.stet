@@ -51,3 +51,43 @@ pub spec fn last_edit(events: [Event], member: Person, message: Seq) -> Text? {
 
   last_edit(earlier, member, message)
 }
+
+// The person's reaction to the message, as the member last saw it.
+pub spec fn last_reaction(events: [Event], member: Person, message: Seq, person: Person) -> Text? {
+  claim if result is some(emoji) { saw_reaction(events, member, message, person, emoji) }
+
+  last = events.last() else return none
+  earlier = events[..events.size - 1]
+  if last.change is :reaction(made) and made.message == message and made.person == person {
+    if is_present(earlier, member) { return made.emoji }
+  }
+
+  last_reaction(earlier, member, message, person)
+}
+
+// The person made this reaction while the member was in the room.
+pub spec fn saw_reaction(
+  events: [Event],
+  member: Person,
+  message: Seq,
+  person: Person,
+  emoji: Str,
+) -> Bool {
+  any i in 0..events.size {
+    events[i].change is :reaction(made)
+      and made.message == message
+      and made.person == person
+      and made.emoji is some(sent)
+      and sent == emoji
+      and is_present(events[..i], member)
+  }
+}
+
+// Event `i` gets an entry. A member isn't yet present for their own join.
+pub spec fn is_listed(events: [Event], member: Person, i: Int) -> Bool {
+  0 <= i < events.size and match events[i].change {
+    :join(visit) => visit.person == member or is_present(events[..i], member)
+    :leave(_) | :message(_) => is_present(events[..i], member)
+    :revise(_) | :delete(_) | :reaction(_) => false
+  }
+}

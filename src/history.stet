@@ -1,5 +1,7 @@
 // Rebuilds a room's log as one member is entitled to see it.
-import ./entitlement { erases, last_edit, saw_message, saw_text, was_deleted }
+import ./entitlement {
+  erases, is_listed, last_edit, last_reaction, saw_message, saw_reaction, saw_text, was_deleted,
+}
 import ./events { Event, Log, Person, Post, Seq }
 import ./presence { ReadMarks, is_present, unread_after }
 
@@ -67,6 +69,26 @@ pub spec fn quotes_rightly(events: [Event], member: Person, post: Post, quote: Q
     some(:of(quoted, said)) => quoted == original and describes(events, member, original, said)
     some(:unavailable) => not saw_message(events, member, original)
     none => false
+  }
+}
+
+// These are all the reactions to the message as the member last saw them, one for each person.
+pub spec fn are_reactions(events: [Event], member: Person, message: Seq, emotes: [Emote]) -> Bool {
+  (every emote in emotes {
+    last_reaction(events, member, message, emote.person) == emote.emoji
+  })
+    and every person: Person {
+      emotes.count(emote => emote.person == person)
+        == if last_reaction(events, member, message, person) is none { 0 } else { 1 }
+    }
+}
+
+// The entry stands for this event.
+pub spec fn reports(entry: Entry, event: Event) -> Bool {
+  entry.seq == event.seq and entry.at == event.at and match entry.item {
+    :joined(person) => event.change is :join(visit) and visit.person == person
+    :left(person) => event.change is :leave(visit) and visit.person == person
+    :message(message) => event.change is :message(post) and post.author == message.author
   }
 }
 
@@ -144,19 +166,34 @@ fn messages_seen(events: [Event], member: Person) -> Map<Seq, Said> {
 }
 
 // Returns each message's reactions as the member last saw them, oldest first.
-fn reactions_seen(events: [Event], was_there: [Bool]) -> Map<Seq, List<Emote>> {
-  require was_there.size == events.size
+fn reactions_seen(events: [Event], member: Person) -> Map<Seq, List<Emote>> {
+  claim every message: Seq {
+    are_reactions(events, member, message, result.get(message) else [])
+  }
 
+  was_there = presence.attendance(events, member)
   var reactions = Map<Seq, List<Emote>>()
   for i, event in events {
+    invariant every message: Seq {
+      are_reactions(events[..i], member, message, reactions.get(message) else [])
+    }
+
     if was_there[i] and event.change is :reaction(reaction) {
       edit emotes = reactions.get_or_insert(reaction.message, [])
+      proof removal_counts(emotes, reaction.person)
       emotes.retain(emote => emote.person != reaction.person)
       if reaction.emoji is some(emoji) { emotes.push(Emote { person: reaction.person, emoji }) }
     }
   }
 
   reactions
+}
+
+proof fn removal_counts(emotes: [Emote], removed: Person) {
+  claim every person: Person {
+    emotes.filter(emote => emote.person != removed).count(emote => emote.person == person)
+      == if person == removed { 0 } else { emotes.count(emote => emote.person == person) }
+  }
 }
 
 // A quotation comes from the same place as the message that it quotes, so it can never show more.
@@ -193,6 +230,39 @@ pub fn rebuild(log: Log, member: Person, marks: ReadMarks) -> List<Entry> {
     }
   }
 
+  // No reaction appears that was made during an absence, since its emoji could be any text.
+  claim every entry in result {
+    if entry.item is :message(message) {
+      every emote in message.reactions {
+        saw_reaction(log.events, member, entry.seq, emote.person, emote.emoji)
+      }
+    }
+  }
+
+  // A message has the reactions that the member last saw, unless it was deleted.
+  claim every entry in result {
+    if entry.item is :message(message) {
+      if message.body is :deleted {
+        message.reactions.is_empty()
+      } else {
+        are_reactions(log.events, member, entry.seq, message.reactions)
+      }
+    }
+  }
+
+  // The entries are the messages, joins and leaves that the member was there for, and no others.
+  claim every entry in result {
+    any i in 0..log.events.size {
+      is_listed(log.events, member, i) and reports(entry, log.events[i])
+    }
+  }
+
+  claim every i in 0..log.events.size {
+    if is_listed(log.events, member, i) {
+      any entry in result { reports(entry, log.events[i]) }
+    }
+  }
+
   // Entries are in order, so none comes twice.
   claim every i in 1..result.size { result[i - 1].seq < result[i].seq }
 
@@ -211,7 +281,7 @@ pub fn rebuild(log: Log, member: Person, marks: ReadMarks) -> List<Entry> {
   was_there = presence.attendance(log.events, member)
   unread = presence.unread_counts(log.events, marks)
   seen = messages_seen(log.events, member)
-  reactions = reactions_seen(log.events, was_there)
+  reactions = reactions_seen(log.events, member)
 
   var entries = List<Entry>()
   for i, event in log.events {
