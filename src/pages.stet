@@ -3,11 +3,14 @@ import format
 import json { Json }
 import time
 import ./events { Change, Event, Seq }
+import ./whole_log { asks_for, has_event, is_excerpt, is_numbered, is_true_page }
 
 // Which events a request asks for.
 pub type Filter = everything | membership | about(List<Seq>)
 
 pub fn Filter.matches(self, event: Event) -> Bool {
+  claim result == asks_for(self, event)
+
   match self {
     :everything => true
     :membership => event.change is :join(_) | :leave(_)
@@ -49,11 +52,29 @@ pub fn Page.checked_events(self, before: Cursor, filter: Filter) -> List<Event> 
 
   claim if succeeds and filter is :everything { result.size == before - @from }
 
+  // If the page is true to the room's log, this is all of the log that was asked for.
+  claim every whole: List<Event> {
+    if succeeds and is_numbered(whole) and is_true_page(self, before, filter, whole) {
+      is_excerpt(result, whole, filter, @from, before)
+    }
+  }
+
   if @from > before { fail Flaw.runs_forward }
 
   var kept = List<Event>(), bound: Int = before
-  for record in @events {
+  for i, record in @events {
     invariant every event in kept { bound <= event.seq }
+    invariant @from <= bound <= before and kept.size <= before - bound
+    invariant if kept.size == before - bound {
+      every seq in bound..before { has_event(kept, seq) }
+    }
+
+    invariant every done in @events[..i] {
+      if done.seq < before
+          and asks_for(filter, Event { seq: done.seq, at: done.at, change: done.change.value }) {
+        has_event(kept, done.seq)
+      }
+    }
 
     if record.seq >= before { continue }
     if not (@from <= record.seq < bound) { fail Flaw.out_of_order }
@@ -64,5 +85,6 @@ pub fn Page.checked_events(self, before: Cursor, filter: Filter) -> List<Event> 
   }
 
   if filter is :everything and kept.size != before - @from { fail Flaw.incomplete }
+
   kept
 }

@@ -4,6 +4,7 @@ import tasks
 import web
 import ./events { Event, Person, Seq }
 import ./pages { Cursor, Filter, Page }
+import ./whole_log { is_excerpt, is_served }
 
 pub type Servers { recent: web.Client, archive: web.Client }
 
@@ -53,6 +54,12 @@ pub spec fn Stretch.descends_from(self, before: Int) -> Bool {
 }
 
 fn Servers.page(self, source: Source, room: Str, filter: Filter, before: Cursor) -> Stretch {
+  claim every whole: List<Event> {
+    if succeeds and is_served(whole) {
+      is_excerpt(result.events, whole, filter, result.from, before)
+    }
+  }
+
   path: Url = match filter {
     :everything => "/rooms/{room}/events?before={before}"
     :membership => "/rooms/{room}/events?before={before}&only=membership"
@@ -85,6 +92,12 @@ fn Servers.next_page(
   claim if succeeds { result.from < before and result.descends_from(before) }
   claim if succeeds and filter is :everything { result.events.size == before - result.from }
 
+  claim every whole: List<Event> {
+    if succeeds and is_served(whole) {
+      is_excerpt(result.events, whole, filter, result.from, before)
+    }
+  }
+
   for pause in pauses {
     if tasks.sleep(pause) is not :woke { fail FetchFailure { message: "interrupted" } }
     for _ in Source.all {
@@ -112,6 +125,18 @@ pub fn Servers.read_back(
   claim if succeeds { result.descends_from(before) }
   claim if succeeds and filter is :everything { result.events.size == before - result.from }
   claim if succeeds and horizon is none { result.from <= first }
+
+  // It only stops short once it has seen an event that's dated before the horizon.
+  claim if succeeds and filter is :everything and result.from > first {
+    horizon is some(limit) and any event in result.events { event.at < limit }
+  }
+
+  // It loses nothing that the pages had, and adds nothing.
+  claim every whole: List<Event> {
+    if succeeds and is_served(whole) {
+      is_excerpt(result.events, whole, filter, result.from, before)
+    }
+  }
 
   var stretch = Stretch { from: before, events: [] }, source = Source.recent
   while stretch.from > first {
