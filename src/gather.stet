@@ -2,6 +2,12 @@
 import ./events { Event, Log, Person, Seq }
 import ./pages { Cursor }
 import ./servers { FetchFailure, Servers, Stretch }
+import ./whole_log {
+  has_deletions, has_event, has_joined, has_story, has_visits, is_copy, is_enough, is_excerpt,
+  is_in_period, is_numbered, is_part, is_safe_part, is_served, keeps_time, subject,
+}
+
+part proofs/gather
 
 // Events' times needn't rise with their numbers, so paging goes on this far past the time wanted.
 // One event's clock may be a day fast, and the next one's a day slow.
@@ -12,6 +18,8 @@ const originals_per_request = 100
 // Returns the messages that the window's replies quote from before it. One from before the member
 // first joined can't be shown, so it isn't worth fetching.
 fn missing_originals(window: Stretch, first_join: Seq) -> Set<Seq> {
+  claim are_quoted(result.keys(), window, first_join)
+
   var originals = Set<Seq>()
   for event in window.events {
     if event.change is :message(post) and post.reply_to is some(original) {
@@ -25,8 +33,26 @@ fn missing_originals(window: Stretch, first_join: Seq) -> Set<Seq> {
 // Fetches each message along with the edits and deletions that came between it and `before`. They
 // go in batches, since a server may take many pages to get back that far.
 fn fetch_originals(chat: Servers, room: Str, originals: [Seq], before: Cursor) -> List<Event> {
+  claim every whole: List<Event> {
+    if succeeds and is_served(whole) { are_stories(result, whole, originals, before) }
+  }
+
   var found = List<Event>()
   for batch in originals.sorted().chunks(originals_per_request) {
+    invariant every later in _rest.remaining() {
+      every original in later { later[0] <= original and originals.has(original) }
+    }
+
+    invariant every whole: List<Event> {
+      if is_served(whole) {
+        are_about(found, whole, originals, before) and every original in originals {
+          has_story(found, whole, original, before)
+            or any later in _rest.remaining() { later.has(original) }
+        }
+      }
+    }
+
+    prove every original in batch { batch[0] <= original and originals.has(original) }
     found.append(chat.read_back(room, :about(copy batch), batch[0], before).events)
   }
 
@@ -35,6 +61,15 @@ fn fetch_originals(chat: Servers, room: Str, originals: [Seq], before: Cursor) -
 
 // An export can take minutes, and the archive goes on holding text that's deleted meanwhile.
 fn deletions_from(chat: Servers, room: Str, first: Cursor) -> List<Event> {
+  claim every whole: List<Event> {
+    if succeeds and is_served(whole) {
+      (every event in result { is_copy(event, whole) and event.change is :delete(_) })
+        and any Servers.room(_, _) returned some(now) {
+          has_deletions(result, whole, first, now.last_seq)
+        }
+    }
+  }
+
   now = chat.room(room) else fail FetchFailure { message: "the room has been removed" }
   if now.last_seq < first { return [] }
   later = chat.read_back(room, :everything, first, now.last_seq + 1).events
@@ -44,6 +79,39 @@ fn deletions_from(chat: Servers, room: Str, first: Cursor) -> List<Event> {
 // Returns none if the member never joined. Events from `end` on are left out, apart from deletions,
 // so that the log agrees with the read marks. With `since`, it's complete only from that time on.
 pub fn log_for(chat: Servers, room: Str, member: Person, since: Moment?, end: Cursor) -> Log? {
+  claim every whole: List<Event> {
+    if succeeds and is_served(whole) { (result is none) == not has_joined(whole, member, end - 1) }
+  }
+
+  // No leave, edit or deletion is lost.
+  claim every whole: List<Event> {
+    if succeeds and is_served(whole) and result is some(log) {
+      is_safe_part(log.events, whole, end)
+    }
+  }
+
+  // Nor is a deletion that's made during the export. The room is asked for its last event again,
+  // once all that came before `end` has been fetched.
+  claim every whole: List<Event> {
+    if succeeds and is_served(whole) and result is some(log) {
+      any Servers.room(_, _) returned some(now) {
+        has_deletions(log.events, whole, end, now.last_seq)
+      }
+    }
+  }
+
+  claim before Servers.read_back(before: up_to) { up_to > end or Servers.room never called }
+
+  // Nothing is missing that the transcript needs.
+  claim every whole: List<Event> {
+    if succeeds
+        and is_served(whole)
+        and result is some(log)
+        and (since is none or keeps_time(whole)) {
+      is_enough(log.events, whole, member, since, end)
+    }
+  }
+
   // Who was present for a message may depend on a join from long before it.
   visits = chat.read_back(room, :membership, 1, end).events
   first_join =
@@ -57,6 +125,25 @@ pub fn log_for(chat: Servers, room: Str, member: Person, since: Moment?, end: Cu
   quoted = missing_originals(window, first_join.seq).keys()
   originals = fetch_originals(chat, room, quoted, window.from)
   late_deletions = deletions_from(chat, room, end)
-  Log.of(window.events + earlier_visits + originals + late_deletions)
+
+  spec parts = Parts {
+    visits,
+    first_join,
+    window,
+    earlier_visits,
+    quoted,
+    originals,
+    late_deletions,
+  }
+
+  log = Log.of(window.events + earlier_visits + originals + late_deletions)
     else panic("no event is in two of these lists")
+
+  prove parts.make_up(log.events), parts.were_chosen_for(member, since)
+  prove every whole: List<Event> {
+    if is_served(whole) { parts.come_from(whole, end) }
+  }
+
+  proof parts_add_up(parts, log.events, member, since, end)
+  log
 }

@@ -1,6 +1,6 @@
 // A room's whole log, which the program never has, and what it means for the servers to be true to
 // it (API.md). Only claims use these. They call that log `whole`, and event N is `whole[N - 1]`.
-import ./events { Change, Event }
+import ./events { Change, Event, Person }
 import ./pages { Filter, Page }
 
 pub spec fn is_numbered(whole: [Event]) -> Bool {
@@ -84,4 +84,80 @@ pub spec fn is_excerpt(
     and every event in whole {
       if from <= event.seq < before and asks_for(filter, event) { has_event(events, event.seq) }
     }
+}
+
+// Each clock is right to within a day, so no event is dated over two days before an earlier one.
+pub spec fn keeps_time(whole: [Event]) -> Bool {
+  every j in 0..whole.size {
+    every i in 0..j { whole[i].at <= whole[j].at + 48h }
+  }
+}
+
+// The member had first joined by this event.
+pub spec fn has_joined(whole: [Event], member: Person, seq: Int) -> Bool {
+  any event in whole {
+    event.seq <= seq and event.change is :join(visit) and visit.person == member
+  }
+}
+
+pub spec fn is_in_period(at: Moment, since: Moment?) -> Bool {
+  if since is some(start) { at >= start }
+}
+
+// These are all real events, and from `end` on they're only deletions.
+pub spec fn is_part(events: [Event], whole: [Event], end: Int) -> Bool {
+  every event in events {
+    is_copy(event, whole) and (event.seq < end or event.change is :delete(_))
+  }
+}
+
+pub spec fn has_visits(events: [Event], whole: [Event], end: Int) -> Bool {
+  every event in whole {
+    if event.seq < end and event.change is :join(_) | :leave(_) { has_event(events, event.seq) }
+  }
+}
+
+// These have the message, and its edits and deletions up to `end`.
+pub spec fn has_story(events: [Event], whole: [Event], message: Int, end: Int) -> Bool {
+  every event in whole {
+    if subject(event) == message and message <= event.seq < end { has_event(events, event.seq) }
+  }
+}
+
+// These leave out nothing that would hide or change a message: no leave, edit or deletion.
+pub spec fn is_safe_part(events: [Event], whole: [Event], end: Int) -> Bool {
+  is_part(events, whole, end) and has_visits(events, whole, end) and every sent in events {
+    if sent.change is :message(_) { has_story(events, whole, sent.seq, end) }
+  }
+}
+
+pub spec fn has_deletions(events: [Event], whole: [Event], first: Int, last: Int) -> Bool {
+  every event in whole {
+    if first <= event.seq <= last and event.change is :delete(_) { has_event(events, event.seq) }
+  }
+}
+
+// These have every event from the member's first join on, or from the first after it that's dated
+// `since` or later, up to `end`. They also have what those reply to, if it's from after that join.
+pub spec fn is_enough(
+  events: [Event],
+  whole: [Event],
+  member: Person,
+  since: Moment?,
+  end: Int,
+) -> Bool {
+  every due in whole {
+    if due.seq < end and has_joined(whole, member, due.seq) and is_in_period(due.at, since) {
+      (every event in whole {
+        if due.seq <= event.seq < end { has_event(events, event.seq) }
+      })
+        and every original in whole {
+          if due.change is :message(post) and post.reply_to == original.seq and original.seq < end {
+            if original.change is :message(_) and has_joined(whole, member, original.seq) {
+              has_event(events, original.seq)
+            }
+          }
+        }
+    }
+  }
 }
