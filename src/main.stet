@@ -5,11 +5,13 @@
 import cli
 import io
 import time
-import ./events { Person }
+import ./events { Log, Person }
 import ./gather
-import ./history
-import ./servers { FetchFailure, Servers }
+import ./history { Entry }
+import ./presence { ReadMarks }
+import ./servers { FetchFailure, Room, Servers }
 import ./transcript
+import ./whole_log { is_in_period }
 
 // Writes a transcript of a group chat as one member is entitled to see it.
 data Options {
@@ -35,21 +37,67 @@ table Refusal  | message: LogLine {
   never_joined | "that person has never been in the room"
 }
 
+fn read_marks(room: Room) -> ReadMarks {
+  claim every profile in room.people { result.get(profile.id) == profile.last_read }
+  claim every person, _ in result {
+    any profile in room.people { profile.id == person }
+  }
+
+  Map.of(room.people, profile => (profile.id, Int(profile.last_read)))
+}
+
+fn names_in(room: Room) -> transcript.Names {
+  claim every profile in room.people { result.get(profile.id) == profile.name }
+  claim every person, _ in result {
+    any profile in room.people { profile.id == person }
+  }
+
+  Map.of(room.people, profile => (profile.id, profile.name))
+}
+
 fn export(chat: Servers, options: Options) -> Text {
+  // Every request is for the room that was asked for.
+  claim before Servers.room(_, name) { name == options.room }
+  claim before Servers.page(room: name) { name == options.room }
+
+  // The transcript is of this member's history, with the room's own read marks, and it's cut at the
+  // date that was asked for and nowhere else.
+  claim before transcript.write(title, member, names, entries, since) {
+    spec start = since.map(transcript.korean_midnight)
+    member == options.member
+      and since == options.since
+      and any Servers.room(_, _) returned some(room) {
+        title == room.title
+          and identical(names, names_in(room))
+          and any gather.log_for(_, _, whose, from, end) returned some(log) {
+            whose == member
+              and from == start
+              and end == room.last_seq + 1
+              and entries == history.rebuild(log, member, read_marks(room))
+                .filter(entry => is_in_period(entry.at, start))
+          }
+      }
+  }
+
+  claim if succeeds {
+    any transcript.write(_, _, _, _, _) returned text { text == result }
+  }
+
   room = chat.room(options.room) else fail Refusal.no_room
   start = options.since.map(transcript.korean_midnight)
   log = gather.log_for(chat, options.room, options.member, start, room.last_seq + 1)
     else fail Refusal.never_joined
 
-  marks = Map.of(room.people, profile => (profile.id, Int(profile.last_read)))
-  var entries = history.rebuild(log, options.member, marks)
+  var entries = history.rebuild(log, options.member, read_marks(room))
   if start is some(moment) { entries.retain(entry => entry.at >= moment) }
-
-  names = Map.of(room.people, profile => (profile.id, profile.name))
-  transcript.write(room.title, options.member, names, entries, options.since)
+  transcript.write(room.title, options.member, names_in(room), entries, options.since)
 }
 
 fn deliver(text: Str, out: cli.File?) {
+  claim before io.save_private(_, saved) { saved == text }
+  claim before io.write_stdout(printed) { out is none and printed == text }
+  claim if succeeds { io.save_private returned _ or io.write_stdout returned _ }
+
   if out is some(file) { io.save_private(file.path(), text) } else { io.write_stdout(text) }
 }
 
@@ -58,6 +106,12 @@ fn main() -> u8 {
   claim before deliver(text, _) {
     any export(_, _) returned whole { whole == text }
   }
+
+  claim before export(_, asked) {
+    any cli.read<Options>(_, _, _, _, _) returned options { identical(options, asked) }
+  }
+
+  claim if result == 0 { deliver returned _ or cli.report called }
 
   claim never uses files except [deliver]
   claim never uses Stdout except [deliver, cli.read, cli.report]  // Those two print --help.
