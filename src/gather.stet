@@ -61,12 +61,12 @@ fn fetch_originals(chat: Servers, room: Str, originals: [Seq], before: Cursor) -
 
 // An export can take minutes, and the archive goes on holding text that's deleted meanwhile.
 fn deletions_from(chat: Servers, room: Str, first: Cursor) -> List<Event> {
-  claim every whole: List<Event> {
-    if succeeds and is_served(whole) {
-      (every event in result { is_copy(event, whole) and event.change is :delete(_) })
-        and any Servers.room(_, _) returned some(now) {
-          has_deletions(result, whole, first, now.last_seq)
-        }
+  claim if succeeds {
+    last Servers.room returned some(now) and every whole: List<Event> {
+      if is_served(whole) {
+        has_deletions(result, whole, first, now.last_seq)
+          and every event in result { is_copy(event, whole) and event.change is :delete(_) }
+      }
     }
   }
 
@@ -92,11 +92,9 @@ pub fn log_for(chat: Servers, room: Str, member: Person, since: Moment?, end: Cu
 
   // Nor is a deletion that's made during the export. The room is asked for its last event again,
   // once all that came before `end` has been fetched.
-  claim every whole: List<Event> {
-    if succeeds and is_served(whole) and result is some(log) {
-      any Servers.room(_, _) returned some(now) {
-        has_deletions(log.events, whole, end, now.last_seq)
-      }
+  claim if succeeds and result is some(log) {
+    last Servers.room returned some(now) and every whole: List<Event> {
+      if is_served(whole) { has_deletions(log.events, whole, end, now.last_seq) }
     }
   }
 

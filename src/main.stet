@@ -5,13 +5,14 @@
 import cli
 import io
 import time
-import ./events { Log, Person }
+import ./events { Event, Person }
 import ./gather
-import ./history { Entry }
+import ./history
 import ./presence { ReadMarks }
+import ./promises
 import ./servers { FetchFailure, Room, Servers }
 import ./transcript
-import ./whole_log { is_in_period }
+import ./whole_log { is_in_period, is_served }
 
 // Writes a transcript of a group chat as one member is entitled to see it.
 data Options {
@@ -55,7 +56,34 @@ fn names_in(room: Room) -> transcript.Names {
   Map.of(room.people, profile => (profile.id, profile.name))
 }
 
+// The servers have been true to this log, which reaches the last event that they've spoken of.
+spec fn is_real_log(whole: [Event]) -> Bool {
+  is_served(whole)
+    and every Servers.room(_, _) returned answer { (answer?.last_seq else 0) <= whole.size }
+}
+
 fn export(chat: Servers, options: Options) -> Text {
+  // The transcript's entries keep SPEC.md's promises, if the servers are true to the room's log.
+  claim before transcript.write(entries: entries) {
+    spec start = options.since.map(transcript.korean_midnight)
+    last Servers.room returned some(now)
+      and any Servers.room(_, _) returned some(room) {
+        every whole: List<Event> {
+          if is_real_log(whole) {
+            promises.are_kept(
+              entries,
+              whole,
+              options.member,
+              read_marks(room),
+              start,
+              room.last_seq,
+              now.last_seq,
+            )
+          }
+        }
+      }
+  }
+
   // Every request is for the room that was asked for.
   claim before Servers.room(_, name) { name == options.room }
   claim before Servers.page(room: name) { name == options.room }
@@ -88,8 +116,17 @@ fn export(chat: Servers, options: Options) -> Text {
   log = gather.log_for(chat, options.room, options.member, start, room.last_seq + 1)
     else fail Refusal.never_joined
 
-  var entries = history.rebuild(log, options.member, read_marks(room))
+  marks = read_marks(room)
+  var entries = history.rebuild(log, options.member, marks)
   if start is some(moment) { entries.retain(entry => entry.at >= moment) }
+
+  proof promises.follow_from(log, entries, options.member, marks, start, room.last_seq)
+  prove last Servers.room returned some(now) and every whole: List<Event> {
+    if is_real_log(whole) {
+      promises.are_kept(entries, whole, options.member, marks, start, room.last_seq, now.last_seq)
+    }
+  }
+
   transcript.write(room.title, options.member, names_in(room), entries, options.since)
 }
 

@@ -1,0 +1,137 @@
+// SPEC.md's promises, of a transcript's entries and the room's real log. Only claims use these.
+// `room` is that log as the export began, so event N is `room[N - 1]`.
+import ./entitlement {
+  erases, is_listed, last_edit, saw_message, saw_reaction, saw_text, was_deleted,
+}
+import ./events { Event, Log, Person, Seq }
+import ./history { Body, Entry, describes, is_latest, may_show, quotes_rightly, reports }
+import ./presence { ReadMarks, is_present, people_present, unread_after }
+import ./whole_log {
+  has_deletions, has_event, has_joined, has_story, has_visits, is_copy, is_enough, is_in_period,
+  is_numbered, is_safe_part, keeps_time,
+}
+
+part proofs/promises
+
+spec fn saw_body(room: [Event], member: Person, message: Seq, body: Body) -> Bool {
+  saw_message(room, member, message) and match body {
+    :original(text) | :edited(text) => saw_text(room, member, message, text)
+    :deleted => true
+  }
+}
+
+// Nothing from an absence appears: no entry, no wording, no quotation and no reaction.
+pub spec fn hides_absences(entry: Entry, room: [Event], member: Person) -> Bool {
+  is_listed(room, member, entry.seq - 1)
+    and reports(entry, room[entry.seq - 1])
+    and if entry.item is :message(message) {
+      saw_body(room, member, entry.seq, message.body)
+        and (if message.quote is some(:of(quoted, said)) {
+          saw_body(room, member, quoted, said.body)
+        })
+        and every emote in message.reactions {
+          saw_reaction(room, member, entry.seq, emote.person, emote.emoji)
+        }
+    }
+}
+
+// No text appears that an event up to `last` deleted, even in a quotation.
+pub spec fn hides_deletions(entry: Entry, whole: [Event], last: Int) -> Bool {
+  every event in whole {
+    if event.change is :delete(deletion)
+        and deletion.message < event.seq <= last
+        and entry.item is :message(message) {
+      (if entry.seq == deletion.message { message.body is :deleted })
+        and if message.quote is some(:of(quoted, said)) and quoted == deletion.message {
+          said.body is :deleted
+        }
+    }
+  }
+}
+
+// A message's count is of the people who were in the room when it was sent, and haven't read it.
+pub spec fn counts_unread(entry: Entry, room: [Event], marks: ReadMarks) -> Bool {
+  if entry.item is :message(message) {
+    entry.seq <= room.size
+      and message.unread == unread_after(room[..entry.seq - 1], marks, entry.seq, message.author)
+  }
+}
+
+// A message has its latest wording, and quotes the original that it names if the member saw that.
+pub spec fn is_up_to_date(entry: Entry, room: [Event], member: Person) -> Bool {
+  if entry.item is :message(message) and message.body is not :deleted {
+    entry.seq <= room.size
+      and room[entry.seq - 1].change is :message(post)
+      and is_latest(room, member, entry.seq, post, message.body)
+      and quotes_rightly(room, member, post, message.quote)
+  }
+}
+
+// Each message, join and leave that the member was there for appears, if it's from `since` on.
+pub spec fn is_complete(entries: [Entry], room: [Event], member: Person, since: Moment?) -> Bool {
+  every i in 0..room.size {
+    if is_listed(room, member, i) and is_in_period(room[i].at, since) {
+      any entry in entries { reports(entry, room[i]) }
+    }
+  }
+}
+
+pub spec fn is_in_order(entries: [Entry]) -> Bool {
+  every j in 0..entries.size {
+    every i in 0..j { entries[i].seq < entries[j].seq }
+  }
+}
+
+// `whole` is the room's real log. Its last event was `began` as the export began, and `ended` once
+// all up to `began` had been fetched.
+pub spec fn are_kept(
+  entries: [Entry],
+  whole: [Event],
+  member: Person,
+  marks: ReadMarks,
+  since: Moment?,
+  began: Int,
+  ended: Int,
+) -> Bool {
+  0 <= began <= whole.size
+    and is_in_order(entries)
+    and (every entry in entries {
+      is_in_period(entry.at, since)
+        and hides_absences(entry, whole[..began], member)
+        and hides_deletions(entry, whole, max(began, ended))
+        and counts_unread(entry, whole[..began], marks)
+    })
+    and if since is none or keeps_time(whole) {
+      is_complete(entries, whole[..began], member, since)
+        and every entry in entries { is_up_to_date(entry, whole[..began], member) }
+    }
+}
+
+// What `gather.log_for` claims is enough for `history.rebuild` to keep the promises.
+pub proof fn follow_from(
+  log: Log,
+  entries: [Entry],
+  member: Person,
+  marks: ReadMarks,
+  since: Moment?,
+  began: Size,
+) {
+  require history.rebuild(log, member, marks) returns _
+  require entries
+    == history.rebuild(log, member, marks).filter(entry => is_in_period(entry.at, since))
+  claim every whole: List<Event> {
+    every ended: Int {
+      if is_numbered(whole)
+          and began <= whole.size
+          and is_safe_part(log.events, whole, began + 1)
+          and has_deletions(log.events, whole, began + 1, ended)
+          and (if since is none or keeps_time(whole) {
+            is_enough(log.events, whole, member, since, began + 1)
+          }) {
+        are_kept(entries, whole, member, marks, since, began, ended)
+      }
+    }
+  } by {
+    entries_keep_promises(log, entries, whole, member, marks, since, began, ended)
+  }
+}

@@ -1,0 +1,385 @@
+// Why what's proved of the log that was fetched also holds of the room's real log.
+part of promises
+
+// `events` is a safe part of `room`, and then some deletions.
+spec fn mirrors(events: [Event], room: [Event]) -> Bool {
+  is_numbered(room)
+    and (every j in 0..events.size {
+      every i in 0..j { events[i].seq < events[j].seq }
+    })
+    and (every event in events {
+      if event.seq <= room.size { is_copy(event, room) } else { event.change is :delete(_) }
+    })
+    and has_visits(events, room, room.size + 1)
+    and every sent in events {
+      if sent.change is :message(_) { has_story(events, room, sent.seq, room.size + 1) }
+    }
+}
+
+// The first `kept` of these events are the ones that are numbered up to `seq`.
+spec fn is_cut(events: [Event], kept: Int, seq: Int) -> Bool {
+  0 <= kept <= events.size and every i in 0..events.size { (i < kept) == (events[i].seq <= seq) }
+}
+
+// The same people are present in both, since no join or leave is missing.
+proof fn same_people_at(events: [Event], room: [Event], kept: Int, seq: Int) {
+  require mirrors(events, room), 0 <= seq <= room.size, is_cut(events, kept, seq)
+  claim people_present(events[..kept]) == people_present(room[..seq])
+  decreases seq
+
+  if kept > 0 and events[kept - 1].seq == seq {
+    same_people_at(events, room, kept - 1, seq - 1)
+  } else if seq > 0 {
+    same_people_at(events, room, kept, seq - 1)
+  }
+}
+
+spec fn agrees_at(events: [Event], room: [Event], i: Int) -> Bool {
+  0 <= i < events.size
+    and events[i].seq <= room.size
+    and is_copy(events[i], room)
+    and people_present(events[..i]) == people_present(room[..events[i].seq - 1])
+    and every person: Person {
+      is_present(events[..i], person) == is_present(room[..events[i].seq - 1], person)
+    }
+}
+
+proof fn agree_at(events: [Event], room: [Event], i: Int) {
+  require mirrors(events, room), 0 <= i < events.size, events[i].seq <= room.size
+  claim agrees_at(events, room, i)
+
+  same_people_at(events, room, i, events[i].seq - 1)
+}
+
+// What the member saw in the fetched events, they really saw.
+proof fn same_sights(events: [Event], room: [Event], member: Person, message: Seq) {
+  require mirrors(events, room)
+  claim saw_message(events, member, message)
+    == (has_event(events, message) and saw_message(room, member, message))
+  claim every text: Text {
+    if saw_text(events, member, message, text) { saw_text(room, member, message, text) }
+  }
+
+  claim every person: Person {
+    every emoji: Text {
+      if saw_reaction(events, member, message, person, emoji) {
+        saw_reaction(room, member, message, person, emoji)
+      }
+    }
+  }
+
+  prove every i in 0..events.size {
+    if events[i].seq <= room.size { agrees_at(events, room, i) }
+  } by {
+    agree_at(events, room, i)
+  }
+}
+
+// A message's latest edit is the same in both, since none of its edits is missing or erased.
+proof fn same_edit_at(
+  events: [Event],
+  room: [Event],
+  member: Person,
+  message: Seq,
+  kept: Int,
+  seq: Int,
+) {
+  require mirrors(events, room), 0 <= seq <= room.size, is_cut(events, kept, seq)
+  require has_story(events, room, message, room.size + 1), not was_deleted(events, message)
+  claim last_edit(events[..kept], member, message) == last_edit(room[..seq], member, message)
+  decreases seq
+
+  if kept > 0 and events[kept - 1].seq == seq {
+    same_edit_at(events, room, member, message, kept - 1, seq - 1)
+    agree_at(events, room, kept - 1)
+    prove not erases(events[kept - 1], message)
+    prove events[..kept][..kept - 1] == events[..kept - 1],
+      room[..seq][..seq - 1] == room[..seq - 1]
+  } else if seq > 0 {
+    prove not (room[seq - 1].change is :revise(revision)
+      and revision.message == message
+      and message < seq)
+    same_edit_at(events, room, member, message, kept, seq - 1)
+  }
+}
+
+// The deletions that follow the room's last event don't change that.
+proof fn same_edit(events: [Event], room: [Event], member: Person, message: Seq, kept: Int) {
+  require mirrors(events, room),
+    0 <= kept <= events.size,
+    every i in kept..events.size { events[i].seq > room.size }
+  require has_story(events, room, message, room.size + 1), not was_deleted(events, message)
+  claim last_edit(events[..kept], member, message) == last_edit(room, member, message)
+  decreases kept
+
+  if kept > 0 and events[kept - 1].seq > room.size {
+    same_edit(events, room, member, message, kept - 1)
+  } else {
+    same_edit_at(events, room, member, message, kept, room.size)
+  }
+}
+
+// What `history.rebuild` claims of the entry for event `i`.
+spec fn is_rebuilt_from(
+  entry: Entry,
+  events: [Event],
+  i: Int,
+  member: Person,
+  marks: ReadMarks,
+) -> Bool {
+  is_listed(events, member, i)
+    and reports(entry, events[i])
+    and if entry.item is :message(message) and events[i].change is :message(post) {
+      may_show(events, member, entry.seq, message.body)
+        and (if message.quote is some(:of(quoted, said)) {
+          may_show(events, member, quoted, said.body)
+        })
+        and is_latest(events, member, entry.seq, post, message.body)
+        and (message.body is :deleted or quotes_rightly(events, member, post, message.quote))
+        and message.unread == unread_after(events[..i], marks, entry.seq, post.author)
+        and every emote in message.reactions {
+          saw_reaction(events, member, entry.seq, emote.person, emote.emoji)
+        }
+    }
+}
+
+spec fn is_rebuilt(entry: Entry, events: [Event], member: Person, marks: ReadMarks) -> Bool {
+  any i in 0..events.size { is_rebuilt_from(entry, events, i, member, marks) }
+}
+
+proof fn filter_keeps_order(entries: [Entry], since: Moment?) {
+  require is_in_order(entries)
+  claim is_in_order(entries.filter(entry => is_in_period(entry.at, since)))
+}
+
+proof fn entry_is_true(
+  entry: Entry,
+  events: [Event],
+  room: [Event],
+  member: Person,
+  marks: ReadMarks,
+) {
+  require mirrors(events, room), is_rebuilt(entry, events, member, marks)
+  claim hides_absences(entry, room, member), counts_unread(entry, room, marks)
+
+  same_sights(events, room, member, entry.seq)
+  if entry.item is :message(message) and message.quote is some(:of(quoted, _)) {
+    same_sights(events, room, member, quoted)
+  }
+
+  prove every i in 0..events.size {
+    if is_rebuilt_from(entry, events, i, member, marks) {
+      hides_absences(entry, room, member) and counts_unread(entry, room, marks)
+    }
+  } by {
+    agree_at(events, room, i)
+  }
+}
+
+proof fn deletions_apply(
+  entry: Entry,
+  events: [Event],
+  whole: [Event],
+  member: Person,
+  marks: ReadMarks,
+  began: Int,
+  ended: Int,
+) {
+  require is_numbered(whole),
+    is_safe_part(events, whole, began + 1),
+    has_deletions(events, whole, began + 1, ended)
+  require is_rebuilt(entry, events, member, marks)
+  claim hides_deletions(entry, whole, max(began, ended))
+
+  prove every event in whole {
+    if event.change is :delete(deletion)
+        and deletion.message < event.seq <= max(began, ended)
+        and saw_message(events, member, deletion.message) {
+      was_deleted(events, deletion.message)
+    }
+  }
+}
+
+// `is_enough`, in terms of what the member was there for.
+spec fn has_enough(events: [Event], room: [Event], member: Person, since: Moment?) -> Bool {
+  every i in 0..room.size {
+    if is_listed(room, member, i) and is_in_period(room[i].at, since) {
+      has_event(events, i + 1)
+        and if room[i].change is :message(post)
+            and post.reply_to is some(original)
+            and saw_message(room, member, original) {
+              has_event(events, original)
+            }
+    }
+  }
+}
+
+// Nobody is present before their first join.
+proof fn joined_earlier(whole: [Event], member: Person, i: Int) {
+  require is_numbered(whole), 0 <= i <= whole.size
+  claim if is_present(whole[..i], member) { has_joined(whole, member, i) }
+  decreases i
+
+  if i > 0 { joined_earlier(whole, member, i - 1) }
+}
+
+proof fn enough_of_room(
+  events: [Event],
+  whole: [Event],
+  member: Person,
+  since: Moment?,
+  began: Int,
+) {
+  require is_numbered(whole),
+    0 <= began <= whole.size,
+    is_enough(events, whole, member, since, began + 1)
+  claim has_enough(events, whole[..began], member, since)
+
+  prove every i in 0..began {
+    if is_listed(whole[..began], member, i) { has_joined(whole, member, i + 1) }
+  } by {
+    joined_earlier(whole, member, i)
+    prove whole[..began][..i] == whole[..i]
+  }
+}
+
+proof fn same_wording(events: [Event], room: [Event], member: Person, i: Int, body: Body) {
+  require mirrors(events, room), 0 <= i < events.size, may_show(events, member, events[i].seq, body)
+  require events[i].change is :message(post)
+    and is_latest(events, member, events[i].seq, post, body)
+  claim events[i].seq <= room.size
+    and room[events[i].seq - 1].change is :message(post)
+    and is_latest(room, member, events[i].seq, post, body)
+
+  if body is not :deleted { same_edit(events, room, member, events[i].seq, events.size) }
+}
+
+proof fn same_description(
+  events: [Event],
+  room: [Event],
+  member: Person,
+  message: Seq,
+  said: history.Said,
+) {
+  require mirrors(events, room),
+    describes(events, member, message, said),
+    may_show(events, member, message, said.body)
+  claim describes(room, member, message, said)
+
+  prove every i in 0..events.size {
+    if events[i].seq == message
+        and events[i].change is :message(post)
+        and said.author == post.author
+        and said.at == events[i].at
+        and is_latest(events, member, message, post, said.body) {
+      describes(room, member, message, said)
+    }
+  } by {
+    same_wording(events, room, member, i, said.body)
+  }
+}
+
+proof fn entry_is_current(
+  entry: Entry,
+  events: [Event],
+  room: [Event],
+  member: Person,
+  marks: ReadMarks,
+  since: Moment?,
+) {
+  require mirrors(events, room), has_enough(events, room, member, since)
+  require is_rebuilt(entry, events, member, marks), is_in_period(entry.at, since)
+  claim is_up_to_date(entry, room, member)
+
+  if entry.item is :message(message) and message.body is not :deleted {
+    prove every i in 0..events.size {
+      if is_rebuilt_from(entry, events, i, member, marks) { is_up_to_date(entry, room, member) }
+    } by {
+      agree_at(events, room, i)
+      same_wording(events, room, member, i, message.body)
+      if events[i].change is :message(post) and post.reply_to is some(original) {
+        same_sights(events, room, member, original)
+        if message.quote is some(:of(_, said)) {
+          same_description(events, room, member, original, said)
+        }
+      }
+    }
+  }
+}
+
+proof fn nothing_is_missing(
+  entries: [Entry],
+  events: [Event],
+  room: [Event],
+  member: Person,
+  since: Moment?,
+) {
+  require mirrors(events, room), has_enough(events, room, member, since)
+  require every i in 0..events.size {
+    if is_listed(events, member, i) {
+      any entry in entries { reports(entry, events[i]) }
+    }
+  }
+
+  claim is_complete(entries, room, member, since)
+
+  prove every i in 0..events.size {
+    if events[i].seq <= room.size and is_listed(room, member, events[i].seq - 1) {
+      any entry in entries { reports(entry, room[events[i].seq - 1]) }
+    }
+  } by {
+    agree_at(events, room, i)
+  }
+}
+
+proof fn entries_keep_promises(
+  log: Log,
+  entries: [Entry],
+  whole: [Event],
+  member: Person,
+  marks: ReadMarks,
+  since: Moment?,
+  began: Int,
+  ended: Int,
+) {
+  require is_numbered(whole), 0 <= began <= whole.size
+  require is_safe_part(log.events, whole, began + 1),
+    has_deletions(log.events, whole, began + 1, ended)
+  require if since is none or keeps_time(whole) {
+    is_enough(log.events, whole, member, since, began + 1)
+  }
+
+  require history.rebuild(log, member, marks) returns _
+  require entries
+    == history.rebuild(log, member, marks).filter(entry => is_in_period(entry.at, since))
+  claim are_kept(entries, whole, member, marks, since, began, ended)
+
+  spec room = whole[..began]
+  spec events = log.events
+  spec all = history.rebuild(log, member, marks)
+  prove mirrors(events, room)
+  filter_keeps_order(all, since)
+  prove every entry in all { is_rebuilt(entry, events, member, marks) }
+
+  prove every entry in entries {
+    hides_absences(entry, room, member) and counts_unread(entry, room, marks)
+  } by {
+    entry_is_true(entry, events, room, member, marks)
+  }
+
+  prove every entry in entries { hides_deletions(entry, whole, max(began, ended)) } by {
+    deletions_apply(entry, events, whole, member, marks, began, ended)
+  }
+
+  if since is none or keeps_time(whole) {
+    prove has_enough(events, room, member, since) by {
+      enough_of_room(events, whole, member, since, began)
+    }
+
+    prove every entry in entries { is_up_to_date(entry, room, member) } by {
+      entry_is_current(entry, events, room, member, marks, since)
+    }
+
+    nothing_is_missing(all, events, room, member, since)
+  }
+}
