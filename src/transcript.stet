@@ -21,16 +21,41 @@ pub fn korean_midnight(date: time.Date) -> Moment { date.start_of_day() - korean
 fn korean_date(at: Moment) -> time.Date { time.date(at + korean_offset) }
 
 fn korean_time(at: Moment) -> Text {
+  claim not result.has('\n')
+
   clock = time.time_of_day(at + korean_offset)
   "{clock.hour.zero_pad(2)}:{clock.minute.zero_pad(2)}"
 }
 
+// This has no ASCII control character, such as an escape, apart from tabs and line feeds.
+spec fn is_plain(text: [u8]) -> Bool {
+  every byte in text { byte is '\t' | '\n' or (byte >= ' ' and byte != 127) }
+}
+
+// Every line that begins after byte `from` is indented, so it can't be the start of an entry.
+spec fn is_indented_after(text: [u8], from: Size) -> Bool {
+  every i in from + 1..text.size {
+    if text[i - 1] == '\n' { text[i] == ' ' }
+  }
+}
+
+// `text` is `earlier`, followed only by indented lines.
+spec fn adds_indented(earlier: [u8], text: [u8]) -> Bool {
+  earlier.is_prefix_of(text) and every i in earlier.size..text.size {
+    if i == earlier.size or text[i - 1] == '\n' { text[i] == ' ' }
+  }
+}
+
 // Replaces whatever could break a line or steer a terminal. Tabs do neither.
 fn printable(text: Str) -> Text {
+  claim is_plain(result) and not result.has('\n')
+
   text.split('\t').map(piece => printf.replace_control_chars(piece)).join("\t")
 }
 
 fn name_of(names: Names, person: Person) -> Text {
+  claim is_plain(result) and not result.has('\n')
+
   "{printable(names.get(person) else "Unknown")} ({person})"
 }
 
@@ -41,6 +66,9 @@ table remark(body: Body) -> Str {
 }
 
 fn add_body(edit out: Text, mark: Str, body: Body) {
+  claim if not mark.has('\n') { adds_indented(old out, out) }
+  claim if is_plain(old out) and is_plain(mark) { is_plain(out) }
+
   match body {
     :original(text) | :edited(text) => for line in text.lines() {
       out.add("  {mark} {printable(line)}\n")
@@ -50,6 +78,9 @@ fn add_body(edit out: Text, mark: Str, body: Body) {
 }
 
 fn add_quote(edit out: Text, quote: Quote, names: Names) {
+  claim adds_indented(old out, out)
+  claim if is_plain(old out) { is_plain(out) }
+
   match quote {
     :of(seq, said) => {
       sent = "{korean_date(said.at)} {korean_time(said.at)}"
@@ -61,6 +92,9 @@ fn add_quote(edit out: Text, quote: Quote, names: Names) {
 }
 
 fn add_reactions(edit out: Text, reactions: [Emote], names: Names) {
+  claim adds_indented(old out, out)
+  claim if is_plain(old out) { is_plain(out) }
+
   for emoji, emotes in reactions.group_by(emote => emote.emoji) {
     people = emotes.map(emote => name_of(names, emote.person)).join(", ")
     out.add("  + {printable(emoji)} {people}\n")
@@ -68,6 +102,10 @@ fn add_reactions(edit out: Text, reactions: [Emote], names: Names) {
 }
 
 fn add_entry(edit out: Text, entry: Entry, names: Names) {
+  // Whatever was typed, an entry's own first line is the only one that isn't indented.
+  claim is_indented_after(out, old out.size)
+  claim if is_plain(old out) { is_plain(out) }
+
   out.add("{korean_time(entry.at)} ")
   match entry.item {
     :joined(person) => out.add("* {name_of(names, person)} joined\n")
@@ -89,6 +127,9 @@ pub fn write(
   entries: [Entry],
   since: time.Date? = none,
 ) -> Text {
+  // Nothing that was typed can put an escape or a carriage return in the transcript.
+  claim is_plain(result)
+
   var out = "Room: {printable(title)}\n"
   out.add("Copy for {name_of(names, member)}. Times are in Korean time (UTC+9).\n")
   if since is some(date) { out.add("Anything before {date} is left out.\n") }
