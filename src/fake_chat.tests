@@ -19,6 +19,7 @@ pub shared type FakeChat {
   pub upcoming: List<Event> = [],  // One of these happens after each request.
   pub people: List<Profile> = [],
   pub storage: Storage = Storage {},
+  pub is_closing: Bool = false,  // The room is removed once a page has been asked for.
   pub answered: List<Answered> = [],
 }
 
@@ -29,8 +30,9 @@ pub FakeChat is Peers {
   fn respond(edit self, request: PeerRequest) -> FakeResponse {
     expect request.header("authorization") == "Bearer {request.peer}-token"
 
+    is_removed = @is_closing and not @answered.is_empty()
     response = match request.route {
-      ["GET", "rooms", "hike"] if request.peer == "recent" => FakeResponse {
+      ["GET", "rooms", "hike"] if request.peer == "recent" and not is_removed => FakeResponse {
         body: json.encode(Room { title: "등산", last_seq: @events.size, people: @people }),
       }
       ["GET", "rooms", "hike", "events"] => FakeResponse {
@@ -70,6 +72,8 @@ fn page(log: [Event], storage: Storage, request: PeerRequest) -> Page {
 fn is_wanted(event: Event, request: PeerRequest) -> Bool {
   if request.query.get("only") == "membership" { return event.change is :join(_) | :leave(_) }
   messages = (request.query.get("messages") else return true).split(',').list()
+  expect messages.size <= 100
+
   match event.change {
     :message(_) => messages.has("{event.seq}")
     :revise(revision) => messages.has("{revision.message}")

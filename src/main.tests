@@ -120,6 +120,23 @@ test "a deletion during an export applies, even to text that comes from the arch
   })
 }
 
+test "a room that's removed during an export stops it, since deletions could be missed" {
+  with_room(hike(), () => {
+    Peers.is_closing = true
+    expect run_command("hike --member 1") == CommandResult {
+      exit_code: 3,
+      stderr: "chat-history: no transcript was written: the room has been removed\n",
+    }
+  })
+}
+
+test "a missing setting is refused" {
+  scenarios.run(main, autostart: false, () => {
+    run = run_command("hike --member 1")
+    expect run.exit_code == 2 and run.stdout == "" and run.stderr.contains("RECENT_URL")
+  })
+}
+
 test "an event that both servers have lost stops the export" {
   with_room(hike(), () => {
     Peers.storage = Storage { dropped: 8, overlap: -1, drift: 0 }
@@ -215,6 +232,21 @@ test "--since fetches older originals, and quotes them only as the member may se
 
       """
     expect start.outgoing_calls("GET").any(call => call.contains("messages=2"))
+  })
+}
+
+test "--since fetches more originals than one request may name" {
+  originals = List.filled_by(150, i => says(seojun, "old {i + 2}"))
+  filler = List.filled(50, says(seojun, "…"))
+  news = List.filled_by(150, i => replies(minji, 151 - i, "new"))
+  with_room([joins(minji)] + originals + filler + news, () => {
+    delay_from(202)
+    Peers.storage = Storage { page_size: 25, dropped: 120 }
+    start = checkpoint()
+    out = run_command("hike --member 1 --since 2027-01-11").stdout
+    expect out.lines().filter_map(line => line.strip_prefix("  > old ")?.to_int())
+      == List.filled_by(150, i => 151 - i)
+    expect start.outgoing_calls("GET").any(call => call.contains("messages=102%2C103"))
   })
 }
 
