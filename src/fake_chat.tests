@@ -19,7 +19,8 @@ pub shared type FakeChat {
   pub upcoming: List<Event> = [],  // One of these happens after each request.
   pub people: List<Profile> = [],
   pub storage: Storage = Storage {},
-  pub is_closing: Bool = false,  // The room is removed once a page has been asked for.
+  pub is_closing: Bool = false,        // The room is removed once a page has been asked for.
+  pub other_log: List<Event>? = none,  // Requests for originals are answered from this.
   pub answered: List<Answered> = [],
 }
 
@@ -35,8 +36,9 @@ pub FakeChat is Peers {
       ["GET", "rooms", "hike"] if request.peer == "recent" and not is_removed => FakeResponse {
         body: json.encode(Room { title: "등산", last_seq: @events.size, people: @people }),
       }
-      ["GET", "rooms", "hike", "events"] => FakeResponse {
-        body: json.encode(page(@events, @storage, request)),
+      ["GET", "rooms", "hike", "events"] => {
+        log = if request.query.has("messages") { @other_log else @events } else { @events }
+        FakeResponse { body: json.encode(page(log, @storage, request)) }
       }
       else => FakeResponse { status: 404 }
     }

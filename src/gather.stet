@@ -135,7 +135,7 @@ pub fn log_for(chat: Servers, room: Str, member: Person, since: Moment?, end: Cu
   }
 
   log = Log.of(window.events + earlier_visits + originals + late_deletions)
-    else panic("no event is in two of these lists")
+    else fail FetchFailure { message: "two answers disagree about an event" }
 
   prove parts.make_up(log.events), parts.were_chosen_for(member, since)
   prove every whole: List<Event> {

@@ -250,6 +250,19 @@ test "--since fetches more originals than one request may name" {
   })
 }
 
+test "answers that disagree about an event stop the export" {
+  story = [joins(minji), joins(seojun), says(minji, "…"), replies(minji, 2, "?")]
+  with_room(story, () => {
+    delay_from(4)
+    Peers.storage = Storage { page_size: 1 }
+    Peers.other_log = numbered([joins(minji), says(minji, "not a join")] + story[2..])
+    expect run_command("hike --member 1 --since 2027-01-11") == CommandResult {
+      exit_code: 3,
+      stderr: "chat-history: no transcript was written: two answers disagree about an event\n",
+    }
+  })
+}
+
 test "--since begins at midnight in Korea, even if the clock then stepped back" {
   with_room([joins(minji), says(minji, "new"), says(minji, "old")], () => {
     Peers.storage = Storage { page_size: 1 }
