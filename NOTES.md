@@ -9,7 +9,7 @@ SPEC.md is a short brief, so these were decided here. Each is worth a look from 
 - **Should the transcript's own words be in Korean?** They're in English, like the brief. Times are Korean.
 
 ## Rules that must always hold
-1. I never see text that was sent while I was out of the room, whether as a message, an edit or a quotation.
+1. I never see text that was sent while I was out of the room, whether as a message, an edit, a quotation or a reaction.
 2. What someone deleted stays deleted, in quotations too, even if the archive still holds it or I was away when they deleted it.
 3. Every message that was sent while I was in the room appears once, in order, however the servers move things meanwhile.
 4. A message's unread count includes only people who were in the room when it was sent, and each of them once.

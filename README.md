@@ -36,20 +36,33 @@ For real servers, set `RECENT_URL`, `RECENT_TOKEN`, `ARCHIVE_URL` and `ARCHIVE_T
 The history is held in memory. Against the stand-ins, a room with two million events and 3,000 people takes about 6 seconds and 600 MB.
 
 ## What's proved
-Of the history that's rebuilt from the events that were fetched (src/history.stet):
-- Every message and every quotation is of a message sent while the member was in the room, and its text was written while they were in the room.
-- A message is shown as deleted, with no text, exactly if a fetched event deletes or erases it. The same goes for a quotation.
-- Every message sent while the member was in the room appears once, in order, with its author.
-- Its unread count is the number of people, other than the author, who were in the room when it was sent and whose read mark is before it.
+These hold of the room's real log, and not just of what was fetched, if the servers are true to it. src/promises.stet states them, and `export` in src/main.stet claims them of the entries that it hands over to be laid out.
+- Nothing from an absence appears: no message, edit, quotation or reaction, and no join or leave apart from the member's own joins.
+- No deleted text appears, even in a quotation. That includes deletions made during the export, up to when the room is asked for its last event again, after its history has been fetched.
+- Every message, join and leave that the member was there for appears once, in order, with its own time and person. With `--since`, that's exactly those dated from then on.
+- A message that's shown with text has the latest wording that the member was there for. If it's a reply, it quotes the message that it names, with that one's author, time and latest wording, and that's withheld only if the member never saw it.
+- A message's unread count is the number of people, other than its author, who were in the room when it was sent and whose read mark is before it.
 
-Of fetching (src/servers.stet and src/main.stet):
+Of the events that were gathered (src/gather.stet and src/history.stet):
+- They include every event from the member's first join until the export began. With `--since`, they may start later, at the first event that's dated from then on.
+- A message is shown as deleted exactly if one of them deletes it or has its text erased.
+- Any other message has each person's latest reaction that the member was there for, unless that was withdrawn, and no others.
+
+Whatever the servers send:
 - Paging never returns an event twice, and with no filter it skips none in the range that it covers. This holds because every page is checked as it arrives, and a bad one stops the run.
-- The transcript is only written once the export has succeeded.
+- The transcript is made for the room, member and date on the command line, from the title, names and read marks that the recent server gave. It's only written once the export has succeeded.
+- It has no ASCII control characters but tabs and line feeds. Every line of an entry after its first is indented, so typed text can't begin another entry.
+
+### Where the proofs stop
+- **The servers are trusted** to send only real events, perhaps with their text erased, to leave nothing out of a filtered page, and to give a `last_seq` that exists (src/whole_log.stet). The program can't check that.
+- **With `--since`, so are their clocks.** If an event is dated over two days before an earlier one, entries may be missing and a quotation may be withheld. Absences, deletions and unread counts don't depend on the clocks.
+- An edit or a deletion is taken to come after its message.
+- The proofs begin at a page that has been read from JSON, and end at the entries, apart from the two rules on control characters and indenting. They don't say that an export succeeds.
 
 ## What's only tested
-- That the right parts of the log are fetched, including quoted originals and deletions made during the export, and where `--since` cuts it.
-- That the latest edit wins, that a reply quotes the right original when it may, reactions, and the lines for joins and leaves.
-- The transcript's layout, and that typed text can't forge an entry or steer a terminal.
-- Retries, and the exit codes.
+- The URLs that ask for each page, and reading the answers from JSON.
+- The transcript's layout: that each entry is written out with the right words, names and Korean times, and that `--since` begins at midnight in Korea.
+- That control characters and direction marks outside ASCII are replaced.
+- That an export succeeds when the servers work, retries, `--out`, and the exit codes.
 
-The whole command is compared with a plain model on random rooms, while events move to the archive, and is run against servers that fail. A filtered page can't be checked for holes, so there the servers are trusted to leave nothing out.
+The whole command is compared with a plain model on random rooms. In those, events happen and move to the archive during the export, clocks step back, people are missing from the room's list, and pages overlap. It's also run against servers that fail.
