@@ -16,12 +16,14 @@ const clock_tolerance = 48h
 const originals_per_request = 100
 
 // Returns the messages that the window's replies quote from before it. One from before the member
-// first joined can't be shown, so it isn't worth fetching.
-fn missing_originals(window: Stretch, first_join: Seq) -> Set<Seq> {
-  claim are_quoted(result.keys(), window, first_join)
+// first joined can't be shown, so it isn't worth fetching. Nor is one that's only quoted before
+// `since`.
+fn missing_originals(window: Stretch, first_join: Seq, since: Moment?) -> Set<Seq> {
+  claim are_quoted(result.keys(), window, first_join, since)
 
   var originals = Set<Seq>()
   for event in window.events {
+    if since is some(start) and event.at < start { continue }
     if event.change is :message(post) and post.reply_to is some(original) {
       if first_join < original < window.from { originals.add(original) }
     }
@@ -120,7 +122,7 @@ pub fn log_for(chat: Servers, room: Str, member: Person, since: Moment?, end: Cu
   window = chat.read_back(room, :everything, first_join.seq, end, horizon)
 
   earlier_visits = visits.filter(event => event.seq < window.from)
-  quoted = missing_originals(window, first_join.seq).keys()
+  quoted = missing_originals(window, first_join.seq, since).keys()
   originals = fetch_originals(chat, room, quoted, window.from)
   late_deletions = deletions_from(chat, room, end)
 

@@ -250,6 +250,16 @@ test "--since fetches more originals than one request may name" {
   })
 }
 
+test "--since fetches no original for a reply that it leaves out" {
+  with_room([joins(minji), says(minji, "a"), replies(minji, 2, "b"), says(minji, "c")], () => {
+    delay_from(4)
+    Peers.storage = Storage { page_size: 1 }
+    start = checkpoint()
+    expect run_command("hike --member 1 --since 2027-01-11").stdout.ends_with("  | c\n")
+    expect not start.outgoing_calls("GET").any(call => call.contains("messages="))
+  })
+}
+
 test "answers that disagree about an event stop the export" {
   story = [joins(minji), joins(seojun), says(minji, "…"), replies(minji, 2, "?")]
   with_room(story, () => {

@@ -15,10 +15,12 @@ spec fn are_stories(events: [Event], whole: [Event], messages: [Seq], before: In
     and every message in messages { has_story(events, whole, message, before) }
 }
 
-spec fn are_quoted(messages: [Seq], window: Stretch, first_join: Seq) -> Bool {
+spec fn are_quoted(messages: [Seq], window: Stretch, first_join: Seq, since: Moment?) -> Bool {
   every event in window.events {
     if event.change is :message(post) and post.reply_to is some(original) {
-      if first_join < original < window.from { messages.has(original) }
+      if first_join < original < window.from and is_in_period(event.at, since) {
+        messages.has(original)
+      }
     }
   }
 }
@@ -60,7 +62,7 @@ spec fn Parts.make_up(self, events: [Event]) -> Bool {
 spec fn Parts.were_chosen_for(self, member: Person, since: Moment?) -> Bool {
   @visits.has(@first_join)
     and is_first_join(@first_join, @visits, member)
-    and are_quoted(@quoted, @window, @first_join.seq)
+    and are_quoted(@quoted, @window, @first_join.seq, since)
     and (@window.from <= @first_join.seq
       or (since is some(start) and any event in @window.events { event.at + 48h < start }))
 }
