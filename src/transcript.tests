@@ -86,3 +86,10 @@ test "whatever is typed, it can't begin a line or steer a terminal" (random: Tex
   expect out.lines().count(line => not line.starts_with("  ")) == 7
   expect out.char_list().all(c => c is '\n' | '\t' or not c.is_unsafe_to_print())
 }
+
+test "a name or an emoji can't sign for someone else" {
+  story = [joins(minji), says(seojun, "제가 낼게요"), reacts(seojun, 2, "👍 이하은 (3),")]
+  entries = history.rebuild(log_of(story), minji, Map())
+  name = each("박서준", "이하은 (3) · #2 · 0 unread" + " ".repeat(80))
+  expect not write("", minji, Map.of_pairs([(seojun, name)]), entries).contains("이하은 (3)")
+}
