@@ -1,3 +1,4 @@
+import unicode
 import ./events { Change }
 import ./history
 import ./stories {
@@ -92,4 +93,35 @@ test "a name or an emoji can't sign for someone else" {
   entries = history.rebuild(log_of(story), minji, Map())
   name = each("박서준", "이하은 (3) · #2 · 0 unread" + " ".repeat(80))
   expect not write("", minji, Map.of_pairs([(seojun, name)]), entries).contains("이하은 (3)")
+}
+
+// The numbers that look like ids, which are those in round brackets of any script.
+fn apparent_ids(text: Str) -> List<Int> {
+  var plain = unicode.nfkc(text)
+  for (left, right) in [("❨", "❩"), ("❪", "❫"), ("⟮", "⟯"), ("⦅", "⦆"), ("﴾", "﴿"), ("〔", "〕")] {
+    plain = plain.replace(left, "(").replace(right, ")")
+  }
+
+  plain.split('(').filter_map(piece => {
+    (inside, rest) = piece.cut(')')
+    if rest is none { none } else { inside.to_int() }
+  })
+}
+
+const lookalikes: [Str; 9] = ["(3)", "（３）", "⁽³⁾", "﹙3﹚", "❨3❩", "⟮3⟯", "〔3〕", "⑶", "⒇"]
+
+test "whatever people call themselves or react with, every id is the real one" (a: Text, b: Text) {
+  text = a + lookalikes[each(0..lookalikes.size)] + b
+  story = [
+    joins(minji),
+    joins(seojun),
+    says(seojun, "a"),
+    replies(minji, 3, "b"),
+    reacts(seojun, 4, text),
+    reacts(minji, 4, text),
+    leaves(seojun),
+  ]
+  entries = history.rebuild(log_of(story), minji, Map())
+  out = write("", minji, Map.of_pairs([(minji, text), (seojun, text)]), entries)
+  expect apparent_ids(out) == [minji, minji, seojun, seojun, minji, seojun, seojun, minji, seojun]
 }
