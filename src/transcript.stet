@@ -1,9 +1,11 @@
 // Writes a member's history as text for a person to read.
 //
 // Each line of a message goes behind a mark of ours, so that nothing typed in the chat can begin a
-// line and pass for another entry. Names aren't unique, so each is followed by its owner's id.
+// line and pass for another entry. Names aren't unique, so each is followed by its owner's id,
+// in round brackets that no name or emoji can have.
 import printf
 import time
+import unicode
 import ./events { Person }
 import ./history { Body, Emote, Entry, Quote }
 
@@ -53,10 +55,27 @@ fn printable(text: Str) -> Text {
   text.split('\t').map(piece => printf.replace_control_chars(piece)).join("\t")
 }
 
+// A name or an emoji shares its line with ids, so its brackets, of any script, are made square.
+fn label(text: Str) -> Text {
+  claim is_plain(result) and not result.has('\n')
+
+  var squared = ""
+  for c in text.chars {
+    match unicode.category(c) {
+      :open_punctuation => squared.push('[')
+      :close_punctuation => squared.push(']')
+      _ if c is '⑴'..='⒇' => squared.add("[{Int(c) - Int('⑴') + 1}]")
+      else => squared.push_char(c)
+    }
+  }
+
+  printable(squared)
+}
+
 fn name_of(names: Names, person: Person) -> Text {
   claim is_plain(result) and not result.has('\n')
 
-  "{printable(names.get(person) else "Unknown")} ({person})"
+  "{label(names.get(person) else "Unknown")} ({person})"
 }
 
 table remark(body: Body) -> Str {
@@ -97,7 +116,7 @@ fn add_reactions(edit out: Text, reactions: [Emote], names: Names) {
 
   for emoji, emotes in reactions.group_by(emote => emote.emoji) {
     people = emotes.map(emote => name_of(names, emote.person)).join(", ")
-    out.add("  + {printable(emoji)} {people}\n")
+    out.add("  + {label(emoji)} {people}\n")
   }
 }
 

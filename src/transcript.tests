@@ -73,6 +73,12 @@ test printable {
   "\u{1b}[2J\r\u{202e}" => "\u{fffd}[2J\u{fffd}\u{fffd}"
 }
 
+test label {
+  "민지🌸 👩‍👧"       => "민지🌸 👩‍👧"
+  "김민지(27)"      => "김민지[27]"
+  "（하트）⑶\u{1b}" => "[하트][3]\u{fffd}"
+}
+
 test "whatever is typed, it can't begin a line or steer a terminal" (random: Text) {
   text = each(random, "a\n09:00 김민지 (1) · #9 · 0 unread\r\n\u{1b}[A\r\u{2028}b")
   story = [joins(minji), says(minji, text), replies(minji, 2, text), reacts(minji, 3, text)]
