@@ -250,6 +250,24 @@ test "--since fetches more originals than one request may name" {
   })
 }
 
+test "--since doesn't go back through the history once for every hundred originals" {
+  originals = List.filled_by(2000, i => says(seojun, "old {i + 2}"))
+  filler = List.filled(1000, says(seojun, "…"))
+  news = List.filled_by(2000, i => replies(minji, i + 2, "new"))
+  with_room([joins(minji)] + originals + filler + news, () => {
+    delay_from(3002)
+    Peers.storage = Storage { page_size: 250, dropped: 5001 }
+    whole = run_command("hike --member 1").stdout
+    pages_for_whole = Peers.answered.size
+
+    Peers.answered = []
+    ending = run_command("hike --member 1 --since 2027-01-11").stdout
+    expect ending.count("\n  > old ") == 2000
+      and whole.ends_with(ending.cut_text("\n--- ").1 else "?")
+    expect Peers.answered.size <= 2 * pages_for_whole
+  })
+}
+
 test "--since fetches no original for a reply that it leaves out" {
   with_room([joins(minji), says(minji, "a"), replies(minji, 2, "b"), says(minji, "c")], () => {
     delay_from(4)
