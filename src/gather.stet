@@ -102,6 +102,9 @@ pub fn log_for(chat: Servers, room: Str, member: Person, since: Moment?, end: Cu
 
   claim before Servers.read_back(before: up_to) { up_to > end or Servers.room never called }
 
+  // However long the log is, and whatever it quotes, it's only gone through a few times.
+  claim Servers.read_back.calls.size <= 8
+
   // Nothing is missing that the transcript needs.
   claim every whole: List<Event> {
     if succeeds
