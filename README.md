@@ -22,7 +22,7 @@ The transcript's last day begins like this:
 
 For real servers, set `RECENT_URL`, `RECENT_TOKEN`, `ARCHIVE_URL` and `ARCHIVE_TOKEN`, and run `tmp/main ROOM --member ID`. The URLs have to be https, unless they're on the same machine.
 
-- `--since DATE` begins on that day in Korea. Older messages that replies quote are fetched separately.
+- `--since DATE` begins on that day in Korea. Older messages that replies quote are fetched separately, unless there are over 500, when the whole history is read.
 - `--out FILE` saves the transcript, whole or not at all, in a file that only you can read.
 
 | Exit code | Meaning |

@@ -15,6 +15,9 @@ const clock_tolerance = 48h
 
 const originals_per_request = 100
 
+// Each batch of originals may page through the whole log, so for more it's quicker to read it once.
+const max_originals = 5 * originals_per_request
+
 // Returns the messages that the window's replies quote from before it. One from before the member
 // first joined can't be shown, so it isn't worth fetching. Nor is one that's only quoted before
 // `since`.
@@ -32,6 +35,35 @@ fn missing_originals(window: Stretch, first_join: Seq, since: Moment?) -> Set<Se
   originals
 }
 
+// Returns the events up to `end`, from the first join or from a little before `since`, and the
+// originals that are still to be fetched.
+fn read_window(
+  chat: Servers,
+  room: Str,
+  first_join: Seq,
+  since: Moment?,
+  end: Cursor,
+) -> (Stretch, List<Seq>) {
+  claim if succeeds {
+    reaches_back(result.0, first_join, since) and result.0.from <= end
+  }
+
+  claim if succeeds { are_quoted(result.1, result.0, first_join, since) }
+  claim if succeeds { result.1.size <= max_originals }
+  claim every whole: List<Event> {
+    if succeeds and is_served(whole) {
+      is_excerpt(result.0.events, whole, :everything, result.0.from, end)
+    }
+  }
+
+  horizon = since.map(start => start - clock_tolerance)
+  window = chat.read_back(room, :everything, first_join, end, horizon)
+  quoted = missing_originals(window, first_join, since).keys()
+  if quoted.size <= max_originals { return (window, quoted) }
+
+  (chat.read_back(room, :everything, first_join, end), [])
+}
+
 // Fetches each message along with the edits and deletions that came between it and `before`. They
 // go in batches, since a server may take many pages to get back that far.
 fn fetch_originals(chat: Servers, room: Str, originals: [Seq], before: Cursor) -> List<Event> {
@@ -39,8 +71,12 @@ fn fetch_originals(chat: Servers, room: Str, originals: [Seq], before: Cursor) -
     if succeeds and is_served(whole) { are_stories(result, whole, originals, before) }
   }
 
+  claim Servers.read_back.calls.size <= originals.size.ceil_div(originals_per_request)
+
   var found = List<Event>()
   for batch in originals.sorted().chunks(originals_per_request) {
+    invariant Servers.read_back.calls.size + _rest.remaining().size
+      <= originals.size.ceil_div(originals_per_request)
     invariant every later in _rest.remaining() {
       every original in later { later[0] <= original and originals.has(original) }
     }
@@ -121,11 +157,9 @@ pub fn log_for(chat: Servers, room: Str, member: Person, since: Moment?, end: Cu
     try visits.last_where(event => { event.change is :join(visit) and visit.person == member })
 
   // This includes the times when the member was away, because deletions made then still apply.
-  horizon = since.map(start => start - clock_tolerance)
-  window = chat.read_back(room, :everything, first_join.seq, end, horizon)
+  (window, quoted) = read_window(chat, room, first_join.seq, since, end)
 
   earlier_visits = visits.filter(event => event.seq < window.from)
-  quoted = missing_originals(window, first_join.seq, since).keys()
   originals = fetch_originals(chat, room, quoted, window.from)
   late_deletions = deletions_from(chat, room, end)
 

@@ -25,6 +25,11 @@ spec fn are_quoted(messages: [Seq], window: Stretch, first_join: Seq, since: Mom
   }
 }
 
+spec fn reaches_back(window: Stretch, first_join: Seq, since: Moment?) -> Bool {
+  window.from <= first_join
+    or (since is some(start) and any event in window.events { event.at + 48h < start })
+}
+
 spec fn includes(events: [Event], some_events: [Event]) -> Bool {
   every event in some_events { events.has(event) }
 }
@@ -63,8 +68,7 @@ spec fn Parts.were_chosen_for(self, member: Person, since: Moment?) -> Bool {
   @visits.has(@first_join)
     and is_first_join(@first_join, @visits, member)
     and are_quoted(@quoted, @window, @first_join.seq, since)
-    and (@window.from <= @first_join.seq
-      or (since is some(start) and any event in @window.events { event.at + 48h < start }))
+    and reaches_back(@window, @first_join.seq, since)
 }
 
 spec fn Parts.come_from(self, whole: [Event], end: Int) -> Bool {
