@@ -20,6 +20,7 @@ pub shared type FakeChat {
   pub people: List<Profile> = [],
   pub storage: Storage = Storage {},
   pub is_closing: Bool = false,        // The room is removed once a page has been asked for.
+  pub later_last_seq: Int? = none,     // From then on, the room gives this as its last event.
   pub other_log: List<Event>? = none,  // Requests for originals are answered from this.
   pub answered: List<Answered> = [],
 }
@@ -32,9 +33,10 @@ pub FakeChat is Peers {
     expect request.header("authorization") == "Bearer {request.peer}-token"
 
     is_removed = @is_closing and not @answered.is_empty()
+    last_seq = if @answered.is_empty() { @events.size } else { @later_last_seq else @events.size }
     response = match request.route {
       ["GET", "rooms", "hike"] if request.peer == "recent" and not is_removed => FakeResponse {
-        body: json.encode(Room { title: "등산", last_seq: @events.size, people: @people }),
+        body: json.encode(Room { title: "등산", last_seq, people: @people }),
       }
       ["GET", "rooms", "hike", "events"] => {
         log = if request.query.has("messages") { @other_log else @events } else { @events }

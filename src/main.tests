@@ -130,6 +130,18 @@ test "a room that's removed during an export stops it, since deletions could be 
   })
 }
 
+test "a room whose last event goes backward stops the export, since deletions could be missed" {
+  with_room(hike() + [deletes(4)], () => {
+    Peers.upcoming = Peers.events.split_off(hike().size)
+    Peers.storage = Storage { dropped: 6 }
+    Peers.later_last_seq = each(0, 14)
+    expect run_command("hike --member 1") == CommandResult {
+      exit_code: 3,
+      stderr: "chat-history: no transcript was written: the room's last event has gone backward\n",
+    }
+  })
+}
+
 test "a missing setting is refused" {
   scenarios.run(main, autostart: false, () => {
     run = run_command("hike --member 1")
