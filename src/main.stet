@@ -84,6 +84,12 @@ fn export(chat: Servers, options: Options) -> Text {
       }
   }
 
+  // The look at the room that found the latest deletions wasn't older than any other.
+  claim before transcript.write(_, _, _, _, _) {
+    last Servers.room returned some(now)
+      and every Servers.room(_, _) returned answer { (answer?.last_seq else 0) <= now.last_seq }
+  }
+
   // Every request is for the room that was asked for.
   claim before Servers.room(_, name) { name == options.room }
   claim before Servers.page(room: name) { name == options.room }
