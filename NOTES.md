@@ -29,5 +29,5 @@ SPEC.md is a short brief, so these were decided here. Each is worth a look from 
 - Control characters and direction marks are replaced with U+FFFD, apart from tabs and a message's line breaks.
 - Brackets in a name or an emoji are shown as square ones, so that a number in round brackets after a name is always that person's id.
 - `--since` stops paging at a page whose events are all dated over two days before that date, so it supposes that the servers' clocks are right to within a day.
-- If two answers that are both kept give different events the same number, the export stops with exit code 3.
+- If two answers that are both kept give different events the same number, or the room's last event goes backward, the export stops with exit code 3.
 - A request that fails or gets a 429, 500, 502, 503 or 504 is tried up to five times, for up to 30 seconds each.

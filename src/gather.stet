@@ -97,6 +97,13 @@ fn fetch_originals(chat: Servers, room: Str, originals: [Seq], before: Cursor) -
   found
 }
 
+// The latest look at the room reached this event, and wasn't older than any other.
+spec fn has_looked_up_to(seq: Int) -> Bool {
+  last Servers.room returned some(now)
+    and seq <= now.last_seq
+    and every Servers.room(_, _) returned answer { (answer?.last_seq else 0) <= now.last_seq }
+}
+
 // An export can take minutes, and the archive goes on holding text that's deleted meanwhile.
 fn deletions_from(chat: Servers, room: Str, first: Cursor) -> List<Event> {
   claim if succeeds {
@@ -109,6 +116,10 @@ fn deletions_from(chat: Servers, room: Str, first: Cursor) -> List<Event> {
   }
 
   now = chat.room(room) else fail FetchFailure { message: "the room has been removed" }
+  if now.last_seq < first - 1 {
+    fail FetchFailure { message: "the room's last event has gone backward" }
+  }
+
   if now.last_seq < first { return [] }
   later = chat.read_back(room, :everything, first, now.last_seq + 1).events
   later.filter(event => event.seq >= first and event.change is :delete(_))
@@ -136,6 +147,7 @@ pub fn log_for(chat: Servers, room: Str, member: Person, since: Moment?, end: Cu
     }
   }
 
+  claim if succeeds and result is not none { has_looked_up_to(end - 1) }
   claim before Servers.read_back(before: up_to) { up_to > end or Servers.room never called }
 
   // However long the log is, and whatever it quotes, it's only gone through a few times.
