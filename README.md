@@ -39,6 +39,7 @@ The history is held in memory. Against the stand-ins, a room with two million ev
 These hold of the room's real log, and not just of what was fetched, if the servers are true to it. src/promises.stet states them, and `export` in src/main.stet claims them of the entries that it hands over to be laid out.
 - Nothing from an absence appears: no message, edit, quotation or reaction, and no join or leave apart from the member's own joins.
 - No deleted text appears, even in a quotation. That includes deletions made during the export, up to when the room is asked for its last event again, after its history has been fetched.
+- A message or a quotation is only shown as deleted if it really was.
 - Every message, join and leave that the member was there for appears once, in order, with its own time and person. With `--since`, that's exactly those dated from then on.
 - A message that's shown with text has the latest wording that the member was there for. If it's a reply, it quotes the message that it names, with that one's author, time and latest wording, and that's withheld only if the member never saw it.
 - A message's unread count is the number of people, other than its author, who were in the room when it was sent and whose read mark is before it.
@@ -54,7 +55,7 @@ Whatever the servers send:
 - It has no ASCII control characters but tabs and line feeds. Every line of an entry after its first is indented, so typed text can't begin another entry.
 
 ### Where the proofs stop
-- **The servers are trusted** to send only real events, perhaps with their text erased, to leave nothing out of a filtered page, and to give a `last_seq` that exists (src/whole_log.stet). The program can't check that.
+- **The servers are trusted** to send only real events, to erase only deleted text, to leave nothing out of a filtered page, and to give the newest event as `last_seq` (src/whole_log.stet). The program only checks that `last_seq` doesn't go backward.
 - **With `--since`, so are their clocks.** If an event is dated over two days before an earlier one, entries may be missing and a quotation may be withheld. Absences, deletions and unread counts don't depend on the clocks.
 - An edit or a deletion is taken to come after its message.
 - The proofs begin at a page that has been read from JSON, and end at the entries, apart from the two rules on control characters and indenting. They don't say that an export succeeds.

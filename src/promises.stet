@@ -7,8 +7,8 @@ import ./events { Event, Log, Person, Seq }
 import ./history { Body, Entry, describes, is_latest, may_show, quotes_rightly, reports }
 import ./presence { ReadMarks, is_present, people_present, unread_after }
 import ./whole_log {
-  has_deletions, has_event, has_joined, has_story, has_visits, is_copy, is_enough, is_in_period,
-  is_numbered, is_safe_part, keeps_time,
+  deletes, has_deletions, has_event, has_joined, has_story, has_visits, is_enough, is_from,
+  is_in_period, is_numbered, is_safe_part, keeps_time,
 }
 
 part proofs/promises
@@ -46,6 +46,16 @@ pub spec fn hides_deletions(entry: Entry, whole: [Event], last: Int) -> Bool {
           said.body is :deleted
         }
     }
+  }
+}
+
+// Only a message that was deleted is shown without its text, even in a quotation.
+pub spec fn keeps_text(entry: Entry, whole: [Event]) -> Bool {
+  if entry.item is :message(message) {
+    (if message.body is :deleted { deletes(whole, entry.seq) })
+      and if message.quote is some(:of(quoted, said)) and said.body is :deleted {
+        deletes(whole, quoted)
+      }
   }
 }
 
@@ -99,6 +109,7 @@ pub spec fn are_kept(
       is_in_period(entry.at, since)
         and hides_absences(entry, whole[..began], member)
         and hides_deletions(entry, whole, max(began, ended))
+        and keeps_text(entry, whole)
         and counts_unread(entry, whole[..began], marks)
     })
     and if since is none or keeps_time(whole) {

@@ -21,10 +21,30 @@ pub spec fn is_sent_for(sent: Change, real: Change) -> Bool {
   }
 }
 
-pub spec fn is_copy(event: Event, whole: [Event]) -> Bool {
+// This is a real event, though perhaps without its text.
+pub spec fn is_from(event: Event, whole: [Event]) -> Bool {
   event.seq <= whole.size
     and event.at == whole[event.seq - 1].at
     and is_sent_for(event.change, whole[event.seq - 1].change)
+}
+
+pub spec fn deletes(whole: [Event], message: Int?) -> Bool {
+  any event in whole {
+    event.change is :delete(deletion) and message == deletion.message
+  }
+}
+
+spec fn lacks_text(change: Change) -> Bool {
+  match change {
+    :message(post) => post.text is none
+    :revise(revision) => revision.text is none
+    else => false
+  }
+}
+
+// This is a real event, and has its text unless the message was deleted.
+pub spec fn is_copy(event: Event, whole: [Event]) -> Bool {
+  is_from(event, whole) and if lacks_text(event.change) { deletes(whole, subject(event)) }
 }
 
 pub spec fn has_event(events: [Event], seq: Int) -> Bool {

@@ -8,7 +8,7 @@ spec fn mirrors(events: [Event], room: [Event]) -> Bool {
       every i in 0..j { events[i].seq < events[j].seq }
     })
     and (every event in events {
-      if event.seq <= room.size { is_copy(event, room) } else { event.change is :delete(_) }
+      if event.seq <= room.size { is_from(event, room) } else { event.change is :delete(_) }
     })
     and has_visits(events, room, room.size + 1)
     and every sent in events {
@@ -37,7 +37,7 @@ proof fn same_people_at(events: [Event], room: [Event], kept: Int, seq: Int) {
 spec fn agrees_at(events: [Event], room: [Event], i: Int) -> Bool {
   0 <= i < events.size
     and events[i].seq <= room.size
-    and is_copy(events[i], room)
+    and is_from(events[i], room)
     and people_present(events[..i]) == people_present(room[..events[i].seq - 1])
     and every person: Person {
       is_present(events[..i], person) == is_present(room[..events[i].seq - 1], person)
@@ -197,6 +197,22 @@ proof fn deletions_apply(
         and saw_message(events, member, deletion.message) {
       was_deleted(events, deletion.message)
     }
+  }
+}
+
+proof fn deletions_are_real(
+  entry: Entry,
+  events: [Event],
+  whole: [Event],
+  member: Person,
+  marks: ReadMarks,
+  end: Int,
+) {
+  require is_safe_part(events, whole, end), is_rebuilt(entry, events, member, marks)
+  claim keeps_text(entry, whole)
+
+  prove every message: Seq {
+    if was_deleted(events, message) { deletes(whole, message) }
   }
 }
 
@@ -369,6 +385,10 @@ proof fn entries_keep_promises(
 
   prove every entry in entries { hides_deletions(entry, whole, max(began, ended)) } by {
     deletions_apply(entry, events, whole, member, marks, began, ended)
+  }
+
+  prove every entry in entries { keeps_text(entry, whole) } by {
+    deletions_are_real(entry, events, whole, member, marks, began + 1)
   }
 
   if since is none or keeps_time(whole) {
