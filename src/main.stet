@@ -154,6 +154,10 @@ fn main() -> u8 {
     any cli.read<Options>(_, _, _, _, _) returned options { identical(options, asked) }
   }
 
+  claim before deliver(_, out) {
+    any export(_, asked) returned _ { identical(asked.out, out) }
+  }
+
   claim if result == 0 { deliver returned _ or cli.report called }
 
   claim never uses files except [deliver]

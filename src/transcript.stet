@@ -149,6 +149,11 @@ pub fn write(
   // Nothing that was typed can put an escape or a carriage return in the transcript.
   claim is_plain(result)
 
+  // Nor can the title or the member's name add a line above the entries.
+  claim if entries.is_empty() {
+    result.bytes.count_of('\n') == if since is none { 2 } else { 3 }
+  }
+
   var out = "Room: {printable(title)}\n"
   out.add("Copy for {name_of(names, member)}. Times are in Korean time (UTC+9).\n")
   if since is some(date) { out.add("Anything before {date} is left out.\n") }
