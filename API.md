@@ -16,6 +16,8 @@ Everything that happens in a room is an event. Events are numbered by `seq`, fro
 
 When a message is deleted, a server may erase the `text` of the message and its edits by making it null or leaving it out, or may go on holding it. Either way, the `delete` event is in the log.
 
+For `--since`, each `at` has to be right to within a day.
+
 Unknown fields are ignored, including any copy of quoted text in a reply. An unknown `type` stops the run, since it might be a new way to leave or to delete.
 
 ## Paging, on both servers
