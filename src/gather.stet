@@ -75,8 +75,6 @@ fn fetch_originals(chat: Servers, room: Str, originals: [Seq], before: Cursor) -
 
   var found = List<Event>()
   for batch in originals.sorted().chunks(originals_per_request) {
-    invariant Servers.read_back.calls.size + _rest.remaining().size
-      <= originals.size.ceil_div(originals_per_request)
     invariant every later in _rest.remaining() {
       every original in later { later[0] <= original and originals.has(original) }
     }

@@ -191,6 +191,7 @@ proof fn deletions_apply(
   require is_rebuilt(entry, events, member, marks)
   claim hides_deletions(entry, whole, max(began, ended))
 
+  // Each deletion of a message that the member saw is among the events that were fetched.
   prove every event in whole {
     if event.change is :delete(deletion)
         and deletion.message < event.seq <= max(began, ended)
