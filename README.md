@@ -51,7 +51,7 @@ Of the events that were gathered (src/gather.stet and src/history.stet):
 
 Whatever the servers send:
 - Paging never returns an event twice, and with no filter it skips none in the range that it covers. This holds because every page is checked as it arrives, and a bad one stops the run.
-- An export pages through the log at most eight times, however much is quoted.
+- Gathering the events takes at most eight passes through the log, however much is quoted.
 - The transcript is made for the room, member and date on the command line, from the title, names and read marks that the recent server gave. It's only written once the export has succeeded.
 - It has no ASCII control characters but tabs and line feeds. Every line of an entry after its first is indented, so typed text can't begin another entry.
 
@@ -65,7 +65,7 @@ Whatever the servers send:
 - The URLs that ask for each page, and reading the answers from JSON.
 - The transcript's layout: that each entry is written out with the right words, names and Korean times, and that `--since` begins at midnight in Korea.
 - That control characters and direction marks outside ASCII are replaced.
-- That no name or emoji can look as if it has someone's id in it.
+- That no name or emoji can put a number in round brackets, as an id is.
 - That an export succeeds when the servers work, retries, `--out`, and the exit codes.
 
 The whole command is compared with a plain model on random rooms. In those, events happen and move to the archive during the export, clocks step back, people are missing from the room's list, and pages overlap. It's also run against servers that fail.
