@@ -15,6 +15,7 @@ pub data Storage {
 }
 
 pub shared type FakeChat {
+  pub title: Text = "등산",
   pub events: List<Event> = [],
   pub upcoming: List<Event> = [],  // One of these happens after each request.
   pub people: List<Profile> = [],
@@ -36,7 +37,7 @@ pub FakeChat is Peers {
     last_seq = if @answered.is_empty() { @events.size } else { @later_last_seq else @events.size }
     response = match request.route {
       ["GET", "rooms", "hike"] if request.peer == "recent" and not is_removed => FakeResponse {
-        body: json.encode(Room { title: "등산", last_seq, people: @people }),
+        body: json.encode(Room { title: @title, last_seq, people: @people }),
       }
       ["GET", "rooms", "hike", "events"] => {
         log = if request.query.has("messages") { @other_log else @events } else { @events }

@@ -5,7 +5,7 @@ import server/scenarios {
   Behavior, CommandResult, Peers, checkpoint, peer_address, read_file, run_command, set_peer,
   set_peer_behavior, write_file,
 }
-import ./events { Change }
+import ./events { Change, Person }
 import ./fake_chat { FakeChat, Storage }
 import ./model { Model }
 import ./servers { Profile }
@@ -198,6 +198,74 @@ test "exports that run at once against flaky servers are each whole or not writt
     }
 
     expect runs.any(run => run.exit_code == 0)
+  })
+}
+
+fn departure() -> List<Change> {
+  [joins(minji), joins(seojun), says(seojun, "안녕"), leaves(minji)]
+}
+
+// Exports the room under a title that's only for those who are in it.
+fn secret_room_for(member: Person, options: Str = "") -> Text {
+  Peers.title = "비밀 모임"
+  run = run_command("hike --member {member} {options}")
+  expect run.exit_code == 0
+  run.stdout
+}
+
+const with_title = "Room: 비밀 모임\n"
+const without_title = "Room: hike (the title is left out, because you are no longer in it)\n"
+
+test "only those who are still in the room get its title" {
+  with_room(departure(), () => {
+    expect secret_room_for(seojun).starts_with(with_title)
+    expect secret_room_for(minji) == without_title + """
+      Copy for 김민지 (1). Times are in Korean time (UTC+9).
+
+      --- Monday 2027-01-04 ---
+      09:01 * 김민지 (1) joined
+      09:02 * 박서준 (2) joined
+      09:03 박서준 (2) · #3 · 0 unread
+        | 안녕
+      09:04 * 김민지 (1) left
+
+      """
+  })
+}
+
+test "a member who has come back gets the title" {
+  with_room(departure() + [joins(minji)], () => {
+    expect secret_room_for(minji).starts_with(with_title)
+  })
+}
+
+test "who gets the title depends on the joins and leaves that --since doesn't show" {
+  with_room(departure() + List.filled(16, says(seojun, "…")), () => {
+    for day in 1..=16 { Peers.events[3 + day].at += 24h * day }
+    Peers.storage = Storage { page_size: 1 }
+    stayer = secret_room_for(seojun, "--since 2027-01-20")
+    expect stayer.starts_with(with_title)
+      and stayer.contains("#20")
+      and not stayer.contains("joined")
+    expect secret_room_for(minji, "--since 2027-01-20") == without_title + """
+      Copy for 김민지 (1). Times are in Korean time (UTC+9).
+      Anything before 2027-01-20 is left out.
+
+      """
+  })
+}
+
+test "coming back during an export doesn't earn the title" {
+  with_room(departure() + [joins(minji)], () => {
+    Peers.upcoming = Peers.events.split_off(departure().size)
+    expect secret_room_for(minji).starts_with(without_title)
+  })
+}
+
+test "leaving during an export doesn't lose the title" {
+  with_room([joins(minji), leaves(minji)], () => {
+    Peers.upcoming = Peers.events.split_off(1)
+    expect secret_room_for(minji).starts_with(with_title)
   })
 }
 
