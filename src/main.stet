@@ -63,8 +63,9 @@ spec fn is_real_log(whole: [Event]) -> Bool {
 }
 
 fn export(chat: Servers, options: Options) -> Text {
-  // The transcript's entries keep SPEC.md's promises, if the servers are true to the room's log.
-  claim before transcript.write(entries: entries) {
+  // The transcript's entries keep SPEC.md's promises, and only a member who was in the room as the
+  // export began gets its title, if the servers are true to the room's log.
+  claim before transcript.write(title: title, entries: entries) {
     spec start = options.since.map(transcript.korean_midnight)
     last Servers.room returned some(now)
       and any Servers.room(_, _) returned some(room) {
@@ -79,6 +80,13 @@ fn export(chat: Servers, options: Options) -> Text {
               room.last_seq,
               now.last_seq,
             )
+              and promises.is_due_title(
+                title,
+                room.title,
+                options.room,
+                whole[..room.last_seq],
+                options.member,
+              )
           }
         }
       }

@@ -453,3 +453,28 @@ test "the transcript matches a plain model, for any room and any way of storing 
     }
   })
 }
+
+test "a title is for those in the room, and changes nothing for the others" (
+  seed: u64,
+  title: Text,
+) {
+  var rng = random.new(seed), story = List<Change>()
+  for seq in 1..=90 { story.push(random_change(edit rng, seq)) }
+
+  with_room(story, () => {
+    member = 1 + rng.below(3)
+    since = if rng.below(2) == 0 { "" } else { "--since 2027-01-{10 + rng.below(10)}" }
+    copies = ["등산", title].map(called => {
+      var same_rng = random.new(seed)
+      start_room(edit same_rng, story)
+      Peers.title = called
+      run_command("hike --member {member} {since}")
+    })
+
+    if (Model { log: Peers.events[..60], later: [], people: [], member }).is_still_in() {
+      expect copies[0].stdout.starts_with("Room: 등산\n")
+    } else {
+      expect copies[0] == copies[1]
+    }
+  })
+}

@@ -99,6 +99,8 @@ fn Model.entry(self, event: Event) -> Text? {
 pub fn day(event: Event) -> Text { time.format(event.at + 9h)[..10] }
 fn minute(event: Event) -> Text { time.format(event.at + 9h)[11..16] }
 
+pub fn Model.is_still_in(self) -> Bool { @was_in(@member, @log.size + 1) }
+
 // The transcript's entries from the day `since` on, without its heading or the lines between days.
 pub fn Model.entries(self, since: Str) -> Text {
   var out = ""

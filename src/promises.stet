@@ -92,6 +92,16 @@ pub spec fn is_in_order(entries: [Entry]) -> Bool {
   }
 }
 
+// Today's title may have been written during an absence, so it's only for someone who's in the
+// room. Anyone else is shown the name that they asked for.
+pub spec fn is_due_title(shown: Str, title: Str, name: Str, room: [Event], member: Person) -> Bool {
+  if is_present(room, member) {
+    shown == title
+  } else {
+    shown.bytes == name.bytes + " (the title is left out, because you are no longer in it)".bytes
+  }
+}
+
 // `whole` is the room's real log. Its last event was `began` as the export began, and `ended` once
 // all up to `began` had been fetched.
 pub spec fn are_kept(
