@@ -20,6 +20,10 @@ The transcript's last day begins like this:
       | 저도 갈게요
       + 👍 박서준 (2)
 
+Only a member who is in the room as the export begins gets its title, since it may have been written at any time. Anyone else's copy begins:
+
+    Room: hike (the title is left out, because you are no longer in it)
+
 For real servers, set `RECENT_URL`, `RECENT_TOKEN`, `ARCHIVE_URL` and `ARCHIVE_TOKEN`, and run `tmp/main ROOM --member ID`. The URLs have to be https, unless they're on the same machine.
 
 - `--since DATE` begins on that day in Korea. Older messages that replies quote are fetched separately, unless there are over 500, when the whole history is read.
@@ -36,8 +40,9 @@ For real servers, set `RECENT_URL`, `RECENT_TOKEN`, `ARCHIVE_URL` and `ARCHIVE_T
 The history is held in memory. Against the stand-ins, a room with two million events and 3,000 people takes about 6 seconds and 600 MB.
 
 ## What's proved
-These hold of the room's real log, and not just of what was fetched, if the servers are true to it. src/promises.stet states them, and `export` in src/main.stet claims them of the entries that it hands over to be laid out.
+These hold of the room's real log, and not just of what was fetched, if the servers are true to it. src/promises.stet states them, and `export` in src/main.stet claims them of the title and entries that it hands over to be laid out.
 - Nothing from an absence appears: no message, edit, quotation or reaction, and no join or leave apart from the member's own joins.
+- A member who was in the room as the export began gets today's title. Anyone else gets the name on the command line in its place, and the note that the title is left out.
 - No deleted text appears, even in a quotation. That includes deletions made during the export, up to when the room is asked for its last event again, after its history has been fetched.
 - A message or a quotation is only shown as deleted if it really was.
 - Every message, join and leave that the member was there for appears once, in order, with its own time and person. With `--since`, that's exactly those dated from then on.
@@ -52,20 +57,20 @@ Of the events that were gathered (src/gather.stet and src/history.stet):
 Whatever the servers send:
 - Paging never returns an event twice, and with no filter it skips none in the range that it covers. This holds because every page is checked as it arrives, and a bad one stops the run.
 - Gathering the events takes at most eight passes through the log, however much is quoted.
-- The transcript is made for the room, member and date on the command line, from the title, names and read marks that the recent server gave. It's only written once the export has succeeded.
+- The transcript is made for the room, member and date on the command line, from the names and read marks that the recent server gave. It's only written once the export has succeeded.
 - It has no ASCII control characters but tabs and line feeds. Every line of an entry after its first is indented, so typed text can't begin another entry.
 
 ### Where the proofs stop
 - **The servers are trusted** to send only real events, to erase only deleted text, to leave nothing out of a filtered page, and to give the newest event as `last_seq` (src/whole_log.stet). The program only checks that `last_seq` doesn't go backward.
-- **With `--since`, so are their clocks.** If an event is dated over two days before an earlier one, entries may be missing and a quotation may be withheld. Absences, deletions and unread counts don't depend on the clocks.
+- **With `--since`, so are their clocks.** If an event is dated over two days before an earlier one, entries may be missing and a quotation may be withheld. Absences, deletions, unread counts and who gets the title don't depend on the clocks.
 - An edit or a deletion is taken to come after its message.
-- The proofs begin at a page that has been read from JSON, and end at the entries, apart from the rules on control characters and line breaks. They don't say that an export succeeds.
+- The proofs begin at a page that has been read from JSON, and end at the title and entries, apart from the rules on control characters and line breaks. They don't say that an export succeeds.
 
 ## What's only tested
 - The URLs that ask for each page, and reading the answers from JSON.
-- The transcript's layout: that each entry is written out with the right words, names and Korean times, and that `--since` begins at midnight in Korea.
+- The transcript's layout: that the heading and each entry are written out with the right words, names and Korean times, and that `--since` begins at midnight in Korea.
 - That control characters and direction marks outside ASCII are replaced.
 - That no name or emoji can put a number in round brackets, as an id is.
 - That an export succeeds when the servers work, retries, `--out`, and the exit codes.
 
-The whole command is compared with a plain model on random rooms. In those, events happen and move to the archive during the export, clocks step back, people are missing from the room's list, and pages overlap. It's also run against servers that fail.
+The whole command is compared with a plain model on random rooms. In those, events happen and move to the archive during the export, clocks step back, people are missing from the room's list, and pages overlap. It's also run against servers that fail, and on the same room under two titles, which have to give a former member the same copy.

@@ -1,4 +1,4 @@
-// The two servers of API.md, with one room, called "hike".
+// The two servers of API.md, with one room.
 import format
 import json
 import server/scenarios { FakeResponse, PeerRequest, Peers }
@@ -15,6 +15,7 @@ pub data Storage {
 }
 
 pub shared type FakeChat {
+  pub name: Text = "hike",
   pub title: Text = "등산",
   pub events: List<Event> = [],
   pub upcoming: List<Event> = [],  // One of these happens after each request.
@@ -36,10 +37,11 @@ pub FakeChat is Peers {
     is_removed = @is_closing and not @answered.is_empty()
     last_seq = if @answered.is_empty() { @events.size } else { @later_last_seq else @events.size }
     response = match request.route {
-      ["GET", "rooms", "hike"] if request.peer == "recent" and not is_removed => FakeResponse {
-        body: json.encode(Room { title: @title, last_seq, people: @people }),
-      }
-      ["GET", "rooms", "hike", "events"] => {
+      ["GET", "rooms", name]
+        if name == @name and request.peer == "recent" and not is_removed => FakeResponse {
+          body: json.encode(Room { title: @title, last_seq, people: @people }),
+        }
+      ["GET", "rooms", name, "events"] if name == @name => {
         log = if request.query.has("messages") { @other_log else @events } else { @events }
         FakeResponse { body: json.encode(page(log, @storage, request)) }
       }

@@ -104,13 +104,12 @@ fn export(chat: Servers, options: Options) -> Text {
 
   // The transcript is of this member's history, with the room's own read marks, and it's cut at the
   // date that was asked for and nowhere else.
-  claim before transcript.write(title, member, names, entries, since) {
+  claim before transcript.write(_, member, names, entries, since) {
     spec start = since.map(transcript.korean_midnight)
     member == options.member
       and since == options.since
       and any Servers.room(_, _) returned some(room) {
-        title == room.title
-          and identical(names, names_in(room))
+        identical(names, names_in(room))
           and any gather.log_for(_, _, whose, from, end) returned some(log) {
             whose == member
               and from == start
@@ -134,6 +133,14 @@ fn export(chat: Servers, options: Options) -> Text {
   var entries = history.rebuild(log, options.member, marks)
   if start is some(moment) { entries.retain(entry => entry.at >= moment) }
 
+  // The log has no join or leave from after the export began.
+  title = if presence.is_still_in(log.events, options.member) {
+    room.title
+  } else {
+    transcript.withheld_title(options.room)
+  }
+
+  proof promises.presence_follows_from(log, options.member, room.last_seq)
   proof promises.follow_from(log, entries, options.member, marks, start, room.last_seq)
   prove last Servers.room returned some(now) and every whole: List<Event> {
     if is_real_log(whole) {
@@ -141,7 +148,7 @@ fn export(chat: Servers, options: Options) -> Text {
     }
   }
 
-  transcript.write(room.title, options.member, names_in(room), entries, options.since)
+  transcript.write(title, options.member, names_in(room), entries, options.since)
 }
 
 fn deliver(text: Str, out: cli.File?) {

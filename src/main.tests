@@ -1,5 +1,6 @@
 // These tests run the real main against fakes of the two servers, on a simulated network and clock.
 import random
+import shlex
 import tasks
 import server/scenarios {
   Behavior, CommandResult, Peers, checkpoint, peer_address, read_file, run_command, set_peer,
@@ -266,6 +267,14 @@ test "leaving during an export doesn't lose the title" {
   with_room([joins(minji), leaves(minji)], () => {
     Peers.upcoming = Peers.events.split_off(1)
     expect secret_room_for(minji).starts_with(with_title)
+  })
+}
+
+test "the name that stands in for a title can't add a line or steer a terminal" {
+  with_room(departure(), () => {
+    Peers.name = "등산\t(1)\n\u{1b}[2J\u{202e}"
+    expect run_command(shlex.join([Peers.name, "--member", "1"])).stdout
+      .starts_with(without_title.replace("hike", "등산\t(1)\u{fffd}\u{fffd}[2J\u{fffd}"))
   })
 }
 

@@ -77,6 +77,18 @@ pub fn attendance(events: [Event], member: Person) -> List<Bool> {
   was_there
 }
 
+// Returns whether the member is in the room after all of these events.
+pub fn is_still_in(events: [Event], member: Person) -> Bool {
+  claim result == is_present(events, member)
+
+  for event in reverse events {
+    if event.change is :join(visit) and visit.person == member { return true }
+    if event.change is :leave(visit) and visit.person == member { return false }
+  }
+
+  false
+}
+
 // Returns, for each event, how many people have yet to read it. That's 0 unless it's a message.
 pub fn unread_counts(events: [Event], marks: ReadMarks) -> List<Int> {
   claim result.size == events.size

@@ -156,3 +156,17 @@ pub proof fn follow_from(
     entries_keep_promises(log, entries, whole, member, marks, since, began, ended)
   }
 }
+
+// It's also enough to tell whether the member was in the room as the export began.
+pub proof fn presence_follows_from(log: Log, member: Person, began: Size) {
+  claim every whole: List<Event> {
+    if is_numbered(whole) and began <= whole.size and is_safe_part(log.events, whole, began + 1) {
+      is_present(log.events, member) == is_present(whole[..began], member)
+    }
+  } by {
+    prove mirrors(log.events, whole[..began])
+    same_people(log.events, whole[..began], log.events.size)
+    prove people_present(log.events).count_of(member)
+      == people_present(whole[..began]).count_of(member)
+  }
+}

@@ -139,6 +139,11 @@ fn add_entry(edit out: Text, entry: Entry, names: Names) {
   }
 }
 
+// What a former member is shown in place of the room's title.
+pub fn withheld_title(room: Str) -> Text {
+  "{room} (the title is left out, because you are no longer in it)"
+}
+
 pub fn write(
   title: Str,
   member: Person,

@@ -34,6 +34,21 @@ proof fn same_people_at(events: [Event], room: [Event], kept: Int, seq: Int) {
   }
 }
 
+// The deletions that follow the room's last event bring nobody in or out.
+proof fn same_people(events: [Event], room: [Event], kept: Int) {
+  require mirrors(events, room),
+    0 <= kept <= events.size,
+    every i in kept..events.size { events[i].seq > room.size }
+  claim people_present(events[..kept]) == people_present(room)
+  decreases kept
+
+  if kept > 0 and events[kept - 1].seq > room.size {
+    same_people(events, room, kept - 1)
+  } else {
+    same_people_at(events, room, kept, room.size)
+  }
+}
+
 spec fn agrees_at(events: [Event], room: [Event], i: Int) -> Bool {
   0 <= i < events.size
     and events[i].seq <= room.size
