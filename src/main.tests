@@ -104,6 +104,39 @@ test "an unknown room, a stranger and a missing option are refused" {
   })
 }
 
+fn run_for_room(name: Str) -> CommandResult {
+  run_command(shlex.join(["--member", "1", "--", name]))
+}
+
+fn is_about_room(run: CommandResult) -> Bool {
+  run.exit_code == 2 and run.stdout == "" and run.stderr.starts_with("chat-history: ROOM: ")
+}
+
+test "a room name that can't be sent is a wrong option" {
+  with_room(hike(), () => {
+    name = each("..;", ".;x", `..\a`, "%2e%2e", "..?", "..#", "%252e", "a%00", "%c0%ae", "")
+    start = checkpoint()
+    run = run_for_room(name)
+    expect is_about_room(run) and run == run_for_room("..")
+    expect start.outgoing_calls("GET").is_empty()
+  })
+}
+
+test "a room name that's only odd is sent as it is" {
+  with_room(hike(), () => {
+    Peers.name = each("a;b", "...", "a/b?c#d%20", "주말 등산", "/", "a?..", "100%")
+    expect run_for_room(Peers.name) == CommandResult { stdout: hike_for_minji }
+  })
+}
+
+test "a bad room name is reported before a missing setting" {
+  scenarios.run(main, autostart: false, () => {
+    expect is_about_room(run_command("'{each("..;", "%2e%2e")}' --member 1"))
+    run = run_command("'a;b' --member 1")
+    expect run.exit_code == 2 and run.stdout == "" and run.stderr.contains("RECENT_URL")
+  })
+}
+
 test "what else happens during an export is left for the next one" {
   story = hike() + [says(seojun, "late"), edits(14, "late"), leaves(minji), joins(seojun)]
   with_room(story, () => {
