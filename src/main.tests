@@ -2,6 +2,7 @@
 import random
 import shlex
 import tasks
+import web
 import server/scenarios {
   Behavior, CommandResult, Peers, checkpoint, peer_address, read_file, run_command, set_peer,
   set_peer_behavior, write_file,
@@ -126,6 +127,54 @@ test "a room name that's only odd is sent as it is" {
   with_room(hike(), () => {
     Peers.name = each("a;b", "...", "a/b?c#d%20", "주말 등산", "/", "a?..", "100%")
     expect run_for_room(Peers.name) == CommandResult { stdout: hike_for_minji }
+  })
+}
+
+// What means something in a URL's path, as it is or after it has been decoded.
+const path_pieces: [Str; 20] = [
+  ".",
+  "..",
+  "/",
+  `\`,
+  ";",
+  "?",
+  "#",
+  "%",
+  "%25",
+  "2e",
+  "%2E",
+  "%2f",
+  "%00",
+  "%c0",
+  "%ae",
+  "%e0%80",
+  " ",
+  "\n",
+  "a",
+  "가",
+]
+
+fn does_client_send(room: Str) -> Bool {
+  var http = web.FakeHttp {}
+  api = web.Client { site: web.site("https://recent.example") }
+  with Http = edit http { _ = api.send("/rooms/{room}", web.Request {}) }
+  not http.sent.is_empty()
+}
+
+test "any room name is exported if it can be sent, and is otherwise a wrong option" (seed: u64) {
+  var rng = random.new(seed)
+  with_room(hike(), () => {
+    for _ in 0..10 {
+      pieces = List.filled_by(1 + rng.below(5), _ => path_pieces[rng.below(path_pieces.size)])
+      Peers.name = pieces.join("")
+      start = checkpoint()
+      run = run_for_room(Peers.name)
+      if does_client_send(Peers.name) {
+        expect run == CommandResult { stdout: hike_for_minji }
+      } else {
+        expect is_about_room(run) and start.outgoing_calls("GET").is_empty()
+      }
+    }
   })
 }
 
