@@ -20,6 +20,7 @@ SPEC.md is a short brief, so these were decided here. Each is worth a look from 
 5. If part of the history can't be fetched, I'm told so, and never handed a transcript with a hole in it.
 6. Nothing that someone types can pass for another person's message, or take over my terminal.
 7. If I'm no longer in the room, my copy is the same whatever the room is called today.
+8. Exit code 3 means that a server was asked and the history couldn't be had, and never that I typed a bad room name.
 
 ## Other rules
 - The order of the log decides who was present and what comes first. Times only label entries and apply `--since`.
@@ -32,6 +33,7 @@ SPEC.md is a short brief, so these were decided here. Each is worth a look from 
 - The member counts as unread like anyone else. Someone who rejoins and reads on counts as having read all that came before their mark.
 - A join or a leave during the export doesn't change who gets the title, and nor does `--since`.
 - People's names are today's. Someone that the room doesn't list is "Unknown", and has read nothing.
+- A room name is refused just when the HTTP client wouldn't send it, and before any setting is looked at.
 - Control characters and direction marks are replaced with U+FFFD, apart from tabs and a message's line breaks. That includes ROOM, where it stands in for the title.
 - Brackets in a name or an emoji are shown as square ones, so that a number in round brackets after a name is always that person's id.
 - `--since` stops paging at a page whose events are all dated over two days before that date, so it supposes that the servers' clocks are right to within a day.

@@ -33,7 +33,7 @@ For real servers, set `RECENT_URL`, `RECENT_TOKEN`, `ARCHIVE_URL` and `ARCHIVE_T
 |-|-|
 | 0 | The transcript is complete. |
 | 1 | There's no such room, or that person has never been in it. |
-| 2 | An option or a setting is wrong. |
+| 2 | An option or a setting is wrong. That includes a room name that can't be sent, such as `..`, `..;` or `%2e%2e`. |
 | 3 | Part of the history couldn't be fetched, so nothing was written. |
 | 4 | The transcript couldn't be saved or printed. |
 
@@ -71,6 +71,7 @@ Whatever the servers send:
 - The transcript's layout: that the heading and each entry are written out with the right words, names and Korean times, and that `--since` begins at midnight in Korea.
 - That control characters and direction marks outside ASCII are replaced.
 - That no name or emoji can put a number in round brackets, as an id is.
+- That a room name is refused, with no request, exactly if it can't be sent.
 - That an export succeeds when the servers work, retries, `--out`, and the exit codes.
 
 The whole command is compared with a plain model on random rooms. In those, events happen and move to the archive during the export, clocks step back, people are missing from the room's list, and pages overlap. It's also run against servers that fail, and on the same room under two titles, which have to give a former member the same copy.

@@ -22,12 +22,9 @@ data Options {
   out: cli.File?,     // save it in this file, which only you can read, and don't print it
 }
 
-type RoomName = Text where is_room_name(it), "can't be empty, or have . or .. as a part"
-
-// The name goes into a URL's path, where those would point somewhere else.
-fn is_room_name(name: Str) -> Bool {
-  not name.is_empty() and name.split('/').all(part => part != "." and part != "..")
-}
+type RoomName = Text
+  where servers.can_send_name(it),
+    "can't be empty, or have . or .. as a part, or an unsafe % code such as %2e or %00"
 
 Options is cli.Cli {
   room as "ROOM", member as "--member ID", since as "--since DATE", out as "--out FILE"

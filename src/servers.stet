@@ -1,4 +1,5 @@
 // The recent server and the archive, read together as one log (API.md).
+import client
 import json { Json }
 import tasks
 import web
@@ -36,6 +37,14 @@ pub Room is Json
 
 pub type LastSeq = Int where 0 <= it < 1 << 53
 pub data Profile { id: Person, name: Text, last_read: LastSeq }
+
+// A room's name goes into each request's path, and the client won't send one that a server could
+// take to point somewhere else. That doesn't depend on the host, so no setting is needed.
+pub fn can_send_name(room: Str) -> Bool {
+  url: Url = "https://server.invalid/rooms/{room}"
+  client.validate_url(url) catch _ { return false }
+  true
+}
 
 // Returns none if there's no such room.
 pub fn Servers.room(self, room: Str) -> Room? {
