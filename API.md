@@ -18,14 +18,14 @@ When a message is deleted, a server may erase the `text` of the message and its 
 
 For `--since`, each `at` has to be right to within a day.
 
-Unknown fields are ignored, including any copy of quoted text in a reply. An unknown `type` stops the run, since it might be a new way to leave or to delete.
+Unknown fields are ignored, including any copy of quoted text in a reply. An unknown `type` stops the run, since it might be a new way to leave or to delete. It does so even in the part of a page that overlaps the last one.
 
 ## Paging, on both servers
 
     GET /rooms/ROOM/events?before=B
     {"from": F, "events": [ … ]}
 
-The answer has every event numbered from F up to B − 1, newest first. The server chooses F, so that the answer is at most 16 MiB, and the next request has `before=F`. A server that doesn't hold event B − 1 answers with F equal to B, and no events. Events numbered B or more are ignored, so a server may send a whole block that overlaps the last page.
+The answer has every event numbered from F up to B − 1, newest first. The server chooses F, so that the answer is at most 16 MiB, and the next request has `before=F`. A server that doesn't hold event B − 1 answers with F equal to B, and no events. Events numbered B or more are ignored, unless their `type` is unknown, so a server may send a whole block that overlaps the last page.
 
 A request may add one filter. The answer then covers F to B − 1 in the same way, but needs only the matching events, and may have none.
 

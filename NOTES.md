@@ -1,16 +1,7 @@
 # Notes
 
 ## Open questions
-SPEC.md is a short brief, so these were decided here. Each is worth a look from the owner.
-
-- **What do the servers speak?** The brief gives no API, so API.md defines one. It has never been tried against a real service.
-- **Does someone who left without reading a message still count as unread?** Here they do, since they were present and never read it.
-- **Is an edit made during an absence "text sent while the member was absent"?** Here it is, even after they rejoin. They get the last wording that was written while they were present.
-- **May a former member see today's names?** Here they do, though those may have been written after they left. The API has no earlier ones, so the alternative is to show only people's ids.
-- **Are the servers' clocks and filters good enough to rely on?** Here they're trusted. With `--since`, a page that's all dated wrongly, such as in 1970, hides the messages before it, and a filtered page that misses a leave shows text from the absence. Even without it, one that misses the member's first join loses that stay. The exit code is still 0. The alternative is to read the whole log every time, with no filters, which makes every export as slow as the room's longest.
-- **How late a deletion must still apply?** One that's made after the second look at the room is missed. What's left then is to fetch the events that happened during the export, which retries can stretch to minutes. Looking again would shorten that time, but can't remove it.
-- **Is the layout safe enough against imitation?** A person may take another's name, so only the id tells them apart. And in a viewer that wraps long lines, a padded name or message can seem to begin a line. The alternative is to put ids before names, and wrap at a fixed width.
-- **Should the transcript's own words be in Korean?** They're in English, like the brief. Times are Korean.
+- **Is a room name bad if it can be sent, but a server won't take it?** API.md only gives a 404 for that, and no limit on a name's length. So any other refusal, such as a 414 for a name that's thousands of letters long, counts as the server's failure, with exit code 3. If API.md gave a limit, such a name could be refused with exit code 2.
 
 ## Rules that must always hold
 1. I never see text that was sent while I was out of the room, whether as a message, an edit, a quotation or a reaction.
@@ -32,7 +23,7 @@ SPEC.md is a short brief, so these were decided here. Each is worth a look from 
 - Other people's joins and leaves appear only if the member was there for them.
 - The member counts as unread like anyone else. Someone who rejoins and reads on counts as having read all that came before their mark.
 - A join or a leave during the export doesn't change who gets the title, and nor does `--since`.
-- People's names are today's. Someone that the room doesn't list is "Unknown", and has read nothing.
+- Someone that the room doesn't list is "Unknown", and has read nothing.
 - A room name is refused just when the HTTP client wouldn't send it, and before any setting is looked at.
 - Control characters and direction marks are replaced with U+FFFD, apart from tabs and a message's line breaks. That includes ROOM, where it stands in for the title.
 - Brackets in a name or an emoji are shown as square ones, so that a number in round brackets after a name is always that person's id.

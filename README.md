@@ -39,6 +39,18 @@ For real servers, set `RECENT_URL`, `RECENT_TOKEN`, `ARCHIVE_URL` and `ARCHIVE_T
 
 The history is held in memory. Against the stand-ins, a room with two million events and 3,000 people takes about 6 seconds and 600 MB.
 
+## Limits
+- API.md is the contract, and the servers' clocks and filters are trusted to keep it. If they don't, a transcript can lack messages or show text from an absence, and the exit code is still 0. The command has never been tried against a real service.
+- People's names are today's, for a former member too.
+- Someone who left without reading a message still counts as unread.
+- An edit that was made during the member's absence stays hidden, even after they rejoin. They get the last wording that they were there for.
+- Once the history has been fetched, the command looks at the room a second time, to find what was deleted meanwhile. A deletion that's made after that is missed.
+- A deletion that's numbered before its message still deletes it, if it's fetched. One from before the member's first join, or from days before `--since`, may not be.
+- An event of an unknown type stops the run with exit code 3, even in a page's overlap.
+- Only the id in round brackets tells equal names apart. Brackets in a name are shown as square ones.
+- Lines aren't wrapped, so a viewer that wraps them may make padded text seem to begin a line.
+- The transcript's own words are in English.
+
 ## What's proved
 These hold of the room's real log, and not just of what was fetched, if the servers are true to it. src/promises.stet states them, and `export` in src/main.stet claims them of the title and entries that it hands over to be laid out.
 - Nothing from an absence appears: no message, edit, quotation or reaction, and no join or leave apart from the member's own joins.
@@ -63,7 +75,7 @@ Whatever the servers send:
 ### Where the proofs stop
 - **The servers are trusted** to send only real events, to erase only deleted text, to leave nothing out of a filtered page, and to give the newest event as `last_seq` (src/whole_log.stet). The program only checks that `last_seq` doesn't go backward.
 - **With `--since`, so are their clocks.** If an event is dated over two days before an earlier one, entries may be missing and a quotation may be withheld. Absences, deletions, unread counts and who gets the title don't depend on the clocks.
-- An edit or a deletion is taken to come after its message.
+- Of the real log, they only cover an edit or a deletion that comes after its message.
 - The proofs begin at a page that has been read from JSON, and end at the title and entries, apart from the rules on control characters and line breaks. They don't say that an export succeeds.
 
 ## What's only tested

@@ -64,6 +64,10 @@ test "a deletion applies while the member is away, and no edit undoes it" {
   expect bodies([joins(minji), says(seojun, "oops"), deletes(2), edits(2, "back")]) == [:deleted]
 }
 
+test "a deletion that's numbered before its message still deletes it" {
+  expect bodies([joins(minji), deletes(3), says(seojun, "oops")]) == [:deleted]
+}
+
 test "erased text marks a message as deleted, even with no delete event" {
   erased_edit = Change.revise(Revision { message: 2, text: none })
   expect bodies([joins(minji), erased(seojun), edits(2, "oops")]) == [:deleted]

@@ -40,6 +40,14 @@ test "each filter matches what API.md says" {
     == [2, 4, 7]
 }
 
+test "an unknown type of event spoils a page, even if it's in the overlap" {
+  text =
+    `{"from": 5, "events": [{"seq": 6, "at": "2027-01-04T00:06:00Z", "type": "TYPE", "person": 1},`
+      + ` {"seq": 5, "at": "2027-01-04T00:05:00Z", "type": "join", "person": 1}]}`
+  expect json.decode<Page>(text.replace("TYPE", "leave")).checked_events(6, :everything).size == 1
+  expect json.try_decode<Page>(text.replace("TYPE", "ban")) is none
+}
+
 test "a page is read from JSON, without the server's own copy of a quotation" {
   text = `{"from": 5, "events": [{"seq": 5, "at": "2027-01-04T09:05:00+09:00", "type": "message",`
     + ` "author": 1, "text": "네", "reply_to": 2, "quote": "secret"}]}`
