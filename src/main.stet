@@ -139,6 +139,8 @@ fn export(chat: Servers, options: Options) -> Text {
 
   proof promises.presence_follows_from(log, options.member, room.last_seq)
   proof promises.follow_from(log, entries, options.member, marks, start, room.last_seq)
+
+  // `log_for` meets that lemma's conditions, and `now` is its second look at the room.
   prove last Servers.room returned some(now) and every whole: List<Event> {
     if is_real_log(whole) {
       promises.are_kept(entries, whole, options.member, marks, start, room.last_seq, now.last_seq)

@@ -164,9 +164,6 @@ pub proof fn presence_follows_from(log: Log, member: Person, began: Size) {
       is_present(log.events, member) == is_present(whole[..began], member)
     }
   } by {
-    prove mirrors(log.events, whole[..began])
     same_people(log.events, whole[..began], log.events.size)
-    prove people_present(log.events).count_of(member)
-      == people_present(whole[..began]).count_of(member)
   }
 }
