@@ -37,7 +37,7 @@ For real servers, set `RECENT_URL`, `RECENT_TOKEN`, `ARCHIVE_URL` and `ARCHIVE_T
 | 3 | Part of the history couldn't be fetched, so nothing was written. |
 | 4 | The transcript couldn't be saved or printed. |
 
-The history is held in memory. Against the stand-ins, a room with two million events and 3,000 people takes about 6 seconds and 600 MB.
+The history is held in memory. Against the stand-ins, a room with two million events and 3,000 people takes 6 to 15 seconds, depending on the machine, and 600 MB.
 
 ## Limits
 - API.md is the contract, and the servers' clocks and filters are trusted to keep it. If they don't, a transcript can lack messages or show text from an absence, and the exit code is still 0. The command has never been tried against a real service.
@@ -75,7 +75,7 @@ Whatever the servers send:
 ### Where the proofs stop
 - **The servers are trusted** to send only real events, to erase only deleted text, to leave nothing out of a filtered page, and to give the newest event as `last_seq` (src/whole_log.stet). The program only checks that `last_seq` doesn't go backward.
 - **With `--since`, so are their clocks.** If an event is dated over two days before an earlier one, entries may be missing and a quotation may be withheld. Absences, deletions, unread counts and who gets the title don't depend on the clocks.
-- Of the real log, they only cover an edit or a deletion that comes after its message.
+- The claims about the real log leave out an edit or a deletion that comes before its message.
 - The proofs begin at a page that has been read from JSON, and end at the title and entries, apart from the rules on control characters and line breaks. They don't say that an export succeeds.
 
 ## What's only tested
