@@ -9,7 +9,7 @@ Everything that happens in a room is an event. Events are numbered by `seq`, fro
 |-|-|-|
 | `join` | `person` | They entered the room. Whoever creates a room joins it too. |
 | `leave` | `person` | They left, or were removed. |
-| `message` | `author`, `text`, and perhaps `reply_to` | They sent a message, perhaps quoting the one numbered `reply_to`. |
+| `message` | `author`, `text`, and perhaps `reply_to` and `attachments` | They sent a message, perhaps quoting the one numbered `reply_to`. |
 | `edit` | `message`, `text` | That message has new text. |
 | `delete` | `message` | That message was deleted for everyone. |
 | `reaction` | `message`, `person`, `emoji` | Their reaction to that message is now `emoji`, or none if that's null. |
@@ -36,6 +36,19 @@ A request may add one filter. The answer then covers F to B − 1 in the same wa
 
 ## Moving to the archive
 The recent server holds the newest events, and the archive the oldest. Events are copied to the archive before the recent server drops them, so the two overlap, and that may happen at any point in an export. If neither has an event for a moment, both are asked again, five times over 15 seconds.
+
+## Attachments, on both servers
+A `message` may have `attachments`, a list such as `[{"kind": "photo", "name": "정상.jpg", "size": 5}]`. The kind is any text, the sender chose the name, and the size is in bytes, 0 or more. A missing or null list is empty. With no caption, the text is "". An edit changes only the text.
+
+    GET /rooms/ROOM/attachments/SEQ/N
+
+This asks for the Nth attachment of message SEQ, counted from 1.
+
+| Status | Meaning |
+|-|-|
+| 200 | The body is its bytes. The archive may go on holding a deleted message's files. |
+| 404 | This server doesn't hold it. Files move to the archive as events do, but not in step with them. |
+| 410 | It has expired or been erased. That is final. |
 
 ## The room, on the recent server
 

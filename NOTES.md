@@ -1,7 +1,7 @@
 # Notes
 
 ## Open questions
-- **Is a room name bad if it can be sent, but a server won't take it?** API.md only gives a 404 for that, and no limit on a name's length. So any other refusal, such as a 414 for a name that's thousands of letters long, counts as the server's failure, with exit code 3. If API.md gave a limit, such a name could be refused with exit code 2.
+- **Should a file that can't be had stop a bundle, if its message has just been deleted?** It does, with exit code 3, since the last look for deletions only comes once the downloads have succeeded. The next run doesn't ask for that file. A server that answers 410 for an erased file, as API.md says, never causes this.
 
 ## Rules that must always hold
 1. I never see text that was sent while I was out of the room, whether as a message, an edit, a quotation or a reaction.
@@ -11,12 +11,16 @@
 5. If part of the history can't be fetched, I'm told so, and never handed a transcript with a hole in it.
 6. Nothing that someone types can pass for another person's message, or take over my terminal.
 7. If I'm no longer in the room, my copy is the same whatever the room is called today.
-8. Exit code 3 means that a server was asked and the history couldn't be had, and never that I typed a bad room name.
+8. Exit code 3 means that a server was asked and the history or a file couldn't be had, and never that I typed a bad room name.
+9. My folder has the transcript, each file that it lists as not expired, byte for byte, and nothing else.
+10. I never get a file, or its name, that was sent while I was away or has been deleted.
+11. No name that someone gives a file can put it outside my folder, or replace another.
+12. A run that fails leaves nothing behind, and even one that's killed never leaves a `transcript.txt` without all its files.
 
 ## Other rules
 - The order of the log decides who was present and what comes first. Times only label entries and apply `--since`.
-- A transcript has the messages and read marks as of the export's start, and the deletions up to when all of those messages have been fetched.
-- A deleted message keeps its heading and unread count, and loses its text, quotation and reactions.
+- A transcript has the messages and read marks as of the export's start, and the deletions up to when all of those messages, and any files for a bundle, have been fetched.
+- A deleted message keeps its heading and unread count, and loses its text, attachments, quotation and reactions.
 - A quotation shows the original as it now stands for the member, and not as it was when quoted. It goes one level deep.
 - Of an original that the member missed, nothing is shown, not even its author or whether it was deleted.
 - Reactions that were made, changed or withdrawn during an absence are ignored.
@@ -24,9 +28,14 @@
 - The member counts as unread like anyone else. Someone who rejoins and reads on counts as having read all that came before their mark.
 - A join or a leave during the export doesn't change who gets the title, and nor does `--since`.
 - Someone that the room doesn't list is "Unknown", and has read nothing.
-- A room name is refused just when the HTTP client wouldn't send it, and before any setting is looked at.
+- A room name is refused just when the HTTP client wouldn't send it, and before any setting is looked at. One that can be sent isn't a bad one, so a server's refusal such as 414 gives exit code 3.
 - Control characters and direction marks are replaced with U+FFFD, apart from tabs and a message's line breaks. That includes ROOM, where it stands in for the title.
-- Brackets in a name or an emoji are shown as square ones, so that a number in round brackets after a name is always that person's id.
+- Brackets in a name, an emoji, or an attachment's kind or name are shown as square ones, so that a number in round brackets after a name is always that person's id.
 - `--since` stops paging at a page whose events are all dated over two days before that date, so it supposes that the servers' clocks are right to within a day.
 - If two answers that are both kept give different events the same number, or the room's last event goes backward, the export stops with exit code 3.
 - A request that fails or gets a 429, 500, 502, 503 or 504 is tried up to five times, for up to 30 seconds each. It's given up sooner if the server keeps failing or asks for a wait of minutes, or if an answer with no stated length is cut off.
+- A download is retried in the same way, from its start, but its 30 seconds are for each silence and not for the whole file. An answer that ends with the wrong length isn't asked for again.
+- Files are downloaded one at a time, and the recent server is asked for each one first. A 410 from either server is final.
+- A file that was only listed in a quotation isn't kept if the reply is deleted during the downloads.
+- In a file's name, a letter or a number is one of Unicode's categories L and N, so a combining mark becomes `_`.
+- `--bundle` with `--out` is reported first, then anything that exists at DIR, even a dangling link, and then a missing setting. The folder above DIR has to exist, or the exit code is 4.
