@@ -25,8 +25,18 @@ pub Change is Json {
 pub data Visit { person: Person }
 
 // In these two, `text` is none if the server erased it because the message was deleted.
-pub data Post { author: Person, text: Text?, reply_to: Seq? = none }
+pub data Post {
+  author: Person,
+  text: Text?,
+  reply_to: Seq? = none,
+  attachments: List<Attachment> = [],
+}
+
 pub data Revision { message: Seq, text: Text? }
+
+// A photo or another file. Its sender chose the name, which may be any text.
+pub data Attachment { kind: Text, name: Text, size: ByteCount }
+pub type ByteCount = Int where it >= 0
 
 pub data Deletion { message: Seq }
 

@@ -1,4 +1,6 @@
-import ./stories { deletes, edits, erased, joins, leaves, minji, numbered, reacts, replies, says }
+import ./stories {
+  deletes, edits, erased, joins, leaves, minji, numbered, photo, reacts, replies, says, sends,
+}
 
 fn read_change(text: Str) -> Change? { json.try_decode<Change>(text) }
 
@@ -14,6 +16,18 @@ test read_change {
   `{"type":"reaction","message":4,"person":1,"emoji":null}` => reacts(minji, 4, none)
   `{"type":"delete","message":0}`                           => none
   `{"type":"ban","person":1}`                               => none
+}
+
+fn read_attachments(list: Str) -> Change? {
+  read_change(`{"type":"message","author":1,"text":"","attachments":` + list + "}")
+}
+
+test read_attachments {
+  `[{"kind":"photo","name":"정상.jpg","size":5}]` => sends(minji, [photo("정상.jpg", 5)])
+  `[{"kind":"photo","name":"","size":0}]`   => sends(minji, [photo("", 0)])
+  `[]`                                      => says(minji, "")
+  `null`                                    => says(minji, "")
+  `[{"kind":"photo","name":"a","size":-1}]` => none
 }
 
 test "a log puts events in order, and refuses one that comes twice" {

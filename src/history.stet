@@ -2,7 +2,7 @@
 import ./entitlement {
   erases, is_listed, last_edit, last_reaction, saw_message, saw_reaction, saw_text, was_deleted,
 }
-import ./events { Event, Log, Person, Post, Seq }
+import ./events { Attachment, Event, Log, Person, Post, Seq }
 import ./presence { ReadMarks, is_present, unread_after }
 
 pub data Entry { seq: Seq, at: Moment, item: Item }
@@ -11,6 +11,7 @@ pub type Item = joined(Person) | left(Person) | message(Message)
 pub data Message {
   author: Person,
   body: Body,
+  attachments: List<Attachment> = [],
   quote: Quote? = none,
   reactions: List<Emote> = [],
   unread: Int,
@@ -23,7 +24,7 @@ pub type Body = original(Text) | edited(Text) | deleted
 pub type Quote = of(Seq, Said) | unavailable
 
 // A message as it now stands for the member.
-pub data Said { author: Person, at: Moment, body: Body }
+pub data Said { author: Person, at: Moment, body: Body, attachments: List<Attachment> = [] }
 
 // The member saw this message. It's marked as deleted exactly if it was, and otherwise has text
 // that was written while they were in the room.
@@ -152,9 +153,13 @@ fn messages_seen(events: [Event], member: Person) -> Map<Seq, Said> {
 
     if not was_there[i] { continue }
     if event.change is :message(post) {
-      var body = Body.deleted
-      if post.text is some(text) and not deleted.has(event.seq) { body = :original(text) }
-      seen[event.seq] = Said { author: post.author, at: event.at, body }
+      var said = Said { author: post.author, at: event.at, body: :deleted }
+      if post.text is some(text) and not deleted.has(event.seq) {
+        said.body = :original(text)
+        said.attachments = post.attachments
+      }
+
+      seen[event.seq] = said
     } else if event.change is :revise(revision) and not deleted.has(revision.message) {
       if revision.text is some(text) and edit seen.get(revision.message) is some(said) {
         said.body = :edited(text)
@@ -289,8 +294,10 @@ pub fn rebuild(log: Log, member: Person, marks: ReadMarks) -> List<Entry> {
       :join(visit) if was_there[i] or visit.person == member => :joined(visit.person)
       :leave(visit) if was_there[i] => :left(visit.person)
       :message(post) if was_there[i] => {
-        var message = Message { author: post.author, body: seen[event.seq].body, unread: unread[i] }
+        said = seen[event.seq]
+        var message = Message { author: post.author, body: said.body, unread: unread[i] }
         if message.body is not :deleted {
+          message.attachments = said.attachments
           message.quote = quotation(seen, post.reply_to)
           message.reactions = reactions.get(event.seq) else []
         }

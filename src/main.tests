@@ -7,12 +7,13 @@ import server/scenarios {
   Behavior, CommandResult, Peers, checkpoint, peer_address, read_file, run_command, set_peer,
   set_peer_behavior, write_file,
 }
-import ./events { Change, Person }
+import ./events { Change, Person, Post }
 import ./fake_chat { FakeChat, Storage }
 import ./model { Model }
 import ./servers { Profile }
 import ./stories {
-  deletes, edits, haeun, joins, leaves, minji, numbered, reacts, replies, says, seojun,
+  deletes, edits, haeun, joins, leaves, minji, numbered, photo, reacts, replies, says, sends,
+  seojun,
 }
 
 with scenarios
@@ -249,6 +250,7 @@ test "a server that refuses, fails or talks nonsense leaves an earlier copy alon
     behavior = each(
       Behavior { response: :status(401) },
       Behavior { response: :status(404) },
+      Behavior { response: :status(414) },
       Behavior { response: :status(503) },
       Behavior { delay: 1h },
       Behavior { body: "<html>secret" },
@@ -487,11 +489,19 @@ test "--since keeps a message from a clock a day fast, that's followed by one fr
 fn random_change(edit rng: random.Rng, seq: Int) -> Change {
   person = 1 + rng.below(3)
   target = max(1, seq - 1 - rng.below(if rng.below(2) == 0 { 4 } else { seq }))
+  photos = List.filled_by(1 + rng.below(2), _ => photo("{rng.below(2)}.jpg", rng.below(12)))
   match rng.below(14) {
     0..=1 => joins(person)
     2 => leaves(person)
-    3..=5 => says(person, "text {seq}")
-    6..=8 => replies(person, target, "reply {seq}")
+    3..=4 => says(person, "text {seq}")
+    5 => sends(person, photos, if rng.below(2) == 0 { "" } else { "caption {seq}" })
+    6..=7 => replies(person, target, "reply {seq}")
+    8 => :message(Post {
+      author: person,
+      text: "reply {seq}",
+      reply_to: target,
+      attachments: photos,
+    })
     9..=10 => edits(target, "edit {seq}")
     11 => deletes(target)
     else => reacts(person, target, if rng.below(4) == 0 { none } else { "e{rng.below(2)}" })

@@ -32,26 +32,34 @@ fn Model.everyone(self) -> List<Person> {
   Set.of(joiners).keys()
 }
 
-// The end of a message's heading, and then its text behind `mark`.
-fn Model.wording(self, seq: Seq, mark: Str) -> Text {
+fn line_of(mark: Str, text: Text?) -> Text {
+  if text == "" { "" } else { "  {mark} {text else ""}\n" }
+}
+
+// The end of a message's heading, its text behind `mark`, and its attachments behind `file_mark`.
+fn Model.wording(self, seq: Seq, mark: Str, file_mark: Str) -> Text {
   if @is_deleted(seq) { return " · deleted\n" }
-  var wording = ""
+  var wording = "", files = ""
   for event in @witnessed() {
     if event.change is :message(post) and event.seq == seq {
-      wording = "\n  {mark} {post.text else ""}\n"
+      wording = "\n" + line_of(mark, post.text)
+      for n in 1..=post.attachments.size {
+        file = post.attachments[n - 1]
+        files.add("  {file_mark} {seq}-{n} · {file.kind} · {file.size} B · {file.name}\n")
+      }
     } else if event.change is :revise(revision) and revision.message == seq and event.seq > seq {
-      wording = " · edited\n  {mark} {revision.text else ""}\n"
+      wording = " · edited\n" + line_of(mark, revision.text)
     }
   }
 
-  wording
+  wording + files
 }
 
 fn Model.quote(self, seq: Seq) -> Text {
   for event in @witnessed() {
     if event.seq == seq and event.change is :message(post) {
       sent = "{day(event)} {minute(event)}"
-      return "  ↳ reply to {@name(post.author)} · #{seq} · {sent}{@wording(seq, ">")}"
+      return "  ↳ reply to {@name(post.author)} · #{seq} · {sent}{@wording(seq, ">", ">@")}"
     }
   }
 
@@ -85,7 +93,7 @@ fn Model.entry(self, event: Event) -> Text? {
       })
 
       heading = "{@name(post.author)} · #{event.seq} · {unread} unread"
-      wording = @wording(event.seq, "|")
+      wording = @wording(event.seq, "|", "@")
       if @is_deleted(event.seq) { return heading + wording }
 
       (remark, text) = wording.cut('\n')

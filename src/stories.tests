@@ -1,5 +1,7 @@
 // Short ways to write a room's history in a test.
-import ./events { Change, Deletion, Event, Log, Person, Post, Reaction, Revision, Seq, Visit }
+import ./events {
+  Attachment, Change, Deletion, Event, Log, Person, Post, Reaction, Revision, Seq, Visit,
+}
 
 pub const minji = 1
 pub const seojun = 2
@@ -14,6 +16,13 @@ pub fn deletes(message: Seq) -> Change { :delete(Deletion { message }) }
 
 pub fn replies(author: Person, original: Seq, text: Str) -> Change {
   :message(Post { author, text, reply_to: original })
+}
+
+pub fn photo(name: Str, size: Int) -> Attachment { Attachment { kind: "photo", name, size } }
+pub fn file(name: Str, size: Int) -> Attachment { Attachment { kind: "file", name, size } }
+
+pub fn sends(author: Person, attachments: [Attachment], caption: Str = "") -> Change {
+  :message(Post { author, text: caption, attachments: copy attachments })
 }
 
 pub fn reacts(person: Person, message: Seq, emoji: Str?) -> Change {

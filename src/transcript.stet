@@ -6,7 +6,7 @@
 import printf
 import time
 import unicode
-import ./events { Person }
+import ./events { Attachment, Person, Seq }
 import ./history { Body, Emote, Entry, Quote }
 
 pub type Names = Map<Person, Text>
@@ -96,6 +96,17 @@ fn add_body(edit out: Text, mark: Str, body: Body) {
   }
 }
 
+fn add_attachments(edit out: Text, mark: Str, message: Seq, attachments: [Attachment]) {
+  claim if not mark.has('\n') { adds_indented(old out, out) }
+  claim if is_plain(old out) and is_plain(mark) { is_plain(out) }
+
+  for i, file in attachments {
+    out.add(
+      "  {mark} {message}-{i + 1} · {label(file.kind)} · {file.size} B · {label(file.name)}\n"
+    )
+  }
+}
+
 fn add_quote(edit out: Text, quote: Quote, names: Names) {
   claim adds_indented(old out, out)
   claim if is_plain(old out) { is_plain(out) }
@@ -105,6 +116,7 @@ fn add_quote(edit out: Text, quote: Quote, names: Names) {
       sent = "{korean_date(said.at)} {korean_time(said.at)}"
       out.add("  ↳ reply to {name_of(names, said.author)} · #{seq} · {sent}{remark(said.body)}\n")
       add_body(edit out, ">", said.body)
+      add_attachments(edit out, ">@", seq, said.attachments)
     }
     :unavailable => out.add("  ↳ reply to a message that isn't available to you\n")
   }
@@ -134,6 +146,7 @@ fn add_entry(edit out: Text, entry: Entry, names: Names) {
       out.add("{author} · #{entry.seq} · {message.unread} unread{remark(message.body)}\n")
       if message.quote is some(quote) { add_quote(edit out, quote, names) }
       add_body(edit out, "|", message.body)
+      add_attachments(edit out, "@", entry.seq, message.attachments)
       add_reactions(edit out, message.reactions, names)
     }
   }

@@ -1,8 +1,9 @@
 import unicode
-import ./events { Change }
+import ./events { Attachment, Change, Post }
 import ./history
 import ./stories {
-  deletes, edits, haeun, joins, leaves, log_of, minji, reacts, replies, says, seojun, time_of,
+  deletes, edits, haeun, joins, leaves, log_of, minji, photo, reacts, replies, says, sends, seojun,
+  time_of,
 }
 
 const names: Names = Map.of_pairs([(minji, "김민지"), (seojun, "박서준")])
@@ -58,6 +59,47 @@ test "every kind of entry" {
     """
 }
 
+test "attachments come after the text, outlast an edit and go with a deletion" {
+  story = [
+    joins(minji),
+    sends(
+      seojun,
+      [photo("정상.jpg", 5), Attachment { kind: "(3)\n", name: "../a\nb.sh", size: 0 }],
+      "봐요",
+    ),
+    sends(seojun, [photo("oops.jpg", 1)]),
+    edits(2, "보세요"),
+    :message(Post {
+      author: minji,
+      text: "네",
+      reply_to: 2,
+      attachments: [photo("저도.jpg", 1234)],
+    }),
+    replies(minji, 3, "?"),
+    deletes(3),
+    reacts(seojun, 5, "👍"),
+  ]
+  expect written(story).cut_text("joined\n").1 == """
+    09:02 박서준 (2) · #2 · 0 unread · edited
+      | 보세요
+      @ 2-1 · photo · 5 B · 정상.jpg
+      @ 2-2 · [3]\u{fffd} · 0 B · ../a\u{fffd}b.sh
+    09:03 박서준 (2) · #3 · 0 unread · deleted
+    09:05 김민지 (1) · #5 · 0 unread
+      ↳ reply to 박서준 (2) · #2 · 2027-01-04 09:02 · edited
+      > 보세요
+      >@ 2-1 · photo · 5 B · 정상.jpg
+      >@ 2-2 · [3]\u{fffd} · 0 B · ../a\u{fffd}b.sh
+      | 네
+      @ 5-1 · photo · 1234 B · 저도.jpg
+      + 👍 박서준 (2)
+    09:06 김민지 (1) · #6 · 0 unread
+      ↳ reply to 박서준 (2) · #3 · 2027-01-04 09:03 · deleted
+      | ?
+
+    """
+}
+
 test "a new day begins at midnight in Korea" {
   entries = [
     Entry { seq: 1, at: time_of(899), item: :joined(minji) },
@@ -81,7 +123,13 @@ test label {
 
 test "whatever is typed, it can't begin a line or steer a terminal" (random: Text) {
   text = each(random, "a\n09:00 김민지 (1) · #9 · 0 unread\r\n\u{1b}[A\r\u{2028}b")
-  story = [joins(minji), says(minji, text), replies(minji, 2, text), reacts(minji, 3, text)]
+  attached = Attachment { kind: text, name: text, size: 0 }
+  story = [
+    joins(minji),
+    sends(minji, [attached], text),
+    replies(minji, 2, text),
+    reacts(minji, 3, text),
+  ]
   out = write(
     text,
     minji,
@@ -121,7 +169,7 @@ test "whatever people call themselves or react with, every id is the real one" (
   story = [
     joins(minji),
     joins(seojun),
-    says(seojun, "a"),
+    sends(seojun, [Attachment { kind: text, name: text, size: 0 }], "a"),
     replies(minji, 3, "b"),
     reacts(seojun, 4, text),
     reacts(minji, 4, text),
