@@ -1,9 +1,12 @@
 // The recent server and the archive, read together as one log (API.md).
 import client
+import io
 import json { Json }
+import system
 import tasks
 import web
-import ./events { Event, Person, Seq }
+import ./attachments { FileId }
+import ./events { ByteCount, Event, Person, Seq }
 import ./pages { Cursor, Filter, Page }
 import ./whole_log { is_excerpt, is_served }
 
@@ -18,16 +21,19 @@ table Source | title: LogLine {
 }
 
 // Every call only reads, so any that fails can be made again.
-fn patient(api: web.Client) -> web.Client {
-  retry = web.Retry { max_attempts: 5, statuses: [429, 500, 502, 503, 504], first_delay: 500ms }
-  web.Client { ..api, timeout: 30s, retry }
-}
+const retry = web.Retry { max_attempts: 5, statuses: [429, 500, 502, 503, 504], first_delay: 500ms }
+
+fn patient(api: web.Client) -> web.Client { web.Client { ..api, timeout: 30s, retry } }
 
 pub fn Servers.from_env() -> Servers {
   Servers {
     recent: patient(web.from_env(url: "RECENT_URL", bearer: "RECENT_TOKEN")),
     archive: patient(web.from_env(url: "ARCHIVE_URL", bearer: "ARCHIVE_TOKEN")),
   }
+}
+
+fn Servers.client(self, source: Source) -> read web.Client {
+  if source is :recent { @recent } else { @archive }
 }
 
 pub data Room { title: Text, last_seq: LastSeq, people: List<Profile> }
@@ -78,8 +84,10 @@ fn Servers.page(self, source: Source, room: Str, filter: Filter, before: Cursor)
     }
   }
 
-  api = if source is :recent { @recent } else { @archive }
-  page = api.get_json<Page>(path) catch e { fail FetchFailure { message: "{source.title}: {e}" } }
+  page = @client(source).get_json<Page>(path) catch e {
+    fail FetchFailure { message: "{source.title}: {e}" }
+  }
+
   found = page.checked_events(before, filter) catch flaw {
     fail FetchFailure { message: "{source.title}: {flaw.message}" }
   }
@@ -159,4 +167,96 @@ pub fn Servers.read_back(
   }
 
   stretch
+}
+
+// The length is checked as the body arrives. As a `max_body`, it would also apply to an error's
+// body, and a 503 with a longer one wouldn't be retried.
+const file_request = web.Request { max_body: system.no_limit }
+
+// Makes one request, and saves a 200's body a piece at a time, if it has exactly `size` bytes.
+// The client's timeout is for each wait, so a large file can take as long as it needs.
+fn save_body(
+  api: web.Client,
+  path: Url,
+  size: ByteCount,
+  folder: io.Folder,
+  name: Str,
+) -> web.Response {
+  var call = api.open(path, file_request)
+  if call.response.status != 200 { return call.response }
+
+  folder.save_with(name, mode: 0o600, durable: false, add => {
+    var piece = List<u8>(), left: Int = size
+    while call.next(edit piece) {
+      if piece.size > left { fail web.SendResult.too_large(200, :body) }
+      left -= piece.size
+      add(piece)
+    }
+
+    if left > 0 { fail web.SendResult.truncated(200, :ended_early) }
+  })
+
+  call.response
+}
+
+// The client's own retries end once a body has begun, so they're made here instead.
+fn save_patiently(
+  api: web.Client,
+  path: Url,
+  size: ByteCount,
+  folder: io.Folder,
+  name: Str,
+) -> web.SendResult {
+  once = web.Client { ..api, retry: none }
+  var disk_failure: io.Error? = none
+  sent = web.with_retries(file_request, web.Retry { ..retry, retry_truncated: true }, () => {
+    response = save_body(once, path, size, folder, name) catch e {
+      match e {
+        web.SendResult(failure) => return failure
+        io.Error(failure) => {
+          disk_failure = failure
+          return :canceled(none)
+        }
+      }
+    }
+
+    :response(response)
+  })
+
+  if disk_failure is some(failure) { fail failure }
+  sent
+}
+
+pub type Download = saved | expired
+
+// Saves an attachment from whichever server has it, whole or not at all. It isn't synced.
+pub fn Servers.download(
+  self,
+  room: Str,
+  id: FileId,
+  size: ByteCount,
+  folder: io.Folder,
+  name: Str,
+) -> Download {
+  path: Url = "/rooms/{room}/attachments/{id.message}/{id.number}"
+  file: LogLine = "file {id.message}-{id.number}"
+  for pause in pauses {
+    if tasks.sleep(pause) is not :woke { fail FetchFailure { message: "interrupted" } }
+    for source in Source.all {
+      sent = save_patiently(@client(source), path, size, folder, name)
+      if sent is :response(response) and response.status == 200 { return :saved }
+      if sent.status() == 410 { return :expired }
+      if sent.status() == 404 { continue }
+
+      reason: LogLine = if sent is :too_large(200, :body) | :truncated(200, :ended_early) {
+        "it didn't come as {size} B"
+      } else {
+        "{system.unquoted_line(sent.describe())}"
+      }
+
+      fail FetchFailure { message: "{source.title}: {file}: {reason}" }
+    }
+  }
+
+  fail FetchFailure { message: "neither server has {file}" }
 }
