@@ -4,4 +4,4 @@ stet 55 sha384:26ddffcae810c9e652173bd82c143449b901fbec22662ef3d37be99e9c436ea6b
 limits src/main.stet
   may run nothing
   may connect to $ARCHIVE_URL with ARCHIVE_TOKEN, $RECENT_URL with RECENT_TOKEN
-  may edit $--out
+  may edit $--out, $--bundle

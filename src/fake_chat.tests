@@ -25,6 +25,16 @@ pub shared type FakeChat {
   pub later_last_seq: Int? = none,     // From then on, the room gives this as its last event.
   pub other_log: List<Event>? = none,  // Requests for originals are answered from this.
   pub answered: List<Answered> = [],
+  pub files: Map<Text, Holding> = Map(),  // By SEQ-N. Any other file is on both servers.
+  pub downloads: List<Text> = [],         // The SEQ-N of each file that was sent.
+  pub file_requests: List<Text> = [],
+}
+
+pub type Holding = only_on(Text) | lost | expired | with_size(Int)
+
+// Each file's bytes are different, and aren't UTF-8.
+pub fn contents(id: Str, size: Int) -> List<u8> {
+  List.filled_by(size, i => 255 - id.bytes[i % id.size])
 }
 
 // A request for a page, and how many events there were before the next request.
@@ -45,6 +55,13 @@ pub FakeChat is Peers {
         log = if request.query.has("messages") { @other_log else @events } else { @events }
         FakeResponse { body: json.encode(page(log, @storage, request)) }
       }
+      ["GET", "rooms", name, "attachments", seq, n] if name == @name => {
+        id = "{seq}-{n}"
+        answer = file_response(id, size_of(@events, seq, n), @files.get(id), request.peer)
+        @file_requests.push(id)
+        if answer.status == 200 { @downloads.push(id) }
+        answer
+      }
       else => FakeResponse { status: 404 }
     }
 
@@ -55,6 +72,23 @@ pub FakeChat is Peers {
     }
 
     response
+  }
+}
+
+fn size_of(log: [Event], seq: Str, n: Str) -> Int {
+  (some(message), some(number)) = (seq.to_int(), n.to_int()) else panic("they're numbers")
+  :message(post) = log[message - 1].change else panic("only a message has files")
+  post.attachments[number - 1].size
+}
+
+// Both servers go on holding a deleted message's files.
+fn file_response(id: Str, size: Int, holding: Holding?, server: Str) -> FakeResponse {
+  match holding {
+    some(:only_on(holder)) if holder != server => FakeResponse { status: 404 }
+    some(:lost) => FakeResponse { status: 404 }
+    some(:expired) => FakeResponse { status: 410 }
+    some(:with_size(wrong)) => FakeResponse { binary_body: contents(id, wrong) }
+    some(:only_on(_)) | none => FakeResponse { binary_body: contents(id, size) }
   }
 }
 

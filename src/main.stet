@@ -5,6 +5,8 @@
 import cli
 import io
 import time
+import ./attachments { FileId }
+import ./bundle
 import ./events { Event, Person }
 import ./gather
 import ./history
@@ -20,14 +22,20 @@ data Options {
   member: Person,     // the member that the copy is for
   since: time.Date?,  // begin on this day in Korea, such as 2027-01-04
   out: cli.File?,     // save it in this file, which only you can read, and don't print it
-}
+  // make this folder, which only you can read, with the transcript and its files
+  bundle: cli.File?,
+} where out is none or bundle is none, "--bundle and --out can't be used together"
 
 type RoomName = Text
   where servers.can_send_name(it),
     "can't be empty, or have . or .. as a part, or an unsafe % code such as %2e or %00"
 
 Options is cli.Cli {
-  room as "ROOM", member as "--member ID", since as "--since DATE", out as "--out FILE"
+  room as "ROOM",
+  member as "--member ID",
+  since as "--since DATE",
+  out as "--out FILE",
+  bundle as "--bundle DIR"
 }
 
 table Refusal  | message: LogLine {
@@ -59,6 +67,7 @@ spec fn is_real_log(whole: [Event]) -> Bool {
     and every Servers.room(_, _) returned answer { (answer?.last_seq else 0) <= whole.size }
 }
 
+// With --bundle, this also downloads the files that the transcript lists.
 fn export(chat: Servers, options: Options) -> Text {
   // The transcript's entries keep SPEC.md's promises, and only a member who was in the room as the
   // export began gets its title, if the servers are true to the room's log.
@@ -130,6 +139,11 @@ fn export(chat: Servers, options: Options) -> Text {
   var entries = history.rebuild(log, options.member, marks)
   if start is some(moment) { entries.retain(entry => entry.at >= moment) }
 
+  var expired = Set<FileId>()
+  if options.bundle is some(dir) {
+    expired = bundle.fill(dir.path(), chat, options.room, attachments.listed_in(entries))
+  }
+
   // The log has no join or leave from after the export began.
   title = if presence.is_still_in(log.events, options.member) {
     room.title
@@ -147,7 +161,7 @@ fn export(chat: Servers, options: Options) -> Text {
     }
   }
 
-  transcript.write(title, options.member, names_in(room), entries, options.since)
+  transcript.write(title, options.member, names_in(room), entries, options.since, expired)
 }
 
 fn deliver(text: Str, out: cli.File?) {
@@ -156,6 +170,17 @@ fn deliver(text: Str, out: cli.File?) {
   claim if succeeds { io.save_private returned _ or io.write_stdout returned _ }
 
   if out is some(file) { io.save_private(file.path(), text) } else { io.write_stdout(text) }
+}
+
+fn export_bundle(chat: Servers, options: Options, dir: Path) {
+  bundle.create(dir)
+  bundle.finish(dir, export(chat, options)) catch e {
+    bundle.discard(dir) catch stuck {
+      Log.line("chat-history: the unfinished folder remains: {stuck}")
+    }
+
+    fail e
+  }
 }
 
 fn main() -> u8 {
@@ -172,22 +197,38 @@ fn main() -> u8 {
     any export(_, asked) returned _ { identical(asked.out, out) }
   }
 
-  claim if result == 0 { deliver returned _ or cli.report called }
+  claim if result == 0 {
+    deliver returned _ or bundle.finish returned _ or cli.report called
+  }
 
-  claim never uses files except [deliver]
+  claim never uses files except [
+    deliver,
+    bundle.check_free,
+    bundle.create,
+    bundle.fill,
+    bundle.finish,
+    bundle.discard,
+  ]
   claim never uses Stdout except [deliver, cli.read, cli.report]  // Those two print --help.
 
   options = cli.read<Options>("chat-history") catch e { return cli.report(e) }
-  chat = Servers.from_env() catch e { return io.report(2, "chat-history: {e}") }
 
-  text = export(chat, options) catch e {
+  {
+    if options.bundle is some(dir) { bundle.check_free(dir.path()) }
+    chat = Servers.from_env() catch e { return io.report(2, "chat-history: {e}") }
+    match options.bundle {
+      some(dir) => export_bundle(chat, options, dir.path())
+      none => deliver(export(chat, options), options.out)
+    }
+  } catch e {
     return match e {
       Refusal(refusal) => io.report(1, "chat-history: {refusal.message}")
+      bundle.Taken(taken) => io.report(2, "chat-history: {taken.path} already exists")
       FetchFailure(failure) =>
         io.report(3, "chat-history: no transcript was written: {failure.message}")
+      io.Error(failure) => io.report(4, "chat-history: {failure}")
     }
   }
 
-  deliver(text, options.out) catch e { return io.report(4, "chat-history: {e}") }
   0
 }

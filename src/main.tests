@@ -1,18 +1,19 @@
 // These tests run the real main against fakes of the two servers, on a simulated network and clock.
+import file_details
 import random
 import shlex
 import tasks
 import web
 import server/scenarios {
-  Behavior, CommandResult, Peers, checkpoint, peer_address, read_file, run_command, set_peer,
-  set_peer_behavior, write_file,
+  Behavior, CommandResult, Peers, checkpoint, main_host, peer_address, read_file, run_command,
+  set_peer, set_peer_behavior, write_file,
 }
 import ./events { Change, Person, Post }
-import ./fake_chat { FakeChat, Storage }
+import ./fake_chat { FakeChat, Holding, Storage, contents }
 import ./model { Model }
 import ./servers { Profile }
 import ./stories {
-  deletes, edits, haeun, joins, leaves, minji, numbered, photo, reacts, replies, says, sends,
+  deletes, edits, file, haeun, joins, leaves, minji, numbered, photo, reacts, replies, says, sends,
   seojun,
 }
 
@@ -482,6 +483,191 @@ test "--since keeps a message from a clock a day fast, that's followed by one fr
     Peers.events[2].at = both_sent - 24h
     out = run_command("hike --member 1 --since 2027-01-07").stdout
     expect out.contains("| fast") and not out.contains("| slow")
+  })
+}
+
+// In these rooms, Minji and Seojun have joined and read everything, and every event is at 09:00.
+fn with_pair(story: [Change], scene: fn()) {
+  with_room([joins(minji), joins(seojun)] + story, () => {
+    Peers.people[1].last_read = 99
+    for i in 0..Peers.events.size { Peers.events[i].at = stories.time_of(1) - 1m }
+    scene()
+  })
+}
+
+fn summit() -> List<Change> {
+  [
+    sends(seojun, [photo("정상.jpg", 5), file("회비 (1월).xlsx", 3)]),
+    replies(minji, 3, "멋져요"),
+    reacts(minji, 3, "👍"),
+  ]
+}
+
+const pair_heading = """
+  Room: 등산
+  Copy for 김민지 (1). Times are in Korean time (UTC+9).
+
+  --- Monday 2027-01-04 ---
+  09:00 * 김민지 (1) joined
+  09:00 * 박서준 (2) joined
+
+  """
+
+const summit_for_minji = pair_heading + """
+  09:00 박서준 (2) · #3 · 0 unread
+    @ 3-1 · photo · 5 B · 정상.jpg
+    @ 3-2 · file · 3 B · 회비 [1월].xlsx
+    + 👍 김민지 (1)
+  09:00 김민지 (1) · #4 · 0 unread
+    ↳ reply to 박서준 (2) · #3 · 2027-01-04 09:00
+    >@ 3-1 · photo · 5 B · 정상.jpg
+    >@ 3-2 · file · 3 B · 회비 [1월].xlsx
+    | 멋져요
+
+  """
+
+type Files = Map<Text, List<u8>>
+
+fn summit_bundle() -> Files {
+  Map.of_pairs([
+    ("transcript.txt", copy summit_for_minji.bytes),
+    ("3-1-정상.jpg", contents("3-1", 5)),
+    ("3-2-회비__1월_.xlsx", contents("3-2", 3)),
+  ])
+}
+
+fn names_at(dir: Path) -> List<Text> { main_host().run_function(() => io.list_names(dir)) }
+
+// A scene's machine begins with a folder called data.
+fn names_left() -> List<Text> { names_at(".").filter(name => name != "data") }
+
+fn files_at(dir: Path) -> Files {
+  main_host()
+    .run_function(() => Map.of(io.list_names(dir), name => (name, io.read("{dir}/{name}"))))
+}
+
+fn mode_of(path: Path) -> Int? {
+  main_host().run_function(() => file_details.metadata(path, false)?.mode)
+}
+
+const bundle_command = "hike --member 1 --bundle copy"
+
+test "without --bundle, attachments are listed and no file is requested" {
+  with_pair(summit(), () => {
+    expect run_command("hike --member 1") == CommandResult { stdout: summit_for_minji }
+    expect run_command("hike --member 1 --out copy.txt") == CommandResult {}
+    expect Peers.file_requests.is_empty()
+  })
+}
+
+test "--bundle makes a private folder, with each file from whichever server has it" {
+  with_pair(summit(), () => {
+    Peers.files = Map.of_pairs([("3-1", :only_on("archive")), ("3-2", :only_on("recent"))])
+    expect run_command(bundle_command) == CommandResult {}
+    expect names_left() == ["copy"] and files_at("copy") == summit_bundle()
+    expect Peers.downloads == ["3-1", "3-2"]
+    expect mode_of("copy") == 0o700
+    for name in names_at("copy") { expect mode_of("copy/{name}") == 0o600 }
+  })
+}
+
+test "--bundle has the files of a quotation from before --since" {
+  with_pair(summit(), () => {
+    for i in 3..5 { Peers.events[i].at += 24h * 16 }
+    Peers.storage = Storage { page_size: each(1, 5) }
+    expect run_command("{bundle_command} --since 2027-01-20") == CommandResult {}
+    expect names_at("copy") == summit_bundle().keys().sorted()
+  })
+}
+
+test "a file that has expired is listed as that, and the export succeeds" {
+  with_pair(summit(), () => {
+    Peers.files["3-1"] = :expired
+    expect run_command(bundle_command) == CommandResult {}
+    expect names_at("copy") == ["3-2-회비__1월_.xlsx", "transcript.txt"]
+    expect read_file("copy/transcript.txt") == summit_for_minji.replace("5 B", "expired")
+  })
+}
+
+test "a file that can't be had, or has the wrong length, stops the export and leaves nothing" {
+  with_pair(summit(), () => {
+    (holding, message) = each(
+      (Holding.with_size(2), "the recent server: file 3-2: it didn't come as 3 B"),
+      (Holding.with_size(4), "the recent server: file 3-2: it didn't come as 3 B"),
+      (Holding.lost, "neither server has file 3-2"),
+    )
+    Peers.files["3-2"] = holding
+    expect run_command(bundle_command) == CommandResult {
+      exit_code: 3,
+      stderr: "chat-history: no transcript was written: {message}\n",
+    }
+
+    expect names_left().is_empty()
+  })
+}
+
+test "a file from an absence is neither requested nor named" {
+  story = [
+    leaves(minji),
+    sends(seojun, [photo("비밀.jpg", 4)]),
+    joins(minji),
+    replies(seojun, 4, "봤어요?"),
+  ]
+  with_pair(story, () => {
+    expect run_command(bundle_command) == CommandResult {}
+    expect Peers.file_requests.is_empty() and names_at("copy") == ["transcript.txt"]
+    expect read_file("copy/transcript.txt") is some(text)
+      and not text.contains("비밀")
+      and not text.has('@')
+
+    expect run_command("hike --member 2 --bundle other") == CommandResult {}
+    expect names_at("other") == ["4-1-비밀.jpg", "transcript.txt"]
+  })
+}
+
+test "no name can put a file outside the folder, or replace another" {
+  names: [Str] = ["../a\nb.sh", "../a\nb.sh", "가".repeat(300) + ".pdf"]
+  with_pair([sends(seojun, names.map(name => file(name, 0)))], () => {
+    expect run_command(bundle_command) == CommandResult {}
+    expect names_left() == ["copy"]
+    saved = files_at("copy")
+    expect saved.keys()
+      == ["3-1-.._a_b.sh", "3-2-.._a_b.sh", "3-3-{"가".repeat(46)}.pdf", "transcript.txt"]
+    expect saved.count((_, bytes) => bytes.is_empty()) == 3
+    expect saved["transcript.txt"].contains("\n  @ 3-1 · file · 0 B · ../a\u{fffd}b.sh\n")
+  })
+}
+
+test "--bundle with --out, or with something in its way, is refused before a missing setting" {
+  scenarios.run(main, autostart: false, () => {
+    expect names_at(".") == ["data"]
+    both = run_command("{bundle_command} --out copy.txt")
+    expect both.exit_code == 2 and both.stdout == ""
+    expect both.stderr.contains("--bundle") and both.stderr.contains("--out")
+
+    unset = run_command(bundle_command)
+    expect unset.exit_code == 2 and unset.stdout == "" and unset.stderr.contains("RECENT_URL")
+    expect names_left().is_empty()
+
+    obstacle = each("copy", "copy/old.txt")
+    write_file(obstacle, "keep me\n")
+    expect run_command(bundle_command)
+      == CommandResult { exit_code: 2, stderr: "chat-history: copy already exists\n" }
+    expect read_file(obstacle) == "keep me\n"
+  })
+}
+
+test "a bundle that's refused or can't be saved leaves nothing" {
+  with_pair(summit(), () => {
+    expect run_command("swim --member 1 --bundle copy").exit_code == 1
+    expect run_command("hike --member 9 --bundle copy").exit_code == 1
+    expect run_command("hike --member 1 --bundle missing/copy").exit_code == 4
+
+    // There's room for no file, for one, or for both but not the transcript.
+    free_bytes = each(0, 6, 100)
+    main_host().edit_disk(disk => { disk.free_bytes = free_bytes })
+    expect run_command(bundle_command).exit_code == 4
+    expect names_left().is_empty()
   })
 }
 

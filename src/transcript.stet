@@ -6,6 +6,7 @@
 import printf
 import time
 import unicode
+import ./attachments { FileId }
 import ./events { Attachment, Person, Seq }
 import ./history { Body, Emote, Entry, Quote }
 
@@ -96,18 +97,23 @@ fn add_body(edit out: Text, mark: Str, body: Body) {
   }
 }
 
-fn add_attachments(edit out: Text, mark: Str, message: Seq, attachments: [Attachment]) {
+fn add_attachments(
+  edit out: Text,
+  mark: Str,
+  message: Seq,
+  attachments: [Attachment],
+  expired: Set<FileId>,
+) {
   claim if not mark.has('\n') { adds_indented(old out, out) }
   claim if is_plain(old out) and is_plain(mark) { is_plain(out) }
 
   for i, file in attachments {
-    out.add(
-      "  {mark} {message}-{i + 1} · {label(file.kind)} · {file.size} B · {label(file.name)}\n"
-    )
+    size = if expired.has(FileId { message, number: i + 1 }) { "expired" } else { "{file.size} B" }
+    out.add("  {mark} {message}-{i + 1} · {label(file.kind)} · {size} · {label(file.name)}\n")
   }
 }
 
-fn add_quote(edit out: Text, quote: Quote, names: Names) {
+fn add_quote(edit out: Text, quote: Quote, names: Names, expired: Set<FileId>) {
   claim adds_indented(old out, out)
   claim if is_plain(old out) { is_plain(out) }
 
@@ -116,7 +122,7 @@ fn add_quote(edit out: Text, quote: Quote, names: Names) {
       sent = "{korean_date(said.at)} {korean_time(said.at)}"
       out.add("  ↳ reply to {name_of(names, said.author)} · #{seq} · {sent}{remark(said.body)}\n")
       add_body(edit out, ">", said.body)
-      add_attachments(edit out, ">@", seq, said.attachments)
+      add_attachments(edit out, ">@", seq, said.attachments, expired)
     }
     :unavailable => out.add("  ↳ reply to a message that isn't available to you\n")
   }
@@ -132,7 +138,7 @@ fn add_reactions(edit out: Text, reactions: [Emote], names: Names) {
   }
 }
 
-fn add_entry(edit out: Text, entry: Entry, names: Names) {
+fn add_entry(edit out: Text, entry: Entry, names: Names, expired: Set<FileId>) {
   // Whatever was typed, an entry's own first line is the only one that isn't indented.
   claim is_indented_after(out, old out.size)
   claim if is_plain(old out) { is_plain(out) }
@@ -144,9 +150,9 @@ fn add_entry(edit out: Text, entry: Entry, names: Names) {
     :message(message) => {
       author = name_of(names, message.author)
       out.add("{author} · #{entry.seq} · {message.unread} unread{remark(message.body)}\n")
-      if message.quote is some(quote) { add_quote(edit out, quote, names) }
+      if message.quote is some(quote) { add_quote(edit out, quote, names, expired) }
       add_body(edit out, "|", message.body)
-      add_attachments(edit out, "@", entry.seq, message.attachments)
+      add_attachments(edit out, "@", entry.seq, message.attachments, expired)
       add_reactions(edit out, message.reactions, names)
     }
   }
@@ -163,6 +169,7 @@ pub fn write(
   names: Names,
   entries: [Entry],
   since: time.Date? = none,
+  expired: Set<FileId> = Set(),
 ) -> Text {
   // Nothing that was typed can put an escape or a carriage return in the transcript.
   claim is_plain(result)
@@ -181,7 +188,7 @@ pub fn write(
     date = korean_date(entry.at)
     if last_date != date { out.add("\n--- {weekdays[date.weekday() - 1]} {date} ---\n") }
     last_date = date
-    add_entry(edit out, entry, names)
+    add_entry(edit out, entry, names, expired)
   }
 
   out

@@ -1,0 +1,48 @@
+// The folder that's handed to a member. The transcript goes in last and comes out first, so a
+// folder that has one is complete, even if the run was killed or lost power.
+import file_details
+import io
+import ./attachments { FileId, Listing, file_name }
+import ./servers { Servers }
+
+const transcript_name = "transcript.txt"
+
+// Something is already where the folder would go.
+pub data Taken { path: Text }
+
+pub fn check_free(dir: Path) {
+  if io.exists(dir) { fail Taken { path: dir.display() } }
+}
+
+// Fails if anything is there, so two runs never share a folder, and `discard` only removes ours.
+pub fn create(dir: Path) {
+  file_details.make_folder(dir, 0o700, durable: false) catch io.Error { reason: :exists, .. } {
+    fail Taken { path: dir.display() }
+  }
+}
+
+// Downloads each file, and returns those that have expired.
+pub fn fill(dir: Path, chat: Servers, room: Str, listing: Listing) -> Set<FileId> {
+  folder = io.Folder.open_to_edit(dir)
+  var expired = Set<FileId>()
+  for id, attachment in listing {
+    match chat.download(room, id, attachment.size, folder, file_name(id, attachment.name)) {
+      :saved => {}
+      :expired => expired.add(id)
+    }
+  }
+
+  folder.sync_tree()
+  expired
+}
+
+pub fn finish(dir: Path, transcript: Str) {
+  io.sync_parent(dir)
+  io.save_private("{dir}/{transcript_name}", transcript)
+}
+
+pub fn discard(dir: Path) {
+  // A save can fail after the file has its name.
+  io.remove("{dir}/{transcript_name}")
+  io.remove_tree(dir)
+}
