@@ -36,6 +36,15 @@ pub fn fill(dir: Path, chat: Servers, room: Str, listing: Listing) -> Set<FileId
   expired
 }
 
+// Removes the files that `fill` was given and that are no longer listed.
+pub fn prune(dir: Path, filled: Listing, listed: Listing) {
+  require listed.all((id, attachment) => filled.get(id) == attachment)
+
+  for id, attachment in filled {
+    if not listed.has(id) { io.remove("{dir}/{file_name(id, attachment.name)}") }
+  }
+}
+
 pub fn finish(dir: Path, transcript: Str) {
   io.sync_parent(dir)
   io.save_private("{dir}/{transcript_name}", transcript)

@@ -23,11 +23,13 @@ pub shared type FakeChat {
   pub storage: Storage = Storage {},
   pub is_closing: Bool = false,        // The room is removed once a page has been asked for.
   pub later_last_seq: Int? = none,     // From then on, the room gives this as its last event.
+  pub final_last_seq: Int? = none,     // Its last event, once a file has been asked for.
   pub other_log: List<Event>? = none,  // Requests for originals are answered from this.
   pub answered: List<Answered> = [],
   pub files: Map<Text, Holding> = Map(),  // By SEQ-N. Any other file is on both servers.
   pub downloads: List<Text> = [],         // The SEQ-N of each file that was sent.
   pub file_requests: List<Text> = [],
+  pub during: Map<Text, List<Change>> = Map(),  // What happens while each file is being sent.
 }
 
 pub type Holding = only_on(Text) | lost | expired | with_size(Int)
@@ -45,7 +47,9 @@ pub FakeChat is Peers {
     expect request.header("authorization") == "Bearer {request.peer}-token"
 
     is_removed = @is_closing and not @answered.is_empty()
-    last_seq = if @answered.is_empty() { @events.size } else { @later_last_seq else @events.size }
+    var last_seq: Int = @events.size
+    if not @answered.is_empty() { last_seq = @later_last_seq else last_seq }
+    if not @file_requests.is_empty() { last_seq = @final_last_seq else last_seq }
     response = match request.route {
       ["GET", "rooms", name]
         if name == @name and request.peer == "recent" and not is_removed => FakeResponse {
@@ -60,6 +64,10 @@ pub FakeChat is Peers {
         answer = file_response(id, size_of(@events, seq, n), @files.get(id), request.peer)
         @file_requests.push(id)
         if answer.status == 200 { @downloads.push(id) }
+        for change in @during.swap_remove(id) else [] {
+          @events.push(Event { seq: @events.size + 1, at: request.at, change })
+        }
+
         answer
       }
       else => FakeResponse { status: 404 }

@@ -1,7 +1,7 @@
 // Fetches the part of a room's log that one member's history depends on.
 import ./events { Event, Log, Person, Seq }
 import ./pages { Cursor }
-import ./servers { FetchFailure, Servers, Stretch }
+import ./servers { FetchFailure, LastSeq, Servers, Stretch }
 import ./whole_log {
   has_deletions, has_event, has_joined, has_story, has_visits, is_copy, is_enough, is_excerpt,
   is_in_period, is_numbered, is_part, is_safe_part, is_served, keeps_time, subject,
@@ -103,12 +103,13 @@ spec fn has_looked_up_to(seq: Int) -> Bool {
 }
 
 // An export can take minutes, and the archive goes on holding text that's deleted meanwhile.
-fn deletions_from(chat: Servers, room: Str, first: Cursor) -> List<Event> {
+// Returns the deletions from `first` up to the room's last event, and that event's number.
+fn deletions_from(chat: Servers, room: Str, first: Cursor) -> (List<Event>, LastSeq) {
   claim if succeeds {
-    last Servers.room returned some(now) and every whole: List<Event> {
+    last Servers.room returned some(now) and now.last_seq == result.1 and every whole: List<Event> {
       if is_served(whole) {
-        has_deletions(result, whole, first, now.last_seq)
-          and every event in result { is_copy(event, whole) and event.change is :delete(_) }
+        has_deletions(result.0, whole, first, now.last_seq)
+          and every event in result.0 { is_copy(event, whole) and event.change is :delete(_) }
       }
     }
   }
@@ -118,31 +119,36 @@ fn deletions_from(chat: Servers, room: Str, first: Cursor) -> List<Event> {
     fail FetchFailure { message: "the room's last event has gone backward" }
   }
 
-  if now.last_seq < first { return [] }
+  if now.last_seq < first { return ([], now.last_seq) }
   later = chat.read_back(room, :everything, first, now.last_seq + 1).events
-  later.filter(event => event.seq >= first and event.change is :delete(_))
+  (later.filter(event => event.seq >= first and event.change is :delete(_)), now.last_seq)
 }
+
+// A log that has the room's deletions up to the event `last_seq`.
+pub data Gathered { log: Log, last_seq: LastSeq }
 
 // Returns none if the member never joined. Events from `end` on are left out, apart from deletions,
 // so that the log agrees with the read marks. With `since`, it's complete only from that time on.
-pub fn log_for(chat: Servers, room: Str, member: Person, since: Moment?, end: Cursor) -> Log? {
+pub fn log_for(chat: Servers, room: Str, member: Person, since: Moment?, end: Cursor) -> Gathered? {
   claim every whole: List<Event> {
     if succeeds and is_served(whole) { (result is none) == not has_joined(whole, member, end - 1) }
   }
 
   // No leave, edit or deletion is lost.
   claim every whole: List<Event> {
-    if succeeds and is_served(whole) and result is some(log) {
-      is_safe_part(log.events, whole, end)
+    if succeeds and is_served(whole) and result is some(gathered) {
+      is_safe_part(gathered.log.events, whole, end)
     }
   }
 
   // Nor is a deletion that's made during the export. The room is asked for its last event again,
   // once all that came before `end` has been fetched.
-  claim if succeeds and result is some(log) {
-    last Servers.room returned some(now) and every whole: List<Event> {
-      if is_served(whole) { has_deletions(log.events, whole, end, now.last_seq) }
-    }
+  claim if succeeds and result is some(gathered) {
+    last Servers.room returned some(now)
+      and now.last_seq == gathered.last_seq
+      and every whole: List<Event> {
+        if is_served(whole) { has_deletions(gathered.log.events, whole, end, now.last_seq) }
+      }
   }
 
   claim if succeeds and result is not none { has_looked_up_to(end - 1) }
@@ -155,9 +161,9 @@ pub fn log_for(chat: Servers, room: Str, member: Person, since: Moment?, end: Cu
   claim every whole: List<Event> {
     if succeeds
         and is_served(whole)
-        and result is some(log)
+        and result is some(gathered)
         and (since is none or keeps_time(whole)) {
-      is_enough(log.events, whole, member, since, end)
+      is_enough(gathered.log.events, whole, member, since, end)
     }
   }
 
@@ -171,7 +177,7 @@ pub fn log_for(chat: Servers, room: Str, member: Person, since: Moment?, end: Cu
 
   earlier_visits = visits.filter(event => event.seq < window.from)
   originals = fetch_originals(chat, room, quoted, window.from)
-  late_deletions = deletions_from(chat, room, end)
+  (late_deletions, last_seq) = deletions_from(chat, room, end)
 
   spec parts = Parts {
     visits,
@@ -192,5 +198,14 @@ pub fn log_for(chat: Servers, room: Str, member: Person, since: Moment?, end: Cu
   }
 
   proof parts_add_up(parts, log.events, member, since, end)
-  log
+  Gathered { log, last_seq }
+}
+
+// Looks at the room again, and adds the deletions that have been made since the last look.
+pub fn with_new_deletions(chat: Servers, room: Str, take earlier: Gathered) -> Gathered {
+  (deletions, last_seq) = deletions_from(chat, room, earlier.last_seq + 1)
+  log = Log.of(earlier.log.events + deletions)
+    else fail FetchFailure { message: "two answers disagree about an event" }
+
+  Gathered { log, last_seq }
 }

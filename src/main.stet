@@ -9,7 +9,7 @@ import ./attachments { FileId }
 import ./bundle
 import ./events { Event, Person }
 import ./gather
-import ./history
+import ./history { Entry }
 import ./presence { ReadMarks }
 import ./promises
 import ./servers { FetchFailure, Room, Servers }
@@ -67,6 +67,12 @@ spec fn is_real_log(whole: [Event]) -> Bool {
     and every Servers.room(_, _) returned answer { (answer?.last_seq else 0) <= whole.size }
 }
 
+fn entries_from(log: events.Log, member: Person, marks: ReadMarks, start: Moment?) -> List<Entry> {
+  var entries = history.rebuild(log, member, marks)
+  if start is some(moment) { entries.retain(entry => entry.at >= moment) }
+  entries
+}
+
 // With --bundle, this also downloads the files that the transcript lists.
 fn export(chat: Servers, options: Options) -> Text {
   // The transcript's entries keep SPEC.md's promises, and only a member who was in the room as the
@@ -116,11 +122,11 @@ fn export(chat: Servers, options: Options) -> Text {
       and since == options.since
       and any Servers.room(_, _) returned some(room) {
         identical(names, names_in(room))
-          and any gather.log_for(_, _, whose, from, end) returned some(log) {
+          and any gather.log_for(_, _, whose, from, end) returned some(gathered) {
             whose == member
               and from == start
               and end == room.last_seq + 1
-              and entries == history.rebuild(log, member, read_marks(room))
+              and entries == history.rebuild(gathered.log, member, read_marks(room))
                 .filter(entry => is_in_period(entry.at, start))
           }
       }
@@ -132,17 +138,24 @@ fn export(chat: Servers, options: Options) -> Text {
 
   room = chat.room(options.room) else fail Refusal.no_room
   start = options.since.map(transcript.korean_midnight)
-  log = gather.log_for(chat, options.room, options.member, start, room.last_seq + 1)
+  var gathered = gather.log_for(chat, options.room, options.member, start, room.last_seq + 1)
     else fail Refusal.never_joined
 
   marks = read_marks(room)
-  var entries = history.rebuild(log, options.member, marks)
-  if start is some(moment) { entries.retain(entry => entry.at >= moment) }
-
-  var expired = Set<FileId>()
+  var entries = entries_from(gathered.log, options.member, marks, start), expired = Set<FileId>()
   if options.bundle is some(dir) {
-    expired = bundle.fill(dir.path(), chat, options.room, attachments.listed_in(entries))
+    wanted = attachments.listed_in(entries)
+    if not wanted.is_empty() {
+      expired = bundle.fill(dir.path(), chat, options.room, wanted)
+
+      // Downloads take long, and what's deleted meanwhile mustn't be handed over.
+      gathered = gather.with_new_deletions(chat, options.room, gathered)
+      entries = entries_from(gathered.log, options.member, marks, start)
+      bundle.prune(dir.path(), wanted, attachments.listed_in(entries))
+    }
   }
+
+  log = gathered.log
 
   // The log has no join or leave from after the export began.
   title = if presence.is_still_in(log.events, options.member) {
@@ -206,6 +219,7 @@ fn main() -> u8 {
     bundle.check_free,
     bundle.create,
     bundle.fill,
+    bundle.prune,
     bundle.finish,
     bundle.discard,
   ]

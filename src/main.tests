@@ -606,6 +606,62 @@ test "a file that can't be had, or has the wrong length, stops the export and le
   })
 }
 
+test "a message that's deleted during the downloads is shown as deleted, and its files aren't kept" {
+  with_pair(summit(), () => {
+    Peers.during["3-2"] = [says(seojun, "late"), deletes(3)]
+    expect run_command(bundle_command) == CommandResult {}
+    expect Peers.downloads == ["3-1", "3-2"] and names_at("copy") == ["transcript.txt"]
+    expect read_file("copy/transcript.txt") == pair_heading + """
+      09:00 박서준 (2) · #3 · 0 unread · deleted
+      09:00 김민지 (1) · #4 · 0 unread
+        ↳ reply to 박서준 (2) · #3 · 2027-01-04 09:00 · deleted
+        | 멋져요
+
+      """
+  })
+}
+
+test "a file that's erased during the downloads is shown as deleted, and not as expired" {
+  with_pair(summit(), () => {
+    Peers.during["3-1"] = [deletes(3)]
+    Peers.files["3-2"] = :expired
+    expect run_command(bundle_command) == CommandResult {}
+    expect names_at("copy") == ["transcript.txt"]
+    expect read_file("copy/transcript.txt") is some(text) and not text.has('@')
+  })
+}
+
+test "a quotation's files aren't kept if the only reply is deleted during the downloads" {
+  with_pair(summit(), () => {
+    for i in 3..5 { Peers.events[i].at += 24h * 16 }
+    Peers.during["3-2"] = [deletes(4)]
+    expect run_command("{bundle_command} --since 2027-01-20") == CommandResult {}
+    expect Peers.downloads == ["3-1", "3-2"] and names_at("copy") == ["transcript.txt"]
+  })
+}
+
+test "no file is requested if its message was deleted while the history was fetched" {
+  with_pair(summit() + [deletes(3)], () => {
+    Peers.upcoming = Peers.events.split_off(5)
+    Peers.storage = Storage { dropped: 5 }
+    expect run_command(bundle_command) == CommandResult {}
+    expect Peers.file_requests.is_empty() and names_at("copy") == ["transcript.txt"]
+  })
+}
+
+test "a last event that goes backward during the downloads stops the export" {
+  with_pair(summit() + [says(seojun, "late")], () => {
+    Peers.upcoming = Peers.events.split_off(5)
+    Peers.final_last_seq = 5
+    expect run_command(bundle_command) == CommandResult {
+      exit_code: 3,
+      stderr: "chat-history: no transcript was written: the room's last event has gone backward\n",
+    }
+
+    expect names_left().is_empty()
+  })
+}
+
 test "a file from an absence is neither requested nor named" {
   story = [
     leaves(minji),
