@@ -37,5 +37,6 @@
 - A download is retried in the same way, from its start, but its 30 seconds are for each silence and not for the whole file. An answer that's shorter than its `size` counts as cut off, and is always retried. A longer one stops the run at once.
 - Files are downloaded one at a time, and the recent server is asked for each one first. A 410 from either server is final.
 - A file that was only listed in a quotation isn't kept if the reply is deleted during the downloads.
+- If the disk refuses to remove a failed run's folder, a message says so. A run that's killed, even by Ctrl-C, leaves its folder with no transcript, to be removed by hand.
 - In a file's name, a letter or a number is one of Unicode's categories L and N, so a combining mark becomes `_`.
 - `--bundle` with `--out` is reported first, then anything that exists at DIR, even a dangling link, and then a missing setting. The folder above DIR has to exist, or the exit code is 4.

@@ -51,7 +51,11 @@ pub fn finish(dir: Path, transcript: Str) {
 }
 
 pub fn discard(dir: Path) {
-  // A save can fail after the file has its name.
-  io.remove("{dir}/{transcript_name}")
+  // A save can fail after the file has its name. If the transcript won't go, its files stay too.
+  transcript: Path = "{dir}/{transcript_name}"
+  io.remove(transcript) catch e {
+    if io.exists(transcript) { fail e }
+  }
+
   io.remove_tree(dir)
 }

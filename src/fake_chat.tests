@@ -29,6 +29,7 @@ pub shared type FakeChat {
   pub files: Map<Text, Holding> = Map(),  // By SEQ-N. Any other file is on both servers.
   pub downloads: List<Text> = [],         // The SEQ-N of each file that was sent.
   pub file_requests: List<Text> = [],
+  pub last_seq_after_files: Int? = none,  // How many events there were after the last of those.
   pub during: Map<Text, List<Change>> = Map(),  // What happens while each file is being sent.
 }
 
@@ -74,11 +75,15 @@ pub FakeChat is Peers {
     }
 
     @storage.dropped = min(@storage.dropped + @storage.drift, @events.size)
-    if not @upcoming.is_empty() { @events.push(@upcoming.remove(0)) }
+    if not @upcoming.is_empty() {
+      @events.push(Event { ..@upcoming.remove(0), seq: @events.size + 1 })
+    }
+
     if request.query.get("before")?.to_int() is some(before) {
       @answered.push(Answered { before, last_seq: @events.size })
     }
 
+    if request.route.has("attachments") { @last_seq_after_files = @events.size }
     response
   }
 }

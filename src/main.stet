@@ -189,7 +189,7 @@ fn export_bundle(chat: Servers, options: Options, dir: Path) {
   bundle.create(dir)
   bundle.finish(dir, export(chat, options)) catch e {
     bundle.discard(dir) catch stuck {
-      Log.line("chat-history: the unfinished folder remains: {stuck}")
+      Log.line("chat-history: the unfinished folder may remain: {stuck}")
     }
 
     fail e

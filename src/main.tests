@@ -5,8 +5,8 @@ import shlex
 import tasks
 import web
 import server/scenarios {
-  Behavior, CommandResult, Peers, checkpoint, main_host, peer_address, read_file, run_command,
-  set_peer, set_peer_behavior, write_file,
+  Behavior, CommandResult, Peers, checkpoint, main_host, peer_address, power_loss, read_file,
+  read_file_bytes, run_command, set_peer, set_peer_behavior, write_file,
 }
 import ./events { Change, Person, Post }
 import ./fake_chat { FakeChat, Holding, Storage, contents }
@@ -727,6 +727,65 @@ test "a bundle that's refused or can't be saved leaves nothing" {
   })
 }
 
+test "a file may take minutes to arrive, as long as it keeps coming" {
+  with_pair([sends(seojun, [file("영상.mp4", 6000)])], () => {
+    set_peer_behavior("recent", Behavior { path: "/rooms/hike/attachments", send_duration: 3m })
+    start = Clock.monotonic()
+    expect run_command(bundle_command) == CommandResult {}
+    expect read_file_bytes("copy/3-1-영상.mp4") == contents("3-1", 6000)
+    expect Peers.downloads == ["3-1"] and Clock.monotonic() - start > 2m
+  })
+}
+
+// The summit's bundle, and one more file that's deleted while it's being downloaded.
+fn with_busy_summit(scene: fn(Files)) {
+  with_pair(summit() + [sends(seojun, [photo("oops.jpg", 4)])], () => {
+    Peers.files["3-1"] = :only_on("archive")
+    Peers.during["6-1"] = [deletes(6)]
+    var whole = summit_bundle()
+    whole["transcript.txt"].extend("09:00 박서준 (2) · #6 · 0 unread · deleted\n")
+    scene(whole)
+  })
+}
+
+test "whatever fails, a folder that has a transcript is complete" {
+  set_time_limit(120s)
+  with_busy_summit(whole => {
+    run = simulate(() => run_command(bundle_command))
+    if run.exit_code == 0 { power_loss() }
+    if run.exit_code == 0 or read_file("copy/transcript.txt") is not none {
+      expect files_at("copy") == whole
+    }
+  })
+}
+
+test "whatever fails, a run that isn't killed leaves a whole bundle or nothing" {
+  set_time_limit(120s)
+  with_busy_summit(whole => {
+    run = simulate(except: [:crash, :power_loss], () => run_command(bundle_command))
+    if run.exit_code == 0 {
+      expect names_left() == ["copy"] and files_at("copy") == whole
+    } else {
+      // No program can get around a disk that refuses the removal too, but it has to say so.
+      // These are the reasons that `io.remove_tree` gives for the simulation's faults.
+      is_stuck = run.stderr.lines().any(
+        line => line.contains("folder may remain")
+          and (line.ends_with("system reported an error") or line.ends_with("it's busy"))
+      )
+      expect run.exit_code is 3 | 4
+      expect names_left().is_empty() or (is_stuck and names_left() == ["copy"])
+    }
+  })
+}
+
+test "of the runs that want the same folder at once, one fills it and the others leave it alone" {
+  with_pair(summit(), () => {
+    runs = simulate(only: [], () => tasks.map_index(3, _ => run_command(bundle_command)))
+    expect runs.map(run => run.exit_code).sorted() == [0, 2, 2]
+    expect files_at("copy") == summit_bundle()
+  })
+}
+
 // Each text is different, and most events are about a recent message, so that they often collide.
 fn random_change(edit rng: random.Rng, seq: Int) -> Change {
   person = 1 + rng.below(3)
@@ -767,6 +826,11 @@ fn start_room(edit rng: random.Rng, story: [Change]) {
   }
 }
 
+fn entries_in(transcript: Str) -> Text {
+  lines = transcript.lines().filter(line => line.starts_with("  ") or line.get(2) == ':')
+  lines.map(line => "{line}\n").join("")
+}
+
 test "the transcript matches a plain model, for any room and any way of storing it" (seed: u64) {
   var rng = random.new(seed), story = List<Change>()
   for seq in 1..=90 { story.push(random_change(edit rng, seq)) }
@@ -790,10 +854,78 @@ test "the transcript matches a plain model, for any room and any way of storing 
         member,
       }
 
-      entries = run.stdout.lines().filter(line => line.starts_with("  ") or line.get(2) == ':')
-      expect entries.map(line => "{line}\n").join("") == expected.entries(since)
+      expect entries_in(run.stdout) == expected.entries(since)
       expect run.exit_code == if story[..60].has(joins(member)) { 0 } else { 1 }
     }
+  })
+}
+
+// The SEQ-N, size and name on each attachment's line.
+fn attachment_lines(entries: Str) -> List<(Text, Text, Text)> {
+  entries.lines().filter_map(line => {
+    listed = try (line.strip_prefix("  @ ") else line.strip_prefix("  >@ "))
+    fields = listed.split_text(" · ").list()
+    (copy fields[0], copy fields[2], copy fields[3])
+  })
+}
+
+// Puts each file somewhere, and has some messages deleted while files are being sent.
+fn scatter_files(edit rng: random.Rng) {
+  holdings: [Holding] = [:only_on("recent"), :only_on("archive"), :only_on("archive"), :expired]
+  for event in copy Peers.events {
+    :message(post) = event.change else continue
+    for n in 1..=post.attachments.size {
+      id = "{event.seq}-{n}"
+      if rng.below(5) > 0 { Peers.files[id] = holdings[rng.below(holdings.size)] }
+      if rng.below(3) == 0 {
+        Peers.during[id] = [deletes(max(1, event.seq - 2 + rng.below(6)))]
+      }
+    }
+  }
+}
+
+test "a bundle has just the files that a plain model lists, for any room" (seed: u64) {
+  var rng = random.new(seed), story: List<Change> = [joins(minji)]
+  for seq in 2..=90 { story.push(random_change(edit rng, seq)) }
+
+  with_room(story, () => {
+    start_room(edit rng, story)
+    scatter_files(edit rng)
+    since = if rng.below(2) == 0 { model.day(Peers.events[rng.below(60)]) } else { "" }
+    expect run_command(bundle_command + if since == "" { "" } else { " --since {since}" })
+      == CommandResult {}
+
+    last_page = Peers.answered.last_where(page => page.before <= 61) else panic("it read a page")
+    at_first = Model {
+      log: Peers.events[..60],
+      later: Peers.events[60..last_page.last_seq],
+      people: Peers.people,
+      member: minji,
+      expired: Peers.files.filter_map((id, holding) => if holding is :expired { id } else { none }),
+    }
+
+    // Only what the member could see is requested, and nothing is downloaded twice.
+    visible = attachment_lines(at_first.entries(since)).map(line => line.0)
+    expect Set.of(Peers.file_requests) == Set.of(visible)
+    expect Set.of(Peers.downloads).size == Peers.downloads.size
+
+    // Deletions count until the last file has been sent.
+    at_last = Model {
+      ..at_first,
+      later: Peers.events[60..Peers.last_seq_after_files else last_page.last_seq],
+    }
+
+    transcript = read_file("copy/transcript.txt") else panic("there's a transcript")
+    expect entries_in(transcript) == at_last.entries(since)
+
+    var expected: Files = Map.of_pairs([("transcript.txt", copy transcript.bytes)])
+    for (id, size, name) in attachment_lines(transcript) {
+      if size.trim_suffix(" B").to_int() is some(bytes) {
+        expected["{id}-{name}"] = contents(id, bytes)
+      }
+    }
+
+    expect files_at("copy") == expected
   })
 }
 

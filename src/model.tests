@@ -5,7 +5,14 @@ import ./events { Event, Person, Seq }
 import ./servers { Profile }
 
 // `log` is the room when the export began, and `later` is what happened while that was fetched.
-pub data Model { log: List<Event>, later: List<Event>, people: List<Profile>, member: Person }
+// `expired` has the SEQ-N of each file that gets a 410.
+pub data Model {
+  log: List<Event>,
+  later: List<Event>,
+  people: List<Profile>,
+  member: Person,
+  expired: List<Text> = [],
+}
 
 fn Model.was_in(self, person: Person, seq: Seq) -> Bool {
   earlier = @log[..seq - 1]
@@ -45,7 +52,8 @@ fn Model.wording(self, seq: Seq, mark: Str, file_mark: Str) -> Text {
       wording = "\n" + line_of(mark, post.text)
       for n in 1..=post.attachments.size {
         file = post.attachments[n - 1]
-        files.add("  {file_mark} {seq}-{n} · {file.kind} · {file.size} B · {file.name}\n")
+        size = if @expired.has("{seq}-{n}") { "expired" } else { "{file.size} B" }
+        files.add("  {file_mark} {seq}-{n} · {file.kind} · {size} · {file.name}\n")
       }
     } else if event.change is :revise(revision) and revision.message == seq and event.seq > seq {
       wording = " · edited\n" + line_of(mark, revision.text)
