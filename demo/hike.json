@@ -8,7 +8,7 @@
   "events": [
     {"seq": 1, "at": "2027-01-04T09:00:00+09:00", "type": "join", "person": 2},
     {"seq": 2, "at": "2027-01-04T09:01:00+09:00", "type": "join", "person": 1},
-    {"seq": 3, "at": "2027-01-04T09:02:00+09:00", "type": "message", "author": 2, "text": "토요일 7시 북한산 어때요?"},
+    {"seq": 3, "at": "2027-01-04T09:02:00+09:00", "type": "message", "author": 2, "text": "토요일 7시 북한산 어때요?", "attachments": [{"kind": "photo", "name": "북한산.png", "size": 266}]},
     {"seq": 4, "at": "2027-01-04T09:03:00+09:00", "type": "edit", "message": 3, "text": "토요일 8시 북한산 어때요?"},
     {"seq": 5, "at": "2027-01-04T09:05:00+09:00", "type": "message", "author": 2, "text": "현관 비밀번호는 1234"},
     {"seq": 6, "at": "2027-01-04T09:30:00+09:00", "type": "leave", "person": 1},

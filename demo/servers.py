@@ -5,6 +5,7 @@
 import http.server
 import json
 import os
+import pathlib
 import subprocess
 import sys
 import threading
@@ -21,11 +22,20 @@ def matches(event, query):
 
 
 class Chat:
-    """One room, called "hike". More of it moves to the archive with every request."""
+    """One room, called "hike". More of it moves to the archive with every request.
 
-    def __init__(self, room, page_size):
+    `files` has each attachment's bytes by SEQ-N, as a list of pieces. Only the archive holds them.
+    """
+
+    def __init__(self, room, page_size, files=None):
         self.room, self.events, self.page_size = room, room["events"], page_size
+        self.files = files or {}
         self.dropped = 0
+
+    def file(self, server, route):
+        if server == "archive" and route[:3] == ["rooms", "hike", "attachments"]:
+            return self.files.get("-".join(route[3:]))
+        return None
 
     def answer(self, server, route, query):
         self.dropped = min(self.dropped + 1, len(self.events))
@@ -52,15 +62,20 @@ def run(chat, command, port=0, **options):
             _, server, *route = url.path.split("/")
             if self.headers["Authorization"] != f"Bearer {server}-token":
                 return self.reply(401, {})
+            if (pieces := chat.file(server, route)) is not None:
+                return self.send(200, pieces)
             answer = chat.answer(server, route, dict(urllib.parse.parse_qsl(url.query)))
             self.reply(404 if answer is None else 200, answer)
 
         def reply(self, status, value):
-            body = json.dumps(value, ensure_ascii=False).encode()
+            self.send(status, [json.dumps(value, ensure_ascii=False).encode()])
+
+        def send(self, status, pieces):
             self.send_response(status)
-            self.send_header("Content-Length", str(len(body)))
+            self.send_header("Content-Length", str(sum(map(len, pieces))))
             self.end_headers()
-            self.wfile.write(body)
+            for piece in pieces:
+                self.wfile.write(piece)
 
         def log_message(self, *_):
             pass
@@ -78,8 +93,9 @@ def run(chat, command, port=0, **options):
 
 
 def sample():
-    with open(os.path.join(os.path.dirname(__file__), "hike.json"), encoding="utf-8") as file:
-        return Chat(json.load(file), page_size=4)
+    here = pathlib.Path(__file__).parent
+    room = json.loads((here / "hike.json").read_text(encoding="utf-8"))
+    return Chat(room, page_size=4, files={"3-1": [(here / "3-1.png").read_bytes()]})
 
 
 if __name__ == "__main__":

@@ -1,0 +1,53 @@
+#!/usr/bin/env python3
+# Runs the built program's --bundle over real sockets and a real disk: on the demo's room, on a
+# 300 MB file and on a thousand small ones.
+import os
+import pathlib
+import shutil
+import sys
+import time
+
+sys.dont_write_bytecode = True
+sys.path.insert(0, os.path.join(os.path.dirname(os.path.abspath(__file__)), "..", "demo"))
+import servers
+
+folder = pathlib.Path("copy")
+
+
+def check_bundle(chat, names):
+    """`names` has the name that each of the chat's files should get, by SEQ-N."""
+    command = [os.environ["PROGRAM"], "hike", "--member", "1", "--bundle", folder]
+    began = time.monotonic()
+    run = servers.run(chat, command, port=int(os.environ["PORT"]), capture_output=True, timeout=600, umask=0)
+    print(f"{len(names)} files in {time.monotonic() - began:.1f} s")
+    assert (run.returncode, run.stdout, run.stderr) == (0, b"", b""), run
+
+    assert sorted(os.listdir(folder)) == sorted([*names.values(), "transcript.txt"])
+    assert folder.stat().st_mode & 0o777 == 0o700
+    assert all(path.stat().st_mode & 0o777 == 0o600 for path in folder.iterdir())
+    for key, name in names.items():
+        with open(folder / name, "rb") as file:
+            assert all(file.read(len(piece)) == piece for piece in chat.files[key]) and not file.read(1), key
+    shutil.rmtree(folder)
+
+
+def room_with(name, contents):
+    """A room with a message for each file, from event 2 on."""
+    events = [{"type": "join", "person": 1}]
+    for pieces in contents:
+        attachment = {"kind": "file", "name": name, "size": sum(map(len, pieces))}
+        events.append({"type": "message", "author": 1, "text": "", "attachments": [attachment]})
+    events = [{"seq": i + 1, "at": "2027-01-04T00:00:00Z", **event} for i, event in enumerate(events)]
+    files = {f"{i + 2}-1": pieces for i, pieces in enumerate(contents)}
+    return servers.Chat({"title": "", "people": [], "events": events}, page_size=500, files=files)
+
+
+check_bundle(servers.sample(), {"3-1": "3-1-북한산.png"})
+
+block = os.urandom(999_999)
+video = [piece for i in range(300) for piece in (block, bytes([i % 256]))]
+check_bundle(room_with("영상.mp4", [video]), {"2-1": "2-1-영상.mp4"})
+
+# Each of these letters takes four bytes, so the names are as long as they can be.
+album = room_with("𠀀" * 60, [[os.urandom(size)] for size in range(1000)])
+check_bundle(album, {key: f"{key}-{'𠀀' * 50}" for key in album.files})
