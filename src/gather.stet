@@ -127,6 +127,19 @@ fn deletions_from(chat: Servers, room: Str, first: Cursor) -> (List<Event>, Last
 // A log that has the room's deletions up to the event `last_seq`.
 pub data Gathered { log: Log, last_seq: LastSeq }
 
+// It has all that the member's transcript needs of the real log, for an export that began at `end`.
+pub spec fn Gathered.is_true_to(
+  self,
+  whole: [Event],
+  member: Person,
+  since: Moment?,
+  end: Int,
+) -> Bool {
+  is_safe_part(@log.events, whole, end)
+    and has_deletions(@log.events, whole, end, @last_seq)
+    and if since is none or keeps_time(whole) { is_enough(@log.events, whole, member, since, end) }
+}
+
 // Returns none if the member never joined. Events from `end` on are left out, apart from deletions,
 // so that the log agrees with the read marks. With `since`, it's complete only from that time on.
 pub fn log_for(chat: Servers, room: Str, member: Person, since: Moment?, end: Cursor) -> Gathered? {
@@ -201,8 +214,27 @@ pub fn log_for(chat: Servers, room: Str, member: Person, since: Moment?, end: Cu
   Gathered { log, last_seq }
 }
 
+// It has all of `earlier`, and the deletions that came after that, and nothing else.
+pub spec fn Gathered.follows(self, earlier: Gathered, whole: [Event]) -> Bool {
+  includes(@log.events, earlier.log.events)
+    and has_deletions(@log.events, whole, earlier.last_seq + 1, @last_seq)
+    and every event in @log.events {
+      earlier.log.events.has(event) or (is_copy(event, whole) and event.change is :delete(_))
+    }
+}
+
 // Looks at the room again, and adds the deletions that have been made since the last look.
 pub fn with_new_deletions(chat: Servers, room: Str, take earlier: Gathered) -> Gathered {
+  claim every whole: List<Event> {
+    if succeeds and is_served(whole) { result.follows(old earlier, whole) }
+  }
+
+  claim if succeeds {
+    has_looked_up_to((old earlier).last_seq)
+      and last Servers.room returned some(now)
+      and now.last_seq == result.last_seq
+  }
+
   (deletions, last_seq) = deletions_from(chat, room, earlier.last_seq + 1)
   log = Log.of(earlier.log.events + deletions)
     else fail FetchFailure { message: "two answers disagree about an event" }

@@ -52,6 +52,32 @@ pub spec fn is_latest(
   }
 }
 
+// These are the attachments that the message was sent with, or none if it's shown as deleted.
+pub spec fn are_attached(
+  events: [Event],
+  message: Seq,
+  body: Body,
+  attachments: [Attachment],
+) -> Bool {
+  if body is :deleted {
+    attachments.is_empty()
+  } else {
+    any event in events {
+      event.seq == message and event.change is :message(post) and post.attachments == attachments
+    }
+  }
+}
+
+// A message and its quotation each list their own attachments.
+pub spec fn lists_attachments(entry: Entry, events: [Event]) -> Bool {
+  if entry.item is :message(message) {
+    are_attached(events, entry.seq, message.body, message.attachments)
+      and if message.quote is some(:of(quoted, said)) {
+        are_attached(events, quoted, said.body, said.attachments)
+      }
+  }
+}
+
 // This is the message's own author, time and latest wording.
 pub spec fn describes(events: [Event], member: Person, message: Seq, said: Said) -> Bool {
   any event in events {
@@ -126,6 +152,7 @@ fn messages_seen(events: [Event], member: Person) -> Map<Seq, Said> {
 
   claim every message, said in result { may_show(events, member, message, said.body) }
   claim every message, said in result { describes(events, member, message, said) }
+  claim every message, said in result { are_attached(events, message, said.body, said.attachments) }
   claim every message: Seq { result.has(message) == saw_message(events, member, message) }
 
   was_there = presence.attendance(events, member)
@@ -137,6 +164,10 @@ fn messages_seen(events: [Event], member: Person) -> Map<Seq, Said> {
     }
 
     invariant every message, said in seen { (said.body is :deleted) == deleted.has(message) }
+    invariant every message, said in seen {
+      are_attached(events, message, said.body, said.attachments)
+    }
+
     invariant every k in 0..i {
       if events[k].change is :message(post) and seen.get(events[k].seq) is some(said) {
         said.author == post.author
@@ -234,6 +265,8 @@ pub fn rebuild(log: Log, member: Person, marks: ReadMarks) -> List<Entry> {
       }
     }
   }
+
+  claim every entry in result { lists_attachments(entry, log.events) }
 
   // No reaction appears that was made during an absence, since its emoji could be any text.
   claim every entry in result {

@@ -8,13 +8,13 @@ import time
 import ./attachments { FileId }
 import ./bundle
 import ./events { Event, Person }
-import ./gather
+import ./gather { Gathered }
 import ./history { Entry }
 import ./presence { ReadMarks }
 import ./promises
 import ./servers { FetchFailure, Room, Servers }
 import ./transcript
-import ./whole_log { is_in_period, is_served }
+import ./whole_log { is_in_period, is_numbered, is_served }
 
 // Writes a transcript of a group chat as one member is entitled to see it.
 data Options {
@@ -67,8 +67,27 @@ spec fn is_real_log(whole: [Event]) -> Bool {
     and every Servers.room(_, _) returned answer { (answer?.last_seq else 0) <= whole.size }
 }
 
-fn entries_from(log: events.Log, member: Person, marks: ReadMarks, start: Moment?) -> List<Entry> {
-  var entries = history.rebuild(log, member, marks)
+fn entries_from(
+  gathered: Gathered,
+  member: Person,
+  marks: ReadMarks,
+  start: Moment?,
+) -> List<Entry> {
+  claim result
+    == history.rebuild(gathered.log, member, marks).filter(entry => is_in_period(entry.at, start))
+  claim every began: Size {
+    every whole: List<Event> {
+      if is_numbered(whole)
+          and began <= whole.size
+          and gathered.is_true_to(whole, member, start, began + 1) {
+        promises.are_kept(result, whole, member, marks, start, began, gathered.last_seq)
+      }
+    }
+  } by {
+    promises.follow_from(gathered.log, result, member, marks, start, began)
+  }
+
+  var entries = history.rebuild(gathered.log, member, marks)
   if start is some(moment) { entries.retain(entry => entry.at >= moment) }
   entries
 }
@@ -105,7 +124,7 @@ fn export(chat: Servers, options: Options) -> Text {
   }
 
   // The look at the room that found the latest deletions wasn't older than any other.
-  claim before transcript.write(_, _, _, _, _) {
+  claim before transcript.write(_, _, _, _, _, _) {
     last Servers.room returned some(now)
       and every Servers.room(_, _) returned answer { (answer?.last_seq else 0) <= now.last_seq }
   }
@@ -126,14 +145,17 @@ fn export(chat: Servers, options: Options) -> Text {
             whose == member
               and from == start
               and end == room.last_seq + 1
-              and entries == history.rebuild(gathered.log, member, read_marks(room))
-                .filter(entry => is_in_period(entry.at, start))
+              and (entries == entries_from(gathered, member, read_marks(room), start)
+                or any gather.with_new_deletions(_, _, earlier) returned later {
+                  earlier == gathered
+                    and entries == entries_from(later, member, read_marks(room), start)
+                })
           }
       }
   }
 
   claim if succeeds {
-    any transcript.write(_, _, _, _, _) returned text { text == result }
+    any transcript.write(_, _, _, _, _, _) returned text { text == result }
   }
 
   room = chat.room(options.room) else fail Refusal.no_room
@@ -141,33 +163,38 @@ fn export(chat: Servers, options: Options) -> Text {
   var gathered = gather.log_for(chat, options.room, options.member, start, room.last_seq + 1)
     else fail Refusal.never_joined
 
+  // The log has no join or leave from after the export began.
+  title = if presence.is_still_in(gathered.log.events, options.member) {
+    room.title
+  } else {
+    transcript.withheld_title(options.room)
+  }
+
+  proof promises.presence_follows_from(gathered.log, options.member, room.last_seq)
+
   marks = read_marks(room)
-  var entries = entries_from(gathered.log, options.member, marks, start), expired = Set<FileId>()
+  var entries = entries_from(gathered, options.member, marks, start), expired = Set<FileId>()
   if options.bundle is some(dir) {
     wanted = attachments.listed_in(entries)
     if not wanted.is_empty() {
       expired = bundle.fill(dir.path(), chat, options.room, wanted)
 
       // Downloads take long, and what's deleted meanwhile mustn't be handed over.
+      spec earlier = gathered
       gathered = gather.with_new_deletions(chat, options.room, gathered)
-      entries = entries_from(gathered.log, options.member, marks, start)
+      proof gather.stays_true(earlier, gathered, options.member, start, room.last_seq + 1)
+      entries = entries_from(gathered, options.member, marks, start)
       bundle.prune(dir.path(), wanted, attachments.listed_in(entries))
     }
   }
 
-  log = gathered.log
-
-  // The log has no join or leave from after the export began.
-  title = if presence.is_still_in(log.events, options.member) {
-    room.title
-  } else {
-    transcript.withheld_title(options.room)
+  prove every whole: List<Event> {
+    if is_real_log(whole) {
+      gathered.is_true_to(whole, options.member, start, room.last_seq + 1)
+    }
   }
 
-  proof promises.presence_follows_from(log, options.member, room.last_seq)
-  proof promises.follow_from(log, entries, options.member, marks, start, room.last_seq)
-
-  // `log_for` meets that lemma's conditions, and `now` is its second look at the room.
+  // `now` is the latest look at the room.
   prove last Servers.room returned some(now) and every whole: List<Event> {
     if is_real_log(whole) {
       promises.are_kept(entries, whole, options.member, marks, start, room.last_seq, now.last_seq)

@@ -1,10 +1,13 @@
 // SPEC.md's promises, of a transcript's entries and the room's real log. Only claims use these.
 // `room` is that log as the export began, so event N is `room[N - 1]`.
+import ./attachments { FileId, is_listed_in }
 import ./entitlement {
   erases, is_listed, last_edit, saw_message, saw_reaction, saw_text, was_deleted,
 }
-import ./events { Event, Log, Person, Seq }
-import ./history { Body, Entry, describes, is_latest, may_show, quotes_rightly, reports }
+import ./events { Attachment, Event, Log, Person, Seq }
+import ./history {
+  Body, Entry, describes, is_latest, lists_attachments, may_show, quotes_rightly, reports,
+}
 import ./presence { ReadMarks, is_present, people_present, unread_after }
 import ./whole_log {
   deletes, has_deletions, has_event, has_joined, has_story, has_visits, is_enough, is_from,
@@ -120,12 +123,57 @@ pub spec fn are_kept(
         and hides_absences(entry, whole[..began], member)
         and hides_deletions(entry, whole, max(began, ended))
         and keeps_text(entry, whole)
+        and lists_attachments(entry, whole[..began])
         and counts_unread(entry, whole[..began], marks)
     })
     and if since is none or keeps_time(whole) {
       is_complete(entries, whole[..began], member, since)
         and every entry in entries { is_up_to_date(entry, whole[..began], member) }
     }
+}
+
+// This file was really sent, while the member was in the room, and no event up to `last` deleted
+// it.
+pub spec fn may_have(
+  id: FileId,
+  file: Attachment,
+  whole: [Event],
+  member: Person,
+  began: Int,
+  last: Int,
+) -> Bool {
+  id.message <= began <= whole.size
+    and is_present(whole[..id.message - 1], member)
+    and whole[id.message - 1].change is :message(post)
+    and post.attachments.get(id.number - 1) == file
+    and not any event in whole {
+      event.change is :delete(deletion)
+        and deletion.message == id.message
+        and id.message < event.seq <= last
+    }
+}
+
+// Entries that keep the promises only list files that the member may have.
+pub proof fn files_follow_from(
+  entries: [Entry],
+  member: Person,
+  marks: ReadMarks,
+  since: Moment?,
+  began: Size,
+) {
+  claim every whole: List<Event> {
+    every ended: Int {
+      every id: FileId {
+        every file: Attachment {
+          if is_numbered(whole)
+              and are_kept(entries, whole, member, marks, since, began, ended)
+              and is_listed_in(entries, id, file) {
+            may_have(id, file, whole, member, began, max(began, ended))
+          }
+        }
+      }
+    }
+  }
 }
 
 // What `gather.log_for` claims is enough for `history.rebuild` to keep the promises.

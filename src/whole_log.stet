@@ -7,13 +7,14 @@ pub spec fn is_numbered(whole: [Event]) -> Bool {
   every i in 0..whole.size { whole[i].seq == i + 1 }
 }
 
-// A server sent this for the real change. It may have erased the text.
+// A server sent this for the real change. It may have erased the text, and with it the attachments.
 pub spec fn is_sent_for(sent: Change, real: Change) -> Bool {
   match real {
     :message(post) => sent is :message(copied)
       and copied.author == post.author
       and copied.reply_to == post.reply_to
-      and (copied.text is none or copied.text == post.text)
+      and (copied.text is none
+        or (copied.text == post.text and copied.attachments == post.attachments))
     :revise(revision) => sent is :revise(copied)
       and copied.message == revision.message
       and (copied.text is none or copied.text == revision.text)

@@ -137,3 +137,18 @@ proof fn parts_are_enough(
     if parts.window.from <= event.seq < end { has_event(events, event.seq) }
   }
 }
+
+// More deletions take nothing away that a transcript needs.
+pub proof fn stays_true(
+  earlier: Gathered,
+  later: Gathered,
+  member: Person,
+  since: Moment?,
+  end: Int,
+) {
+  claim every whole: List<Event> {
+    if earlier.is_true_to(whole, member, since, end) and later.follows(earlier, whole) {
+      later.is_true_to(whole, member, since, end)
+    }
+  }
+}

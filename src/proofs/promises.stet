@@ -232,6 +232,19 @@ proof fn deletions_are_real(
   }
 }
 
+proof fn attachments_are_real(
+  entry: Entry,
+  events: [Event],
+  room: [Event],
+  member: Person,
+  marks: ReadMarks,
+) {
+  require mirrors(events, room),
+    is_rebuilt(entry, events, member, marks),
+    lists_attachments(entry, events)
+  claim lists_attachments(entry, room)
+}
+
 // `is_enough`, in terms of what the member was there for.
 spec fn has_enough(events: [Event], room: [Event], member: Person, since: Moment?) -> Bool {
   every i in 0..room.size {
@@ -405,6 +418,10 @@ proof fn entries_keep_promises(
 
   prove every entry in entries { keeps_text(entry, whole) } by {
     deletions_are_real(entry, events, whole, member, marks, began + 1)
+  }
+
+  prove every entry in entries { lists_attachments(entry, room) } by {
+    attachments_are_real(entry, events, room, member, marks)
   }
 
   if since is none or keeps_time(whole) {
