@@ -21,11 +21,34 @@ pub fn create(dir: Path) {
   }
 }
 
+spec fn was_downloaded(id: FileId, expired: Set<FileId>) -> Bool {
+  any Servers.download(id: asked) returned download {
+    asked == id and (download is :expired) == expired.has(id)
+  }
+}
+
 // Downloads each file, and returns those that have expired.
 pub fn fill(dir: Path, chat: Servers, room: Str, listing: Listing) -> Set<FileId> {
+  // Only what's listed is requested, and it's saved under its own name and held to its own size.
+  claim before Servers.download(_, asked, id, size, _, name) {
+    asked == room
+      and listing.get(id) is some(file)
+      and size == file.size
+      and name == file_name(id, file.name)
+  }
+
+  // Each file is downloaded once, and is only called expired if a server said so.
+  claim Servers.download.calls.size <= listing.size
+  claim if succeeds {
+    every id, _ in listing { was_downloaded(id, result) }
+  }
+
   folder = io.Folder.open_to_edit(dir)
   var expired = Set<FileId>()
   for id, attachment in listing {
+    invariant every gone in expired { not _rest.has(gone) }
+    invariant every done, _ in listing { _rest.has(done) or was_downloaded(done, expired) }
+
     match chat.download(room, id, attachment.size, folder, file_name(id, attachment.name)) {
       :saved => {}
       :expired => expired.add(id)

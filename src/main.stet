@@ -5,7 +5,7 @@
 import cli
 import io
 import time
-import ./attachments { FileId }
+import ./attachments { FileId, Listing }
 import ./bundle
 import ./events { Event, Person }
 import ./gather { Gathered }
@@ -92,6 +92,20 @@ fn entries_from(
   entries
 }
 
+// As of the latest look at the room, the member may have each of these files.
+spec fn may_have_all(listing: Listing, member: Person) -> Bool {
+  last Servers.room returned some(now)
+    and any Servers.room(_, _) returned some(room) {
+      every whole: List<Event> {
+        if is_real_log(whole) {
+          every id, file in listing {
+            promises.may_have(id, file, whole, member, room.last_seq, now.last_seq)
+          }
+        }
+      }
+    }
+}
+
 // With --bundle, this also downloads the files that the transcript lists.
 fn export(chat: Servers, options: Options) -> Text {
   // The transcript's entries keep SPEC.md's promises, and only a member who was in the room as the
@@ -121,6 +135,29 @@ fn export(chat: Servers, options: Options) -> Text {
           }
         }
       }
+  }
+
+  // No file is requested or kept that was sent during an absence, or has been deleted.
+  claim before bundle.fill(listing: wanted) { may_have_all(wanted, options.member) }
+  claim before bundle.prune(listed: kept) { may_have_all(kept, options.member) }
+  claim if options.bundle is none { Servers.download never called }
+
+  // The last look at the room comes after the downloads.
+  claim before bundle.prune(_, _, _) {
+    after bundle.fill returned _ { Servers.room returned _ }
+  }
+
+  // The files that are kept are those that the transcript lists.
+  claim before transcript.write(entries: entries, expired: expired) {
+    if bundle.fill called {
+      any bundle.fill(listing: wanted) returned gone {
+        gone == expired and any bundle.prune(_, filled, kept) returned _ {
+          filled == wanted and kept == attachments.listed_in(entries)
+        }
+      }
+    } else {
+      expired.is_empty() and (options.bundle is none or attachments.listed_in(entries).is_empty())
+    }
   }
 
   // The look at the room that found the latest deletions wasn't older than any other.
@@ -177,6 +214,7 @@ fn export(chat: Servers, options: Options) -> Text {
   if options.bundle is some(dir) {
     wanted = attachments.listed_in(entries)
     if not wanted.is_empty() {
+      proof promises.files_follow_from(entries, options.member, marks, start, room.last_seq)
       expired = bundle.fill(dir.path(), chat, options.room, wanted)
 
       // Downloads take long, and what's deleted meanwhile mustn't be handed over.
@@ -184,6 +222,7 @@ fn export(chat: Servers, options: Options) -> Text {
       gathered = gather.with_new_deletions(chat, options.room, gathered)
       proof gather.stays_true(earlier, gathered, options.member, start, room.last_seq + 1)
       entries = entries_from(gathered, options.member, marks, start)
+      proof promises.files_follow_from(entries, options.member, marks, start, room.last_seq)
       bundle.prune(dir.path(), wanted, attachments.listed_in(entries))
     }
   }
@@ -213,6 +252,15 @@ fn deliver(text: Str, out: cli.File?) {
 }
 
 fn export_bundle(chat: Servers, options: Options, dir: Path) {
+  // The transcript is only saved once its files are there.
+  claim before bundle.finish(_, text) {
+    any export(_, _) returned whole { whole == text }
+  }
+
+  // A run that fails removes the folder, and never one that it didn't make.
+  claim if fails { bundle.create failed _ or bundle.discard called }
+  claim before bundle.discard(_) { bundle.create returned _ }
+
   bundle.create(dir)
   bundle.finish(dir, export(chat, options)) catch e {
     bundle.discard(dir) catch stuck {
