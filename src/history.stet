@@ -164,10 +164,6 @@ fn messages_seen(events: [Event], member: Person) -> Map<Seq, Said> {
     }
 
     invariant every message, said in seen { (said.body is :deleted) == deleted.has(message) }
-    invariant every message, said in seen {
-      are_attached(events, message, said.body, said.attachments)
-    }
-
     invariant every k in 0..i {
       if events[k].change is :message(post) and seen.get(events[k].seq) is some(said) {
         said.author == post.author

@@ -280,6 +280,7 @@ proof fn enough_of_room(
     is_enough(events, whole, member, since, began + 1)
   claim has_enough(events, whole[..began], member, since)
 
+  // `is_enough` starts at the member's first join, and nothing that they're shown is before that.
   prove every i in 0..began {
     if is_listed(whole[..began], member, i) { has_joined(whole, member, i + 1) }
   } by {
