@@ -1,11 +1,12 @@
 # One Member's Chat History
-A command that writes a group chat as one member is entitled to see it. It pages backward through a recent-message server and its archive, works out when the member was in the room, applies edits, deletions and reactions, and says how many people had yet to read each message. API.md says what the two servers must provide.
+A command that writes a group chat as one member is entitled to see it. It pages backward through a recent-message server and its archive, works out when the member was in the room, applies edits, deletions and reactions, and says how many people had yet to read each message. It lists their photos and files, and can put them in a folder with the transcript. API.md says what the two servers must provide.
 
 ## Running it
 `stet build` writes the program to tmp/main. To try it against two stand-in servers:
 
     python3 demo/servers.py tmp/main hike --member 1
     python3 demo/servers.py tmp/main hike --member 1 --since 2027-01-08 --out tmp/copy.txt
+    python3 demo/servers.py tmp/main hike --member 1 --bundle tmp/copy
 
 The transcript's last day begins like this:
 
@@ -17,8 +18,11 @@ The transcript's last day begins like this:
     18:05 김민지 (1) · #12 · 0 unread
       ↳ reply to 박서준 (2) · #3 · 2027-01-04 09:02 · edited
       > 토요일 8시 북한산 어때요?
+      >@ 3-1 · photo · 266 B · 북한산.png
       | 저도 갈게요
       + 👍 박서준 (2)
+
+A line with `@` is an attachment, and one with `>@` is an attachment of the quoted message. `3-1` is the first one of message 3.
 
 Only a member who is in the room as the export begins gets its title, since it may have been written at any time. Anyone else's copy begins:
 
@@ -28,23 +32,26 @@ For real servers, set `RECENT_URL`, `RECENT_TOKEN`, `ARCHIVE_URL` and `ARCHIVE_T
 
 - `--since DATE` begins on that day in Korea. Older messages that replies quote are fetched separately, unless there are over 500, when the whole history is read.
 - `--out FILE` saves the transcript, whole or not at all, in a file that only you can read.
+- `--bundle DIR` makes a new folder that only you can read, with `transcript.txt` and each file that it lists. A file is called `SEQ-N-NAME`, such as `3-1-북한산.png`. NAME is the last 50 code points of its name, with `_` for each that isn't `.`, `-`, a letter or a number. One that has expired is listed as `expired`, and has no file. Without `--bundle`, no file is requested.
 
 | Exit code | Meaning |
 |-|-|
-| 0 | The transcript is complete. |
+| 0 | The transcript is complete, and so is any folder. |
 | 1 | There's no such room, or that person has never been in it. |
-| 2 | An option or a setting is wrong. That includes a room name that can't be sent, such as `..`, `..;` or `%2e%2e`. |
-| 3 | Part of the history couldn't be fetched, so nothing was written. |
-| 4 | The transcript couldn't be saved or printed. |
+| 2 | An option or a setting is wrong. That includes a room name that can't be sent, such as `..`, `..;` or `%2e%2e`, `--bundle` with `--out`, and anything that already exists at DIR. |
+| 3 | Part of the history or a file couldn't be fetched, or a file had the wrong length, so nothing was kept. |
+| 4 | The transcript or a file couldn't be saved or printed. |
 
-The history is held in memory. Against the stand-ins, a room with two million events and 3,000 people takes 6 to 15 seconds, depending on the machine, and 600 MB.
+The history is held in memory. Against the stand-ins, a room with two million events and 3,000 people takes 6 to 15 seconds, depending on the machine, and 700 MB. Files go straight to the disk, one at a time, so ten of 300 MB each take under 20 MB of memory.
 
 ## Limits
 - API.md is the contract, and the servers' clocks and filters are trusted to keep it. If they don't, a transcript can lack messages or show text from an absence, and the exit code is still 0. The command has never been tried against a real service.
 - People's names are today's, for a former member too.
 - Someone who left without reading a message still counts as unread.
 - An edit that was made during the member's absence stays hidden, even after they rejoin. They get the last wording that they were there for.
-- Once the history has been fetched, the command looks at the room a second time, to find what was deleted meanwhile. A deletion that's made after that is missed.
+- Once the history has been fetched, the command looks at the room a second time, to find what was deleted meanwhile. If it then downloads any files, it looks once more after them. A deletion that's made after the last look is missed.
+- A run that's killed, even by Ctrl-C, leaves an unfinished DIR with no `transcript.txt`. That may hold files that have since been deleted, so remove it and don't hand it over. A run that fails removes DIR, or says that the disk wouldn't let it.
+- A download that breaks off starts again from its beginning. The servers give no checksum, so only a file's length is checked.
 - A deletion that's numbered before its message still deletes it, if it's fetched. One from before the member's first join, or from days before `--since`, may not be.
 - An event of an unknown type stops the run with exit code 3, even in a page's overlap.
 - Only the id in round brackets tells equal names apart. Brackets in a name are shown as square ones.
@@ -55,10 +62,12 @@ The history is held in memory. Against the stand-ins, a room with two million ev
 These hold of the room's real log, and not just of what was fetched, if the servers are true to it. src/promises.stet states them, and `export` in src/main.stet claims them of the title and entries that it hands over to be laid out.
 - Nothing from an absence appears: no message, edit, quotation or reaction, and no join or leave apart from the member's own joins.
 - A member who was in the room as the export began gets today's title. Anyone else gets the name on the command line in its place, and the note that the title is left out.
-- No deleted text appears, even in a quotation. That includes deletions made during the export, up to when the room is asked for its last event again, after its history has been fetched.
+- No deleted text appears, even in a quotation. That includes deletions made during the export, up to when the room is asked for its last event again, after its history and any files have been fetched.
 - A message or a quotation is only shown as deleted if it really was.
 - Every message, join and leave that the member was there for appears once, in order, with its own time and person. With `--since`, that's exactly those dated from then on.
 - A message that's shown with text has the latest wording that the member was there for. If it's a reply, it quotes the message that it names, with that one's author, time and latest wording, and that's withheld only if the member never saw it.
+- A message or a quotation has just the attachments that it was sent with, in order, and none if it's shown as deleted.
+- No file is requested that was sent during an absence, or whose message had been deleted by the look at the room before the downloads.
 - A message's unread count is the number of people, other than its author, who were in the room when it was sent and whose read mark is before it.
 
 Of the events that were gathered (src/gather.stet and src/history.stet):
@@ -71,19 +80,24 @@ Whatever the servers send:
 - Gathering the events takes at most eight passes through the log, however much is quoted.
 - The transcript is made for the room, member and date on the command line, from the names and read marks that the recent server gave. It's only written once the export has succeeded.
 - It has no ASCII control characters but tabs and line feeds. Every line of an entry after its first is indented, so typed text can't begin another entry.
+- With `--bundle`, each file that the entries list before the downloads is fetched once, under its own SEQ-N and name, and no other is. Without it, none is. The list of files to keep is then made from the very entries that are written. That each of those was fetched is checked on every call.
+- A file's name begins with its SEQ-N and has no slash, and two files never get the same name (src/attachments.stet).
+- `transcript.txt` is only saved after the downloads. A run that fails tries to remove the folder, and never does unless it made it.
 
 ### Where the proofs stop
-- **The servers are trusted** to send only real events, to erase only deleted text, to leave nothing out of a filtered page, and to give the newest event as `last_seq` (src/whole_log.stet). The program only checks that `last_seq` doesn't go backward.
+- **The servers are trusted** to send only real events and files, to erase only deleted text, to leave nothing out of a filtered page, and to give the newest event as `last_seq` (src/whole_log.stet). The program only checks that `last_seq` doesn't go backward.
 - **With `--since`, so are their clocks.** If an event is dated over two days before an earlier one, entries may be missing and a quotation may be withheld. Absences, deletions, unread counts and who gets the title don't depend on the clocks.
 - The claims about the real log leave out an edit or a deletion that comes before its message.
-- The proofs begin at a page that has been read from JSON, and end at the title and entries, apart from the rules on control characters and line breaks. They don't say that an export succeeds.
+- The proofs begin at a page that has been read from JSON, and end at the title and entries, apart from the rules on control characters and line breaks. For a folder, they end at the calls that download, remove and save. They don't say that an export succeeds.
 
 ## What's only tested
 - The URLs that ask for each page, and reading the answers from JSON.
 - The transcript's layout: that the heading and each entry are written out with the right words, names and Korean times, and that `--since` begins at midnight in Korea.
 - That control characters and direction marks outside ASCII are replaced.
+- What ends up in a folder: that each file has the server's bytes and the right length, that only a 410 makes it `expired`, that a deleted message's files are removed, that only you can read it, and which characters a name keeps.
+- That a failed run leaves nothing, and that a kill or a power cut never leaves a transcript without its files. Those are simulated at the file operations and requests of a small bundle.
 - That no name or emoji can put a number in round brackets, as an id is.
 - That a room name is refused, with no request, exactly if it can't be sent.
 - That an export succeeds when the servers work, retries, `--out`, and the exit codes.
 
-The whole command is compared with a plain model on random rooms. In those, events happen and move to the archive during the export, clocks step back, people are missing from the room's list, and pages overlap. It's also run against servers that fail, and on the same room under two titles, which have to give a former member the same copy.
+The whole command is compared with a plain model on random rooms. In those, events happen and move to the archive during the export, clocks step back, people are missing from the room's list, and pages overlap. For a bundle, files are on either server or have expired, and messages are deleted during the downloads. It's also run against servers that fail, and on the same room under two titles, which have to give a former member the same copy.
