@@ -80,7 +80,7 @@ Whatever the servers send:
 - Gathering the events takes at most eight passes through the log, however much is quoted.
 - The transcript is made for the room, member and date on the command line, from the names and read marks that the recent server gave. It's only written once the export has succeeded.
 - It has no ASCII control characters but tabs and line feeds. Every line of an entry after its first is indented, so typed text can't begin another entry.
-- With `--bundle`, each file that the entries list before the downloads is fetched once, under its own SEQ-N and name, and no other is. Without it, none is. The list of files to keep is then made from the very entries that are written. That each of those was fetched is checked on every call.
+- Without `--bundle`, no file is requested. With it, the files to keep are just those of the entries that are written, and no file is downloaded twice, apart from retries. That each of them was among the downloads is checked on every call.
 - A file's name begins with its SEQ-N and has no slash, and two files never get the same name (src/attachments.stet).
 - `transcript.txt` is only saved after the downloads. A run that fails tries to remove the folder, and never does unless it made it.
 
@@ -94,6 +94,7 @@ Whatever the servers send:
 - The URLs that ask for each page, and reading the answers from JSON.
 - The transcript's layout: that the heading and each entry are written out with the right words, names and Korean times, and that `--since` begins at midnight in Korea.
 - That control characters and direction marks outside ASCII are replaced.
+- That no file is requested which the member may see but the transcript leaves out, as with `--since`.
 - What ends up in a folder: that each file has the server's bytes and the right length, that only a 410 makes it `expired`, that a deleted message's files are removed, that only you can read it, and which characters a name keeps.
 - That a failed run leaves nothing, and that a kill or a power cut never leaves a transcript without its files. Those are simulated at the file operations and requests of a small bundle.
 - That no name or emoji can put a number in round brackets, as an id is.
