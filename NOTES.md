@@ -1,7 +1,7 @@
 # Notes
 
 ## Open questions
-- **Should a file that can't be had stop a bundle, if its message has just been deleted?** It does, with exit code 3, since the last look for deletions only comes once the downloads have succeeded. The next run doesn't ask for that file. A server that answers 410 for an erased file, as API.md says, never causes this.
+- **Should `--until` show a message that was only deleted after that day?** It doesn't: the message is shown as deleted, with no text or files, although it could still be read on that day. The ticket doesn't mention deletions, and rule 2 outranks "as it stood". So in a dispute, an author can still take a message out of the copy by deleting it.
 
 ## Rules that must always hold
 1. I never see text that was sent while I was out of the room, whether as a message, an edit, a quotation or a reaction.
@@ -16,17 +16,21 @@
 10. I never get a file, or its name, that was sent while I was away or has been deleted.
 11. No name that someone gives a file can put it outside my folder, or replace another.
 12. A run that fails leaves nothing behind, and even one that's killed never leaves a `transcript.txt` without all its files.
+13. My copy has no entry, edit or reaction that's dated after the day that I asked for.
+14. Without `--until`, nothing is left out of my copy for being dated too late.
 
 ## Other rules
-- The order of the log decides who was present and what comes first. Times only label entries and apply `--since`.
+- The order of the log decides who was present and what comes first. Times only label entries and apply `--since` and `--until`.
+- With `--until`, each entry, edit and reaction goes by its own time, even where the times are out of order. Of the edits or reactions that count, the last in the log wins.
+- A join or a leave that's dated after `--until` has no entry, but still decides who was present for the events that follow it in the log. Someone who first joined after that day gets the heading alone, and isn't refused.
 - A transcript has the messages and read marks as of the export's start, and the deletions up to when all of those messages, and any files for a bundle, have been fetched.
 - A deleted message keeps its heading and unread count, and loses its text, attachments, quotation and reactions.
-- A quotation shows the original as it now stands for the member, and not as it was when quoted. It goes one level deep.
+- A quotation shows the original as it now stands for the member, or as it stood at the end of `--until`, and not as it was when quoted. It goes one level deep. An original that's dated after `--until` is still quoted, with its files.
 - Of an original that the member missed, nothing is shown, not even its author or whether it was deleted.
 - Reactions that were made, changed or withdrawn during an absence are ignored.
 - Other people's joins and leaves appear only if the member was there for them.
 - The member counts as unread like anyone else. Someone who rejoins and reads on counts as having read all that came before their mark.
-- A join or a leave during the export doesn't change who gets the title, and nor does `--since`.
+- A join or a leave during the export doesn't change who gets the title, and nor does `--since` or `--until`.
 - Someone that the room doesn't list is "Unknown", and has read nothing.
 - A room name is refused just when the HTTP client wouldn't send it, and before any setting is looked at. One that can be sent isn't a bad one, so a server's refusal such as 414 gives exit code 3.
 - Control characters and direction marks are replaced with U+FFFD, apart from tabs and a message's line breaks. That includes ROOM, where it stands in for the title.
@@ -36,7 +40,8 @@
 - A request that fails or gets a 429, 500, 502, 503 or 504 is tried up to five times, for up to 30 seconds each. It's given up sooner if the server keeps failing or asks for a wait of minutes, or if an answer with no stated length is cut off.
 - A download is retried in the same way, from its start, but its 30 seconds are for each silence and not for the whole file. An answer that's shorter than its `size` counts as cut off, and is always retried. A longer one stops the run at once.
 - Files are downloaded one at a time, and the recent server is asked for each one first. A 410 from either server is final.
+- A file that neither server has gives exit code 3, even if its message was deleted during the downloads. The next run doesn't ask for it.
 - A file that was only listed in a quotation isn't kept if the reply is deleted during the downloads.
 - If the disk refuses to remove a failed run's folder, a message says so. A run that's killed, even by Ctrl-C, leaves its folder with no transcript, to be removed by hand.
 - In a file's name, a letter or a number is one of Unicode's categories L and N, so a combining mark becomes `_`.
-- `--bundle` with `--out` is reported first, then anything that exists at DIR, even a dangling link, and then a missing setting. The folder above DIR has to exist, or the exit code is 4.
+- A bad date is reported first, then `--bundle` with `--out`, then an `--until` that's before `--since`, then anything that exists at DIR, even a dangling link, and then a missing setting. The folder above DIR has to exist, or the exit code is 4.
