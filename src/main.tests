@@ -606,6 +606,21 @@ test "a file that can't be had, or has the wrong length, stops the export and le
   })
 }
 
+test "a file that neither server has stops the export, even if its message has just been deleted" {
+  with_pair(summit(), () => {
+    Peers.during["3-1"] = [deletes(3)]
+    Peers.files["3-2"] = :lost
+    expect run_command(bundle_command) == CommandResult {
+      exit_code: 3,
+      stderr: "chat-history: no transcript was written: neither server has file 3-2\n",
+    }
+
+    expect names_left().is_empty()
+    expect run_command(bundle_command) == CommandResult {}
+    expect names_at("copy") == ["transcript.txt"]
+  })
+}
+
 test "a message that's deleted during the downloads is shown as deleted, and its files aren't kept" {
   with_pair(summit(), () => {
     Peers.during["3-2"] = [says(seojun, "late"), deletes(3)]
