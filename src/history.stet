@@ -143,9 +143,11 @@ fn deleted_messages(events: [Event]) -> Set<Seq> {
   deleted
 }
 
-// Returns what's left of each message that the member saw. A deletion applies wherever the member
-// was, but an edit applies only if they were there for it.
-fn messages_seen(events: [Event], member: Person) -> Map<Seq, Said> {
+fn is_late(event: Event, cutoff: Moment?) -> Bool { cutoff is some(moment) and event.at >= moment }
+
+// Returns what's left of each message that the member saw, even a late one, which may be quoted. A
+// deletion always applies, but an edit applies only if they were there for it and it isn't late.
+fn messages_seen(events: [Event], member: Person, cutoff: Moment?) -> Map<Seq, Said> {
   proved require every j in 0..events.size {
     every i in 0..j { events[i].seq < events[j].seq }
   }
@@ -188,6 +190,7 @@ fn messages_seen(events: [Event], member: Person) -> Map<Seq, Said> {
 
       seen[event.seq] = said
     } else if event.change is :revise(revision) and not deleted.has(revision.message) {
+      if is_late(event, cutoff) { continue }
       if revision.text is some(text) and edit seen.get(revision.message) is some(said) {
         said.body = :edited(text)
       }
@@ -197,8 +200,8 @@ fn messages_seen(events: [Event], member: Person) -> Map<Seq, Said> {
   seen
 }
 
-// Returns each message's reactions as the member last saw them, oldest first.
-fn reactions_seen(events: [Event], member: Person) -> Map<Seq, List<Emote>> {
+// Returns each message's reactions as the member last saw them before the cutoff, oldest first.
+fn reactions_seen(events: [Event], member: Person, cutoff: Moment?) -> Map<Seq, List<Emote>> {
   claim every message: Seq {
     are_reactions(events, member, message, result.get(message) else [])
   }
@@ -210,7 +213,7 @@ fn reactions_seen(events: [Event], member: Person) -> Map<Seq, List<Emote>> {
       are_reactions(events[..i], member, message, reactions.get(message) else [])
     }
 
-    if was_there[i] and event.change is :reaction(reaction) {
+    if was_there[i] and not is_late(event, cutoff) and event.change is :reaction(reaction) {
       edit emotes = reactions.get_or_insert(reaction.message, [])
       proof removal_counts(emotes, reaction.person)
       emotes.retain(emote => emote.person != reaction.person)
@@ -235,7 +238,9 @@ fn quotation(seen: Map<Seq, Said>, original: Seq?) -> Quote? {
 }
 
 // Returns the messages, arrivals and departures that the member was there for, oldest first.
-pub fn rebuild(log: Log, member: Person, marks: ReadMarks) -> List<Entry> {
+// Whatever is dated `cutoff` or later gets no entry, and changes no wording or reaction. It still
+// decides who was present and what's deleted.
+pub fn rebuild(log: Log, member: Person, marks: ReadMarks, cutoff: Moment? = none) -> List<Entry> {
   // No text appears that was sent during an absence or was deleted, even in a quotation.
   claim every entry in result {
     if entry.item is :message(message) {
@@ -314,11 +319,12 @@ pub fn rebuild(log: Log, member: Person, marks: ReadMarks) -> List<Entry> {
 
   was_there = presence.attendance(log.events, member)
   unread = presence.unread_counts(log.events, marks)
-  seen = messages_seen(log.events, member)
-  reactions = reactions_seen(log.events, member)
+  seen = messages_seen(log.events, member, cutoff)
+  reactions = reactions_seen(log.events, member, cutoff)
 
   var entries = List<Entry>()
   for i, event in log.events {
+    if is_late(event, cutoff) { continue }
     item: Item = match event.change {
       :join(visit) if was_there[i] or visit.person == member => :joined(visit.person)
       :leave(visit) if was_there[i] => :left(visit.person)

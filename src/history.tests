@@ -1,19 +1,25 @@
 import ./events { Change, Revision }
 import ./stories {
-  deletes, edits, erased, haeun, joins, leaves, log_of, minji, reacts, replies, says, seojun,
+  deletes, edits, erased, haeun, joins, leaves, minji, numbered, reacts, replies, says, seojun,
   time_of,
 }
 
-// Each story is told from Minji's side.
-fn items(story: [Change]) -> List<Item> {
-  rebuild(log_of(story), minji, Map()).map(entry => entry.item)
+// Each story is told from Minji's side. If any events are `late`, they're dated just at a cutoff.
+fn items(story: [Change], late: [Seq] = []) -> List<Item> {
+  var dated = numbered(story)
+  for seq in late { dated[seq - 1].at = time_of(999) }
+  log = Log.of(dated) else panic("the events have different numbers")
+  cutoff = if late.is_empty() { none } else { time_of(999) }
+  rebuild(log, minji, Map(), cutoff).map(entry => entry.item)
 }
 
-fn messages(story: [Change]) -> List<Message> {
-  items(story).filter_map(item => if item is :message(message) { message } else { none })
+fn messages(story: [Change], late: [Seq] = []) -> List<Message> {
+  items(story, late).filter_map(item => if item is :message(message) { message } else { none })
 }
 
-fn bodies(story: [Change]) -> List<Body> { messages(story).map(message => message.body) }
+fn bodies(story: [Change], late: [Seq] = []) -> List<Body> {
+  messages(story, late).map(message => message.body)
+}
 
 test "nothing appears from before joining, between stays or after leaving" {
   story = [
@@ -75,7 +81,7 @@ test "erased text marks a message as deleted, even with no delete event" {
 }
 
 // What the story's last message quotes.
-fn quote(story: [Change]) -> Quote? { (try messages(story).last()).quote }
+fn quote(story: [Change], late: [Seq] = []) -> Quote? { (try messages(story, late).last()).quote }
 
 test "a reply quotes the original as it now stands" {
   story = [joins(minji), says(seojun, "at 7"), replies(haeun, 2, "ok")]
@@ -101,8 +107,8 @@ test "a deleted reply quotes nothing" {
   expect quote([joins(minji), says(seojun, "a"), replies(haeun, 2, "b"), deletes(3)]) is none
 }
 
-fn emotes(later: [Change]) -> List<(Person, Text)> {
-  first = messages([joins(minji), says(minji, "a"), reacts(seojun, 2, "👍")] + later)[0]
+fn emotes(later: [Change], late: [Seq] = []) -> List<(Person, Text)> {
+  first = messages([joins(minji), says(minji, "a"), reacts(seojun, 2, "👍")] + later, late)[0]
   first.reactions.map(emote => (emote.person, emote.emoji))
 }
 
@@ -116,4 +122,45 @@ test "reactions stay as the member last saw them, and go when their message is d
   expect emotes([leaves(minji), reacts(seojun, 2, "😢"), reacts(haeun, 2, "😢"), joins(minji)])
     == [(seojun, "👍")]
   expect emotes([deletes(2)]).is_empty()
+}
+
+test "a late message, join or leave gets no entry, even if an earlier-dated one follows it" {
+  story = [joins(minji), joins(seojun), says(seojun, "late"), leaves(seojun), says(minji, "a")]
+  expect items(story, late: [2, 3, 4])
+    == [:joined(minji), :message(Message { author: minji, body: :original("a"), unread: 0 })]
+}
+
+test "a late join or leave still decides who was present" {
+  expect bodies([joins(minji), leaves(minji), says(seojun, "secret")], late: [2]).is_empty()
+  expect items([joins(minji), joins(haeun), says(seojun, "a")], late: [1, 2])
+    == [:message(Message { author: seojun, body: :original("a"), unread: 2 })]
+}
+
+test "a late edit doesn't count, in a quotation either" {
+  story = [joins(minji), says(seojun, "a"), edits(2, "b"), edits(2, "c"), replies(haeun, 2, "?")]
+  (late, body): (List<Seq>, Body) =
+    each(([3, 4], :original("a")), ([4], :edited("b")), ([3], :edited("c")))
+  expect bodies(story, late)[0] == body
+  expect quote(story, late) == :of(2, Said { author: seojun, at: time_of(2), body })
+}
+
+test "a late original is still quoted, with the edits that aren't late" {
+  story = [joins(minji), says(seojun, "a"), edits(2, "b"), replies(haeun, 2, "?")]
+  said = Said { author: seojun, at: time_of(999), body: :original("a") }
+  expect bodies(story, late: [2]) == [:original("?")]
+  expect quote(story, late: [2, 3]) == :of(2, said)
+  expect quote(story, late: [2]) == :of(2, Said { ..said, body: :edited("b") })
+}
+
+test "a reaction that's made, changed or withdrawn late doesn't count" {
+  change = each(reacts(haeun, 2, "👍"), reacts(seojun, 2, "😢"), reacts(seojun, 2, none))
+  expect emotes([change], late: [4]) == [(seojun, "👍")]
+  expect emotes([change, reacts(seojun, 2, "🙂")], late: [4]) == [(seojun, "🙂")]
+}
+
+test "a late deletion still applies, and so does a late edit whose text was erased" {
+  deletion = each(deletes(2), Change.revise(Revision { message: 2, text: none }))
+  story = [joins(minji), says(seojun, "oops"), replies(haeun, 2, "?"), deletion]
+  expect bodies(story, late: [4]) == [:deleted, :original("?")]
+  expect quote(story, late: [4]) == :of(2, Said { author: seojun, at: time_of(2), body: :deleted })
 }
