@@ -21,10 +21,13 @@ data Options {
   room: RoomName,
   member: Person,     // the member that the copy is for
   since: time.Date?,  // begin on this day in Korea, such as 2027-01-04
+  until: time.Date?,  // end on this day in Korea, with the wordings and reactions of that time
   out: cli.File?,     // save it in this file, which only you can read, and don't print it
   // make this folder, which only you can read, with the transcript and its files
   bundle: cli.File?,
-} where out is none or bundle is none, "--bundle and --out can't be used together"
+}
+  where out is none or bundle is none, "--bundle and --out can't be used together",
+    not (since is some(first) and until is some(last) and last < first), "--until is before --since"
 
 type RoomName = Text
   where servers.can_send_name(it),
@@ -34,6 +37,7 @@ Options is cli.Cli {
   room as "ROOM",
   member as "--member ID",
   since as "--since DATE",
+  until as "--until DATE",
   out as "--out FILE",
   bundle as "--bundle DIR"
 }
@@ -72,9 +76,10 @@ fn entries_from(
   member: Person,
   marks: ReadMarks,
   start: Moment?,
+  cutoff: Moment?,
 ) -> List<Entry> {
-  claim result
-    == history.rebuild(gathered.log, member, marks).filter(entry => is_in_period(entry.at, start))
+  claim result == history.rebuild(gathered.log, member, marks, cutoff)
+    .filter(entry => is_in_period(entry.at, start))
   claim every began: Size {
     every whole: List<Event> {
       if is_numbered(whole)
@@ -87,7 +92,7 @@ fn entries_from(
     promises.follow_from(gathered.log, result, member, marks, start, began)
   }
 
-  var entries = history.rebuild(gathered.log, member, marks)
+  var entries = history.rebuild(gathered.log, member, marks, cutoff)
   if start is some(moment) { entries.retain(entry => entry.at >= moment) }
   entries
 }
@@ -161,7 +166,7 @@ fn export(chat: Servers, options: Options) -> Text {
   }
 
   // The look at the room that found the latest deletions wasn't older than any other.
-  claim before transcript.write(_, _, _, _, _, _) {
+  claim before transcript.write(_, _, _, _, _, _, _) {
     last Servers.room returned some(now)
       and every Servers.room(_, _) returned answer { (answer?.last_seq else 0) <= now.last_seq }
   }
@@ -171,28 +176,30 @@ fn export(chat: Servers, options: Options) -> Text {
   claim before Servers.page(room: name) { name == options.room }
 
   // The transcript is of this member's history, with the room's own read marks, and it's cut at the
-  // date that was asked for and nowhere else.
-  claim before transcript.write(_, member, names, entries, since) {
+  // dates that were asked for and nowhere else.
+  claim before transcript.write(_, member, names, entries, since, until) {
     spec start = since.map(transcript.korean_midnight)
+    spec cutoff = until.map(transcript.korean_day_end)
     member == options.member
       and since == options.since
+      and until == options.until
       and any Servers.room(_, _) returned some(room) {
         identical(names, names_in(room))
           and any gather.log_for(_, _, whose, from, end) returned some(gathered) {
             whose == member
               and from == start
               and end == room.last_seq + 1
-              and (entries == entries_from(gathered, member, read_marks(room), start)
+              and (entries == entries_from(gathered, member, read_marks(room), start, cutoff)
                 or any gather.with_new_deletions(_, _, earlier) returned later {
                   earlier == gathered
-                    and entries == entries_from(later, member, read_marks(room), start)
+                    and entries == entries_from(later, member, read_marks(room), start, cutoff)
                 })
           }
       }
   }
 
   claim if succeeds {
-    any transcript.write(_, _, _, _, _, _) returned text { text == result }
+    any transcript.write(_, _, _, _, _, _, _) returned text { text == result }
   }
 
   room = chat.room(options.room) else fail Refusal.no_room
@@ -210,7 +217,9 @@ fn export(chat: Servers, options: Options) -> Text {
   proof promises.presence_follows_from(gathered.log, options.member, room.last_seq)
 
   marks = read_marks(room)
-  var entries = entries_from(gathered, options.member, marks, start), expired = Set<FileId>()
+  cutoff = options.until.map(transcript.korean_day_end)
+  var entries = entries_from(gathered, options.member, marks, start, cutoff)
+  var expired = Set<FileId>()
   if options.bundle is some(dir) {
     wanted = attachments.listed_in(entries)
     if not wanted.is_empty() {
@@ -221,7 +230,7 @@ fn export(chat: Servers, options: Options) -> Text {
       spec earlier = gathered
       gathered = gather.with_new_deletions(chat, options.room, gathered)
       proof gather.stays_true(earlier, gathered, options.member, start, room.last_seq + 1)
-      entries = entries_from(gathered, options.member, marks, start)
+      entries = entries_from(gathered, options.member, marks, start, cutoff)
       proof promises.files_follow_from(entries, options.member, marks, start, room.last_seq)
       bundle.prune(dir.path(), wanted, attachments.listed_in(entries))
     }
@@ -240,7 +249,15 @@ fn export(chat: Servers, options: Options) -> Text {
     }
   }
 
-  transcript.write(title, options.member, names_in(room), entries, options.since, expired)
+  transcript.write(
+    title,
+    options.member,
+    names_in(room),
+    entries,
+    options.since,
+    options.until,
+    expired,
+  )
 }
 
 fn deliver(text: Str, out: cli.File?) {

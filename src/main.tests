@@ -801,6 +801,136 @@ test "of the runs that want the same folder at once, one fills it and the others
   })
 }
 
+fn korean(date_and_time: Str) -> Moment {
+  time.parse("{date_and_time}+09:00") else panic("it's a time")
+}
+
+// The dues are paid in the last second of Tuesday, and raised in the first second of Wednesday.
+fn with_dues(scene: fn()) {
+  story = [
+    sends(seojun, [file("회비.xlsx", 3)], "회비는 3만 원"),
+    reacts(minji, 3, "👍"),
+    replies(minji, 3, "보냈어요"),
+    edits(3, "회비는 5만 원"),
+    reacts(minji, 3, none),
+    sends(seojun, [photo("정상.jpg", 5)]),
+  ]
+  with_pair(story, () => {
+    Peers.title = "주말 등산"
+    Peers.events[4].at = korean("2027-01-05T23:59:59")
+    Peers.events[5].at = korean("2027-01-06T00:00:00")
+    for i in 6..8 { Peers.events[i].at = korean("2027-01-06T09:00:00") }
+    scene()
+  })
+}
+
+const dues_heading = "Room: 주말 등산\nCopy for 김민지 (1). Times are in Korean time (UTC+9).\n"
+const until_tuesday = "Anything after 2027-01-05 is left out.\n"
+
+const dues_monday = """
+
+  --- Monday 2027-01-04 ---
+  09:00 * 김민지 (1) joined
+  09:00 * 박서준 (2) joined
+  09:00 박서준 (2) · #3 · 0 unread
+    | 회비는 3만 원
+    @ 3-1 · file · 3 B · 회비.xlsx
+    + 👍 김민지 (1)
+
+  """
+
+const dues_tuesday = """
+
+  --- Tuesday 2027-01-05 ---
+  23:59 김민지 (1) · #5 · 0 unread
+    ↳ reply to 박서준 (2) · #3 · 2027-01-04 09:00
+    > 회비는 3만 원
+    >@ 3-1 · file · 3 B · 회비.xlsx
+    | 보냈어요
+
+  """
+
+test "--until gives the conversation as it stood at the end of that day in Korea" {
+  with_dues(() => {
+    Peers.events[4].at += each(0s, 999_999us)
+    expected = dues_heading + until_tuesday + dues_monday + dues_tuesday
+    expect run_command("hike --member 1 --until 2027-01-05") == CommandResult { stdout: expected }
+    expect run_command("hike --member 1 --until 2027-01-05 --out copy.txt") == CommandResult {}
+    expect read_file("copy.txt") == expected
+  })
+}
+
+test "a bundle for one day requests only the files that its transcript lists" {
+  with_dues(() => {
+    expect run_command("{bundle_command} --since 2027-01-05 --until 2027-01-05") == CommandResult {}
+    expect names_at("copy") == ["3-1-회비.xlsx", "transcript.txt"]
+    expect read_file("copy/transcript.txt")
+      == dues_heading + "Anything before 2027-01-05 is left out.\n" + until_tuesday + dues_tuesday
+    expect Peers.file_requests == ["3-1"]
+  })
+}
+
+test "an --until that leaves nothing out only adds a line to the heading" {
+  with_dues(() => {
+    date = each("2027-01-06", "9999-12-31")
+    days = run_command("hike --member 1").stdout.strip_prefix(dues_heading) else panic("it has one")
+    expect run_command("hike --member 1 --until {date}")
+      == CommandResult { stdout: "{dues_heading}Anything after {date} is left out.\n{days}" }
+  })
+}
+
+test "an --until from before the member joined gives the heading alone" {
+  with_dues(() => {
+    date = each("2027-01-03", "0000-01-01")
+    expect run_command("hike --member 1 --until {date}")
+      == CommandResult { stdout: "{dues_heading}Anything after {date} is left out.\n" }
+  })
+}
+
+test "--until goes by each event's own time, even where the times are out of order" {
+  with_dues(() => {
+    Peers.events[4].at = korean("2027-01-06T00:00:00")
+    Peers.events[5].at = korean("2027-01-05T23:59:59")
+    monday = dues_monday.replace("unread", "unread · edited").replace("3만", "5만")
+    expect run_command("hike --member 1 --until 2027-01-05")
+      == CommandResult { stdout: dues_heading + until_tuesday + monday }
+  })
+}
+
+test "what's deleted after --until stays deleted, and its files aren't requested" {
+  with_dues(() => {
+    Peers.events[7].change = deletes(3)
+    Peers.storage = Storage { dropped: each(0, 8), drift: 0 }
+    expect run_command("{bundle_command} --until 2027-01-05") == CommandResult {}
+    expect Peers.file_requests.is_empty() and names_at("copy") == ["transcript.txt"]
+    expect read_file("copy/transcript.txt") is some(text)
+      and text.count(" · deleted\n") == 2
+      and not text.contains("회비")
+  })
+}
+
+test "--until doesn't give the title to someone who has left since, or take it from a newcomer" {
+  with_room(departure() + [joins(haeun)], () => {
+    delay_from(4)
+    expect secret_room_for(minji, "--until 2027-01-04").starts_with(without_title)
+    expect secret_room_for(haeun, "--until 2027-01-04").starts_with(with_title)
+  })
+}
+
+test "a bad --until, or one before --since, is refused before a missing setting" {
+  scenarios.run(main, autostart: false, () => {
+    bad = run_command("hike --member 1 --until {each("2027-02-30", "2027-01-05T00:00:00Z", "''")}")
+    expect bad.exit_code == 2 and bad.stdout == "" and bad.stderr.contains("--until")
+
+    backward = run_command("hike --member 1 --since 2027-01-06 --until 2027-01-05")
+    expect backward.exit_code == 2 and backward.stdout == ""
+    expect backward.stderr.contains("--until is before --since")
+
+    unset = run_command("hike --member 1 --since 2027-01-05 --until 2027-01-05")
+    expect unset.exit_code == 2 and unset.stdout == "" and unset.stderr.contains("RECENT_URL")
+  })
+}
+
 // Each text is different, and most events are about a recent message, so that they often collide.
 fn random_change(edit rng: random.Rng, seq: Int) -> Change {
   person = 1 + rng.below(3)

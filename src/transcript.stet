@@ -21,6 +21,9 @@ const weekdays: [Str; 7] = [
 
 pub fn korean_midnight(date: time.Date) -> Moment { date.start_of_day() - korean_offset }
 
+// The first moment that's after this day in Korea. The last day of 9999 has one, but no next date.
+pub fn korean_day_end(date: time.Date) -> Moment { korean_midnight(date) + 24h }
+
 fn korean_date(at: Moment) -> time.Date { time.date(at + korean_offset) }
 
 fn korean_time(at: Moment) -> Text {
@@ -169,6 +172,7 @@ pub fn write(
   names: Names,
   entries: [Entry],
   since: time.Date? = none,
+  until: time.Date? = none,
   expired: Set<FileId> = Set(),
 ) -> Text {
   // Nothing that was typed can put an escape or a carriage return in the transcript.
@@ -176,12 +180,14 @@ pub fn write(
 
   // Nor can the title or the member's name add a line above the entries.
   claim if entries.is_empty() {
-    result.bytes.count_of('\n') == if since is none { 2 } else { 3 }
+    result.bytes.count_of('\n')
+      == (if since is none { 2 } else { 3 }) + (if until is none { 0 } else { 1 })
   }
 
   var out = "Room: {printable(title)}\n"
   out.add("Copy for {name_of(names, member)}. Times are in Korean time (UTC+9).\n")
   if since is some(date) { out.add("Anything before {date} is left out.\n") }
+  if until is some(date) { out.add("Anything after {date} is left out.\n") }
 
   var last_date: time.Date? = none
   for entry in entries {
