@@ -971,6 +971,18 @@ fn start_room(edit rng: random.Rng, story: [Change]) {
   }
 }
 
+// Half of the time, this is the day of one of the room's events, or `since` if that's later.
+fn random_until(edit rng: random.Rng, since: Str) -> Text? {
+  if rng.below(2) == 0 { return none }
+  day = model.day(Peers.events[rng.below(60)])
+  if day < since { copy since } else { day }
+}
+
+fn date_options(since: Str, until: Text?) -> Text {
+  first = if since == "" { "" } else { " --since {since}" }
+  if until is some(day) { "{first} --until {day}" } else { first }
+}
+
 fn entries_in(transcript: Str) -> Text {
   lines = transcript.lines().filter(line => line.starts_with("  ") or line.get(2) == ':')
   lines.map(line => "{line}\n").join("")
@@ -986,9 +998,8 @@ test "the transcript matches a plain model, for any room and any way of storing 
     for member in 1..=3 {
       start_room(edit rng, story)
       since = if rng.below(2) == 0 { model.day(Peers.events[rng.below(60)]) } else { "" }
-      run = run_command(
-        "hike --member {member}" + if since == "" { "" } else { " --since {since}" }
-      )
+      until = random_until(edit rng, since)
+      run = run_command("hike --member {member}" + date_options(since, until))
 
       // Deletions count until the last page of the first 60 events has been sent.
       last_page = Peers.answered.last_where(page => page.before <= 61) else panic("it read a page")
@@ -997,6 +1008,7 @@ test "the transcript matches a plain model, for any room and any way of storing 
         later: Peers.events[60..last_page.last_seq],
         people: Peers.people,
         member,
+        until,
       }
 
       expect entries_in(run.stdout) == expected.entries(since)
@@ -1037,8 +1049,8 @@ test "a bundle has just the files that a plain model lists, for any room" (seed:
     start_room(edit rng, story)
     scatter_files(edit rng)
     since = if rng.below(2) == 0 { model.day(Peers.events[rng.below(60)]) } else { "" }
-    expect run_command(bundle_command + if since == "" { "" } else { " --since {since}" })
-      == CommandResult {}
+    until = random_until(edit rng, since)
+    expect run_command(bundle_command + date_options(since, until)) == CommandResult {}
 
     last_page = Peers.answered.last_where(page => page.before <= 61) else panic("it read a page")
     at_first = Model {
@@ -1047,6 +1059,7 @@ test "a bundle has just the files that a plain model lists, for any room" (seed:
       people: Peers.people,
       member: minji,
       expired: Peers.files.filter_map((id, holding) => if holding is :expired { id } else { none }),
+      until,
     }
 
     // Only what the member could see is requested, and nothing is downloaded twice.

@@ -5,13 +5,14 @@ import ./events { Event, Person, Seq }
 import ./servers { Profile }
 
 // `log` is the room when the export began, and `later` is what happened while that was fetched.
-// `expired` has the SEQ-N of each file that gets a 410.
+// `expired` has the SEQ-N of each file that gets a 410, and `until` is the last day that counts.
 pub data Model {
   log: List<Event>,
   later: List<Event>,
   people: List<Profile>,
   member: Person,
   expired: List<Text> = [],
+  until: Text? = none,
 }
 
 fn Model.was_in(self, person: Person, seq: Seq) -> Bool {
@@ -22,6 +23,8 @@ fn Model.was_in(self, person: Person, seq: Seq) -> Bool {
 }
 
 fn Model.witnessed(self) -> List<Event> { @log.filter(event => @was_in(@member, event.seq)) }
+
+fn Model.counts(self, event: Event) -> Bool { not (@until is some(last) and day(event) > last) }
 
 fn Model.is_deleted(self, seq: Seq) -> Bool {
   (@log + @later).any(event => event.change is :delete(deletion) and deletion.message == seq)
@@ -56,7 +59,7 @@ fn Model.wording(self, seq: Seq, mark: Str, file_mark: Str) -> Text {
         files.add("  {file_mark} {seq}-{n} · {file.kind} · {size} · {file.name}\n")
       }
     } else if event.change is :revise(revision) and revision.message == seq and event.seq > seq {
-      wording = " · edited\n" + line_of(mark, revision.text)
+      if @counts(event) { wording = " · edited\n" + line_of(mark, revision.text) }
     }
   }
 
@@ -75,7 +78,7 @@ fn Model.quote(self, seq: Seq) -> Text {
 }
 
 fn Model.reactions(self, seq: Seq) -> Text {
-  made = @witnessed().filter_map(event => {
+  made = @witnessed().filter(event => @counts(event)).filter_map(event => {
     if event.change is :reaction(reaction) and reaction.message == seq { reaction } else { none }
   })
 
@@ -121,7 +124,9 @@ pub fn Model.is_still_in(self) -> Bool { @was_in(@member, @log.size + 1) }
 pub fn Model.entries(self, since: Str) -> Text {
   var out = ""
   for event in @log {
-    if day(event) >= since and @entry(event) is some(entry) { out.add("{minute(event)} {entry}") }
+    if day(event) >= since and @counts(event) and @entry(event) is some(entry) {
+      out.add("{minute(event)} {entry}")
+    }
   }
 
   out
