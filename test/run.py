@@ -64,3 +64,12 @@ began = time.monotonic()
 ending = export(servers.Chat(room, page_size=5000), "--since", str(last_day))
 print(f"the last days in {time.monotonic() - began:.1f} s")
 assert "\n  > " in ending and whole.endswith(ending[ending.index("\n--- "):])
+
+# This room has no edits or reactions, and its deletions apply whatever their date.
+middle_day = (start + datetime.timedelta(minutes=size // 2)).date()
+began = time.monotonic()
+opening = export(servers.Chat(room, page_size=5000), "--until", str(middle_day))
+print(f"the first half in {time.monotonic() - began:.1f} s")
+opening = opening.replace(f"Anything after {middle_day} is left out.\n", "", 1)
+assert whole.startswith(opening)
+assert re.match(rf"\n--- \w+ {middle_day + datetime.timedelta(days=1)} ---\n", whole[len(opening):])
