@@ -39,30 +39,70 @@ pub spec fn saw_text(events: [Event], member: Person, message: Seq, text: Str) -
   }
 }
 
-// The text of the message's latest edit that the member was there for.
-pub spec fn last_edit(events: [Event], member: Person, message: Seq) -> Text? {
+// With --until, the cutoff is the first moment after that day.
+pub spec fn is_in_time(at: Moment, cutoff: Moment?) -> Bool {
+  if cutoff is some(moment) { at < moment }
+}
+
+// An edit that's dated before the cutoff gave the message this text.
+pub spec fn edited_in_time(events: [Event], message: Seq, text: Text, cutoff: Moment?) -> Bool {
+  any event in events {
+    event.change is :revise(revision)
+      and revision.message == message
+      and revision.text == text
+      and is_in_time(event.at, cutoff)
+  }
+}
+
+// The person made this reaction before the cutoff.
+pub spec fn reacted_in_time(
+  events: [Event],
+  message: Seq,
+  person: Person,
+  emoji: Text,
+  cutoff: Moment?,
+) -> Bool {
+  any event in events {
+    event.change is :reaction(made)
+      and made.message == message
+      and made.person == person
+      and made.emoji == emoji
+      and is_in_time(event.at, cutoff)
+  }
+}
+
+// The text of the message's latest edit that the member was there for, of those before the cutoff.
+pub spec fn last_edit(events: [Event], member: Person, message: Seq, cutoff: Moment?) -> Text? {
   claim result is none or any event in events { event.seq > message }
+  claim if result is some(text) { edited_in_time(events, message, text, cutoff) }
 
   last = events.last() else return none
   earlier = events[..events.size - 1]
   if last.change is :revise(revision) and revision.message == message and message < last.seq {
-    if is_present(earlier, member) { return revision.text }
+    if is_present(earlier, member) and is_in_time(last.at, cutoff) { return revision.text }
   }
 
-  last_edit(earlier, member, message)
+  last_edit(earlier, member, message, cutoff)
 }
 
-// The person's reaction to the message, as the member last saw it.
-pub spec fn last_reaction(events: [Event], member: Person, message: Seq, person: Person) -> Text? {
+// The person's reaction to the message, as the member last saw it before the cutoff.
+pub spec fn last_reaction(
+  events: [Event],
+  member: Person,
+  message: Seq,
+  person: Person,
+  cutoff: Moment?,
+) -> Text? {
   claim if result is some(emoji) { saw_reaction(events, member, message, person, emoji) }
+  claim if result is some(emoji) { reacted_in_time(events, message, person, emoji, cutoff) }
 
   last = events.last() else return none
   earlier = events[..events.size - 1]
   if last.change is :reaction(made) and made.message == message and made.person == person {
-    if is_present(earlier, member) { return made.emoji }
+    if is_present(earlier, member) and is_in_time(last.at, cutoff) { return made.emoji }
   }
 
-  last_reaction(earlier, member, message, person)
+  last_reaction(earlier, member, message, person, cutoff)
 }
 
 // The person made this reaction while the member was in the room.

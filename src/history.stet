@@ -1,6 +1,7 @@
 // Rebuilds a room's log as one member is entitled to see it.
 import ./entitlement {
-  erases, is_listed, last_edit, last_reaction, saw_message, saw_reaction, saw_text, was_deleted,
+  edited_in_time, erases, is_in_time, is_listed, last_edit, last_reaction, reacted_in_time,
+  saw_message, saw_reaction, saw_text, was_deleted,
 }
 import ./events { Attachment, Event, Log, Person, Post, Seq }
 import ./presence { ReadMarks, is_present, unread_after }
@@ -37,17 +38,19 @@ pub spec fn may_show(events: [Event], member: Person, message: Seq, body: Body) 
   }
 }
 
-// Unless the message was deleted, this is its latest wording that the member was there for.
+// Unless the message was deleted, this is its latest wording that the member was there for, as it
+// stood at the cutoff.
 pub spec fn is_latest(
   events: [Event],
   member: Person,
   message: Seq,
   post: Post,
   body: Body,
+  cutoff: Moment?,
 ) -> Bool {
   match body {
-    :original(text) => post.text == text and last_edit(events, member, message) is none
-    :edited(text) => last_edit(events, member, message) == text
+    :original(text) => post.text == text and last_edit(events, member, message, cutoff) is none
+    :edited(text) => last_edit(events, member, message, cutoff) == text
     :deleted => true
   }
 }
@@ -79,34 +82,78 @@ pub spec fn lists_attachments(entry: Entry, events: [Event]) -> Bool {
 }
 
 // This is the message's own author, time and latest wording.
-pub spec fn describes(events: [Event], member: Person, message: Seq, said: Said) -> Bool {
+pub spec fn describes(
+  events: [Event],
+  member: Person,
+  message: Seq,
+  said: Said,
+  cutoff: Moment?,
+) -> Bool {
   any event in events {
     event.seq == message
       and event.change is :message(post)
       and said.author == post.author
       and said.at == event.at
-      and is_latest(events, member, message, post, said.body)
+      and is_latest(events, member, message, post, said.body, cutoff)
   }
 }
 
 // A reply quotes the message that it names, and that's withheld only if the member never saw it.
-pub spec fn quotes_rightly(events: [Event], member: Person, post: Post, quote: Quote?) -> Bool {
+pub spec fn quotes_rightly(
+  events: [Event],
+  member: Person,
+  post: Post,
+  quote: Quote?,
+  cutoff: Moment?,
+) -> Bool {
   original = post.reply_to else return quote is none
   match quote {
-    some(:of(quoted, said)) => quoted == original and describes(events, member, original, said)
+    some(:of(quoted, said)) =>
+      quoted == original and describes(events, member, original, said, cutoff)
     some(:unavailable) => not saw_message(events, member, original)
     none => false
   }
 }
 
 // These are all the reactions to the message as the member last saw them, one for each person.
-pub spec fn are_reactions(events: [Event], member: Person, message: Seq, emotes: [Emote]) -> Bool {
+pub spec fn are_reactions(
+  events: [Event],
+  member: Person,
+  message: Seq,
+  emotes: [Emote],
+  cutoff: Moment?,
+) -> Bool {
   (every emote in emotes {
-    last_reaction(events, member, message, emote.person) == emote.emoji
+    last_reaction(events, member, message, emote.person, cutoff) == emote.emoji
   })
     and every person: Person {
       emotes.count(emote => emote.person == person)
-        == if last_reaction(events, member, message, person) is none { 0 } else { 1 }
+        == if last_reaction(events, member, message, person, cutoff) is none { 0 } else { 1 }
+    }
+}
+
+// This is the text that the message was sent with, or that of an edit from before the cutoff.
+spec fn is_worded_in_time(events: [Event], message: Seq, body: Body, cutoff: Moment?) -> Bool {
+  match body {
+    :original(text) => any event in events {
+      event.seq == message and event.change is :message(post) and post.text == text
+    }
+    :edited(text) => edited_in_time(events, message, text, cutoff)
+    :deleted => true
+  }
+}
+
+// Neither the entry, nor an edit or a reaction that it shows, is dated from the cutoff on.
+pub spec fn has_nothing_late(entry: Entry, events: [Event], cutoff: Moment?) -> Bool {
+  is_in_time(entry.at, cutoff)
+    and if entry.item is :message(message) {
+      is_worded_in_time(events, entry.seq, message.body, cutoff)
+        and (if message.quote is some(:of(quoted, said)) {
+          is_worded_in_time(events, quoted, said.body, cutoff)
+        })
+        and every emote in message.reactions {
+          reacted_in_time(events, entry.seq, emote.person, emote.emoji, cutoff)
+        }
     }
 }
 
@@ -153,7 +200,7 @@ fn messages_seen(events: [Event], member: Person, cutoff: Moment?) -> Map<Seq, S
   }
 
   claim every message, said in result { may_show(events, member, message, said.body) }
-  claim every message, said in result { describes(events, member, message, said) }
+  claim every message, said in result { describes(events, member, message, said, cutoff) }
   claim every message, said in result { are_attached(events, message, said.body, said.attachments) }
   claim every message: Seq { result.has(message) == saw_message(events, member, message) }
 
@@ -170,11 +217,11 @@ fn messages_seen(events: [Event], member: Person, cutoff: Moment?) -> Map<Seq, S
       if events[k].change is :message(post) and seen.get(events[k].seq) is some(said) {
         said.author == post.author
           and said.at == events[k].at
-          and is_latest(events[..i], member, events[k].seq, post, said.body)
+          and is_latest(events[..i], member, events[k].seq, post, said.body, cutoff)
       }
     }
 
-    prove last_edit(events[..i + 1], member, event.seq) is none
+    prove last_edit(events[..i + 1], member, event.seq, cutoff) is none
 
     prove if event.change is :revise(revision) and revision.text is none {
       deleted.has(revision.message)
@@ -203,14 +250,14 @@ fn messages_seen(events: [Event], member: Person, cutoff: Moment?) -> Map<Seq, S
 // Returns each message's reactions as the member last saw them before the cutoff, oldest first.
 fn reactions_seen(events: [Event], member: Person, cutoff: Moment?) -> Map<Seq, List<Emote>> {
   claim every message: Seq {
-    are_reactions(events, member, message, result.get(message) else [])
+    are_reactions(events, member, message, result.get(message) else [], cutoff)
   }
 
   was_there = presence.attendance(events, member)
   var reactions = Map<Seq, List<Emote>>()
   for i, event in events {
     invariant every message: Seq {
-      are_reactions(events[..i], member, message, reactions.get(message) else [])
+      are_reactions(events[..i], member, message, reactions.get(message) else [], cutoff)
     }
 
     if was_there[i] and not is_late(event, cutoff) and event.change is :reaction(reaction) {
@@ -257,17 +304,18 @@ pub fn rebuild(log: Log, member: Person, marks: ReadMarks, cutoff: Moment? = non
       any event in log.events {
         event.seq == entry.seq
           and event.change is :message(post)
-          and is_latest(log.events, member, entry.seq, post, message.body)
+          and is_latest(log.events, member, entry.seq, post, message.body, cutoff)
           and if message.body is :deleted {
             message.quote is none
           } else {
-            quotes_rightly(log.events, member, post, message.quote)
+            quotes_rightly(log.events, member, post, message.quote, cutoff)
           }
       }
     }
   }
 
   claim every entry in result { lists_attachments(entry, log.events) }
+  claim every entry in result { has_nothing_late(entry, log.events, cutoff) }
 
   // No reaction appears that was made during an absence, since its emoji could be any text.
   claim every entry in result {
@@ -284,12 +332,13 @@ pub fn rebuild(log: Log, member: Person, marks: ReadMarks, cutoff: Moment? = non
       if message.body is :deleted {
         message.reactions.is_empty()
       } else {
-        are_reactions(log.events, member, entry.seq, message.reactions)
+        are_reactions(log.events, member, entry.seq, message.reactions, cutoff)
       }
     }
   }
 
-  // The entries are the messages, joins and leaves that the member was there for, and no others.
+  // The entries are the messages, joins and leaves that the member was there for before the cutoff,
+  // and no others.
   claim every entry in result {
     any i in 0..log.events.size {
       is_listed(log.events, member, i) and reports(entry, log.events[i])
@@ -297,7 +346,7 @@ pub fn rebuild(log: Log, member: Person, marks: ReadMarks, cutoff: Moment? = non
   }
 
   claim every i in 0..log.events.size {
-    if is_listed(log.events, member, i) {
+    if is_listed(log.events, member, i) and is_in_time(log.events[i].at, cutoff) {
       any entry in result { reports(entry, log.events[i]) }
     }
   }
@@ -305,9 +354,11 @@ pub fn rebuild(log: Log, member: Person, marks: ReadMarks, cutoff: Moment? = non
   // Entries are in order, so none comes twice.
   claim every i in 1..result.size { result[i - 1].seq < result[i].seq }
 
-  // Every message that the member was there for appears, with its author and its unread count.
+  // Each of those messages appears with its author and its unread count.
   claim every i in 0..log.events.size {
-    if log.events[i].change is :message(post) and is_present(log.events[..i], member) {
+    if log.events[i].change is :message(post)
+        and is_present(log.events[..i], member)
+        and is_in_time(log.events[i].at, cutoff) {
       any entry in result {
         entry.seq == log.events[i].seq
           and entry.item is :message(message)

@@ -85,11 +85,11 @@ fn entries_from(
       if is_numbered(whole)
           and began <= whole.size
           and gathered.is_true_to(whole, member, start, began + 1) {
-        promises.are_kept(result, whole, member, marks, start, began, gathered.last_seq)
+        promises.are_kept(result, whole, member, marks, start, cutoff, began, gathered.last_seq)
       }
     }
   } by {
-    promises.follow_from(gathered.log, result, member, marks, start, began)
+    promises.follow_from(gathered.log, result, member, marks, start, cutoff, began)
   }
 
   var entries = history.rebuild(gathered.log, member, marks, cutoff)
@@ -117,6 +117,7 @@ fn export(chat: Servers, options: Options) -> Text {
   // export began gets its title, if the servers are true to the room's log.
   claim before transcript.write(title: title, entries: entries) {
     spec start = options.since.map(transcript.korean_midnight)
+    spec cutoff = options.until.map(transcript.korean_day_end)
     last Servers.room returned some(now)
       and any Servers.room(_, _) returned some(room) {
         every whole: List<Event> {
@@ -127,6 +128,7 @@ fn export(chat: Servers, options: Options) -> Text {
               options.member,
               read_marks(room),
               start,
+              cutoff,
               room.last_seq,
               now.last_seq,
             )
@@ -223,7 +225,7 @@ fn export(chat: Servers, options: Options) -> Text {
   if options.bundle is some(dir) {
     wanted = attachments.listed_in(entries)
     if not wanted.is_empty() {
-      proof promises.files_follow_from(entries, options.member, marks, start, room.last_seq)
+      proof promises.files_follow_from(entries, options.member, marks, start, cutoff, room.last_seq)
       expired = bundle.fill(dir.path(), chat, options.room, wanted)
 
       // Downloads take long, and what's deleted meanwhile mustn't be handed over.
@@ -231,7 +233,7 @@ fn export(chat: Servers, options: Options) -> Text {
       gathered = gather.with_new_deletions(chat, options.room, gathered)
       proof gather.stays_true(earlier, gathered, options.member, start, room.last_seq + 1)
       entries = entries_from(gathered, options.member, marks, start, cutoff)
-      proof promises.files_follow_from(entries, options.member, marks, start, room.last_seq)
+      proof promises.files_follow_from(entries, options.member, marks, start, cutoff, room.last_seq)
       bundle.prune(dir.path(), wanted, attachments.listed_in(entries))
     }
   }
@@ -245,7 +247,9 @@ fn export(chat: Servers, options: Options) -> Text {
   // `now` is the latest look at the room.
   prove last Servers.room returned some(now) and every whole: List<Event> {
     if is_real_log(whole) {
-      promises.are_kept(entries, whole, options.member, marks, start, room.last_seq, now.last_seq)
+      promises.are_kept(
+        entries, whole, options.member, marks, start, cutoff, room.last_seq, now.last_seq,
+      )
     }
   }
 

@@ -2,11 +2,12 @@
 // `room` is that log as the export began, so event N is `room[N - 1]`.
 import ./attachments { FileId, is_listed_in }
 import ./entitlement {
-  erases, is_listed, last_edit, saw_message, saw_reaction, saw_text, was_deleted,
+  erases, is_in_time, is_listed, last_edit, saw_message, saw_reaction, saw_text, was_deleted,
 }
 import ./events { Attachment, Event, Log, Person, Seq }
 import ./history {
-  Body, Entry, describes, is_latest, lists_attachments, may_show, quotes_rightly, reports,
+  Body, Entry, describes, has_nothing_late, is_latest, lists_attachments, may_show, quotes_rightly,
+  reports,
 }
 import ./presence { ReadMarks, is_present, people_present, unread_after }
 import ./whole_log {
@@ -70,20 +71,30 @@ pub spec fn counts_unread(entry: Entry, room: [Event], marks: ReadMarks) -> Bool
   }
 }
 
-// A message has its latest wording, and quotes the original that it names if the member saw that.
-pub spec fn is_up_to_date(entry: Entry, room: [Event], member: Person) -> Bool {
+// A message has its latest wording as of the cutoff, and quotes the original that it names if the
+// member saw that.
+pub spec fn is_up_to_date(entry: Entry, room: [Event], member: Person, cutoff: Moment?) -> Bool {
   if entry.item is :message(message) and message.body is not :deleted {
     entry.seq <= room.size
       and room[entry.seq - 1].change is :message(post)
-      and is_latest(room, member, entry.seq, post, message.body)
-      and quotes_rightly(room, member, post, message.quote)
+      and is_latest(room, member, entry.seq, post, message.body, cutoff)
+      and quotes_rightly(room, member, post, message.quote, cutoff)
   }
 }
 
-// Each message, join and leave that the member was there for appears, if it's from `since` on.
-pub spec fn is_complete(entries: [Entry], room: [Event], member: Person, since: Moment?) -> Bool {
+// Each message, join and leave that the member was there for appears, if it's from `since` on and
+// before the cutoff.
+pub spec fn is_complete(
+  entries: [Entry],
+  room: [Event],
+  member: Person,
+  since: Moment?,
+  cutoff: Moment?,
+) -> Bool {
   every i in 0..room.size {
-    if is_listed(room, member, i) and is_in_period(room[i].at, since) {
+    if is_listed(room, member, i)
+        and is_in_period(room[i].at, since)
+        and is_in_time(room[i].at, cutoff) {
       any entry in entries { reports(entry, room[i]) }
     }
   }
@@ -113,6 +124,7 @@ pub spec fn are_kept(
   member: Person,
   marks: ReadMarks,
   since: Moment?,
+  cutoff: Moment?,
   began: Int,
   ended: Int,
 ) -> Bool {
@@ -120,6 +132,7 @@ pub spec fn are_kept(
     and is_in_order(entries)
     and (every entry in entries {
       is_in_period(entry.at, since)
+        and has_nothing_late(entry, whole[..began], cutoff)
         and hides_absences(entry, whole[..began], member)
         and hides_deletions(entry, whole, max(began, ended))
         and keeps_text(entry, whole)
@@ -127,8 +140,8 @@ pub spec fn are_kept(
         and counts_unread(entry, whole[..began], marks)
     })
     and if since is none or keeps_time(whole) {
-      is_complete(entries, whole[..began], member, since)
-        and every entry in entries { is_up_to_date(entry, whole[..began], member) }
+      is_complete(entries, whole[..began], member, since, cutoff)
+        and every entry in entries { is_up_to_date(entry, whole[..began], member, cutoff) }
     }
 }
 
@@ -159,6 +172,7 @@ pub proof fn files_follow_from(
   member: Person,
   marks: ReadMarks,
   since: Moment?,
+  cutoff: Moment?,
   began: Size,
 ) {
   claim every whole: List<Event> {
@@ -166,7 +180,7 @@ pub proof fn files_follow_from(
       every id: FileId {
         every file: Attachment {
           if is_numbered(whole)
-              and are_kept(entries, whole, member, marks, since, began, ended)
+              and are_kept(entries, whole, member, marks, since, cutoff, began, ended)
               and is_listed_in(entries, id, file) {
             may_have(id, file, whole, member, began, max(began, ended))
           }
@@ -183,11 +197,12 @@ pub proof fn follow_from(
   member: Person,
   marks: ReadMarks,
   since: Moment?,
+  cutoff: Moment?,
   began: Size,
 ) {
-  require history.rebuild(log, member, marks) returns _
+  require history.rebuild(log, member, marks, cutoff) returns _
   require entries
-    == history.rebuild(log, member, marks).filter(entry => is_in_period(entry.at, since))
+    == history.rebuild(log, member, marks, cutoff).filter(entry => is_in_period(entry.at, since))
   claim every whole: List<Event> {
     every ended: Int {
       if is_numbered(whole)
@@ -197,11 +212,11 @@ pub proof fn follow_from(
           and (if since is none or keeps_time(whole) {
             is_enough(log.events, whole, member, since, began + 1)
           }) {
-        are_kept(entries, whole, member, marks, since, began, ended)
+        are_kept(entries, whole, member, marks, since, cutoff, began, ended)
       }
     }
   } by {
-    entries_keep_promises(log, entries, whole, member, marks, since, began, ended)
+    entries_keep_promises(log, entries, whole, member, marks, since, cutoff, began, ended)
   }
 }
 

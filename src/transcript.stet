@@ -9,6 +9,7 @@ import unicode
 import ./attachments { FileId }
 import ./events { Attachment, Person, Seq }
 import ./history { Body, Emote, Entry, Quote }
+import ./pages { SentAt }
 
 pub type Names = Map<Person, Text>
 
@@ -22,7 +23,12 @@ const weekdays: [Str; 7] = [
 pub fn korean_midnight(date: time.Date) -> Moment { date.start_of_day() - korean_offset }
 
 // The first moment that's after this day in Korea. The last day of 9999 has one, but no next date.
-pub fn korean_day_end(date: time.Date) -> Moment { korean_midnight(date) + 24h }
+pub fn korean_day_end(date: time.Date) -> Moment {
+  // What comes before it is just what a transcript would date on that day or earlier.
+  claim every at: SentAt { (at < result) == (korean_date(at) <= date) }
+
+  korean_midnight(date) + 24h
+}
 
 fn korean_date(at: Moment) -> time.Date { time.date(at + korean_offset) }
 

@@ -98,14 +98,16 @@ proof fn same_edit_at(
   message: Seq,
   kept: Int,
   seq: Int,
+  cutoff: Moment?,
 ) {
   require mirrors(events, room), 0 <= seq <= room.size, is_cut(events, kept, seq)
   require has_story(events, room, message, room.size + 1), not was_deleted(events, message)
-  claim last_edit(events[..kept], member, message) == last_edit(room[..seq], member, message)
+  claim last_edit(events[..kept], member, message, cutoff)
+    == last_edit(room[..seq], member, message, cutoff)
   decreases seq
 
   if kept > 0 and events[kept - 1].seq == seq {
-    same_edit_at(events, room, member, message, kept - 1, seq - 1)
+    same_edit_at(events, room, member, message, kept - 1, seq - 1, cutoff)
     agree_at(events, room, kept - 1)
     prove not erases(events[kept - 1], message)
     prove events[..kept][..kept - 1] == events[..kept - 1],
@@ -114,23 +116,31 @@ proof fn same_edit_at(
     prove not (room[seq - 1].change is :revise(revision)
       and revision.message == message
       and message < seq)
-    same_edit_at(events, room, member, message, kept, seq - 1)
+    same_edit_at(events, room, member, message, kept, seq - 1, cutoff)
   }
 }
 
 // The deletions that follow the room's last event don't change that.
-proof fn same_edit(events: [Event], room: [Event], member: Person, message: Seq, kept: Int) {
+proof fn same_edit(
+  events: [Event],
+  room: [Event],
+  member: Person,
+  message: Seq,
+  kept: Int,
+  cutoff: Moment?,
+) {
   require mirrors(events, room),
     0 <= kept <= events.size,
     every i in kept..events.size { events[i].seq > room.size }
   require has_story(events, room, message, room.size + 1), not was_deleted(events, message)
-  claim last_edit(events[..kept], member, message) == last_edit(room, member, message)
+  claim last_edit(events[..kept], member, message, cutoff)
+    == last_edit(room, member, message, cutoff)
   decreases kept
 
   if kept > 0 and events[kept - 1].seq > room.size {
-    same_edit(events, room, member, message, kept - 1)
+    same_edit(events, room, member, message, kept - 1, cutoff)
   } else {
-    same_edit_at(events, room, member, message, kept, room.size)
+    same_edit_at(events, room, member, message, kept, room.size, cutoff)
   }
 }
 
@@ -141,6 +151,7 @@ spec fn is_rebuilt_from(
   i: Int,
   member: Person,
   marks: ReadMarks,
+  cutoff: Moment?,
 ) -> Bool {
   is_listed(events, member, i)
     and reports(entry, events[i])
@@ -149,8 +160,9 @@ spec fn is_rebuilt_from(
         and (if message.quote is some(:of(quoted, said)) {
           may_show(events, member, quoted, said.body)
         })
-        and is_latest(events, member, entry.seq, post, message.body)
-        and (message.body is :deleted or quotes_rightly(events, member, post, message.quote))
+        and is_latest(events, member, entry.seq, post, message.body, cutoff)
+        and (message.body is :deleted
+          or quotes_rightly(events, member, post, message.quote, cutoff))
         and message.unread == unread_after(events[..i], marks, entry.seq, post.author)
         and every emote in message.reactions {
           saw_reaction(events, member, entry.seq, emote.person, emote.emoji)
@@ -158,8 +170,14 @@ spec fn is_rebuilt_from(
     }
 }
 
-spec fn is_rebuilt(entry: Entry, events: [Event], member: Person, marks: ReadMarks) -> Bool {
-  any i in 0..events.size { is_rebuilt_from(entry, events, i, member, marks) }
+spec fn is_rebuilt(
+  entry: Entry,
+  events: [Event],
+  member: Person,
+  marks: ReadMarks,
+  cutoff: Moment?,
+) -> Bool {
+  any i in 0..events.size { is_rebuilt_from(entry, events, i, member, marks, cutoff) }
 }
 
 proof fn filter_keeps_order(entries: [Entry], since: Moment?) {
@@ -173,8 +191,9 @@ proof fn entry_is_true(
   room: [Event],
   member: Person,
   marks: ReadMarks,
+  cutoff: Moment?,
 ) {
-  require mirrors(events, room), is_rebuilt(entry, events, member, marks)
+  require mirrors(events, room), is_rebuilt(entry, events, member, marks, cutoff)
   claim hides_absences(entry, room, member), counts_unread(entry, room, marks)
 
   same_sights(events, room, member, entry.seq)
@@ -183,7 +202,7 @@ proof fn entry_is_true(
   }
 
   prove every i in 0..events.size {
-    if is_rebuilt_from(entry, events, i, member, marks) {
+    if is_rebuilt_from(entry, events, i, member, marks, cutoff) {
       hides_absences(entry, room, member) and counts_unread(entry, room, marks)
     }
   } by {
@@ -199,11 +218,12 @@ proof fn deletions_apply(
   marks: ReadMarks,
   began: Int,
   ended: Int,
+  cutoff: Moment?,
 ) {
   require is_numbered(whole),
     is_safe_part(events, whole, began + 1),
     has_deletions(events, whole, began + 1, ended)
-  require is_rebuilt(entry, events, member, marks)
+  require is_rebuilt(entry, events, member, marks, cutoff)
   claim hides_deletions(entry, whole, max(began, ended))
 
   // Each deletion of a message that the member saw is among the events that were fetched.
@@ -223,8 +243,9 @@ proof fn deletions_are_real(
   member: Person,
   marks: ReadMarks,
   end: Int,
+  cutoff: Moment?,
 ) {
-  require is_safe_part(events, whole, end), is_rebuilt(entry, events, member, marks)
+  require is_safe_part(events, whole, end), is_rebuilt(entry, events, member, marks, cutoff)
   claim keeps_text(entry, whole)
 
   prove every message: Seq {
@@ -238,11 +259,17 @@ proof fn attachments_are_real(
   room: [Event],
   member: Person,
   marks: ReadMarks,
+  cutoff: Moment?,
 ) {
   require mirrors(events, room),
-    is_rebuilt(entry, events, member, marks),
+    is_rebuilt(entry, events, member, marks, cutoff),
     lists_attachments(entry, events)
   claim lists_attachments(entry, room)
+}
+
+proof fn times_are_real(entry: Entry, events: [Event], room: [Event], cutoff: Moment?) {
+  require mirrors(events, room), has_nothing_late(entry, events, cutoff)
+  claim has_nothing_late(entry, room, cutoff)
 }
 
 // `is_enough`, in terms of what the member was there for.
@@ -289,15 +316,24 @@ proof fn enough_of_room(
   }
 }
 
-proof fn same_wording(events: [Event], room: [Event], member: Person, i: Int, body: Body) {
+proof fn same_wording(
+  events: [Event],
+  room: [Event],
+  member: Person,
+  i: Int,
+  body: Body,
+  cutoff: Moment?,
+) {
   require mirrors(events, room), 0 <= i < events.size, may_show(events, member, events[i].seq, body)
   require events[i].change is :message(post)
-    and is_latest(events, member, events[i].seq, post, body)
+    and is_latest(events, member, events[i].seq, post, body, cutoff)
   claim events[i].seq <= room.size
     and room[events[i].seq - 1].change is :message(post)
-    and is_latest(room, member, events[i].seq, post, body)
+    and is_latest(room, member, events[i].seq, post, body, cutoff)
 
-  if body is not :deleted { same_edit(events, room, member, events[i].seq, events.size) }
+  if body is not :deleted {
+    same_edit(events, room, member, events[i].seq, events.size, cutoff)
+  }
 }
 
 proof fn same_description(
@@ -306,22 +342,23 @@ proof fn same_description(
   member: Person,
   message: Seq,
   said: history.Said,
+  cutoff: Moment?,
 ) {
   require mirrors(events, room),
-    describes(events, member, message, said),
+    describes(events, member, message, said, cutoff),
     may_show(events, member, message, said.body)
-  claim describes(room, member, message, said)
+  claim describes(room, member, message, said, cutoff)
 
   prove every i in 0..events.size {
     if events[i].seq == message
         and events[i].change is :message(post)
         and said.author == post.author
         and said.at == events[i].at
-        and is_latest(events, member, message, post, said.body) {
-      describes(room, member, message, said)
+        and is_latest(events, member, message, post, said.body, cutoff) {
+      describes(room, member, message, said, cutoff)
     }
   } by {
-    same_wording(events, room, member, i, said.body)
+    same_wording(events, room, member, i, said.body, cutoff)
   }
 }
 
@@ -332,21 +369,24 @@ proof fn entry_is_current(
   member: Person,
   marks: ReadMarks,
   since: Moment?,
+  cutoff: Moment?,
 ) {
   require mirrors(events, room), has_enough(events, room, member, since)
-  require is_rebuilt(entry, events, member, marks), is_in_period(entry.at, since)
-  claim is_up_to_date(entry, room, member)
+  require is_rebuilt(entry, events, member, marks, cutoff), is_in_period(entry.at, since)
+  claim is_up_to_date(entry, room, member, cutoff)
 
   if entry.item is :message(message) and message.body is not :deleted {
     prove every i in 0..events.size {
-      if is_rebuilt_from(entry, events, i, member, marks) { is_up_to_date(entry, room, member) }
+      if is_rebuilt_from(entry, events, i, member, marks, cutoff) {
+        is_up_to_date(entry, room, member, cutoff)
+      }
     } by {
       agree_at(events, room, i)
-      same_wording(events, room, member, i, message.body)
+      same_wording(events, room, member, i, message.body, cutoff)
       if events[i].change is :message(post) and post.reply_to is some(original) {
         same_sights(events, room, member, original)
         if message.quote is some(:of(_, said)) {
-          same_description(events, room, member, original, said)
+          same_description(events, room, member, original, said, cutoff)
         }
       }
     }
@@ -359,18 +399,21 @@ proof fn nothing_is_missing(
   room: [Event],
   member: Person,
   since: Moment?,
+  cutoff: Moment?,
 ) {
   require mirrors(events, room), has_enough(events, room, member, since)
   require every i in 0..events.size {
-    if is_listed(events, member, i) {
+    if is_listed(events, member, i) and is_in_time(events[i].at, cutoff) {
       any entry in entries { reports(entry, events[i]) }
     }
   }
 
-  claim is_complete(entries, room, member, since)
+  claim is_complete(entries, room, member, since, cutoff)
 
   prove every i in 0..events.size {
-    if events[i].seq <= room.size and is_listed(room, member, events[i].seq - 1) {
+    if events[i].seq <= room.size
+        and is_listed(room, member, events[i].seq - 1)
+        and is_in_time(events[i].at, cutoff) {
       any entry in entries { reports(entry, room[events[i].seq - 1]) }
     }
   } by {
@@ -385,6 +428,7 @@ proof fn entries_keep_promises(
   member: Person,
   marks: ReadMarks,
   since: Moment?,
+  cutoff: Moment?,
   began: Int,
   ended: Int,
 ) {
@@ -395,34 +439,38 @@ proof fn entries_keep_promises(
     is_enough(log.events, whole, member, since, began + 1)
   }
 
-  require history.rebuild(log, member, marks) returns _
+  require history.rebuild(log, member, marks, cutoff) returns _
   require entries
-    == history.rebuild(log, member, marks).filter(entry => is_in_period(entry.at, since))
-  claim are_kept(entries, whole, member, marks, since, began, ended)
+    == history.rebuild(log, member, marks, cutoff).filter(entry => is_in_period(entry.at, since))
+  claim are_kept(entries, whole, member, marks, since, cutoff, began, ended)
 
   spec room = whole[..began]
   spec events = log.events
-  spec all = history.rebuild(log, member, marks)
+  spec all = history.rebuild(log, member, marks, cutoff)
   prove mirrors(events, room)
   filter_keeps_order(all, since)
-  prove every entry in all { is_rebuilt(entry, events, member, marks) }
+  prove every entry in all { is_rebuilt(entry, events, member, marks, cutoff) }
 
   prove every entry in entries {
     hides_absences(entry, room, member) and counts_unread(entry, room, marks)
   } by {
-    entry_is_true(entry, events, room, member, marks)
+    entry_is_true(entry, events, room, member, marks, cutoff)
   }
 
   prove every entry in entries { hides_deletions(entry, whole, max(began, ended)) } by {
-    deletions_apply(entry, events, whole, member, marks, began, ended)
+    deletions_apply(entry, events, whole, member, marks, began, ended, cutoff)
   }
 
   prove every entry in entries { keeps_text(entry, whole) } by {
-    deletions_are_real(entry, events, whole, member, marks, began + 1)
+    deletions_are_real(entry, events, whole, member, marks, began + 1, cutoff)
   }
 
   prove every entry in entries { lists_attachments(entry, room) } by {
-    attachments_are_real(entry, events, room, member, marks)
+    attachments_are_real(entry, events, room, member, marks, cutoff)
+  }
+
+  prove every entry in entries { has_nothing_late(entry, room, cutoff) } by {
+    times_are_real(entry, events, room, cutoff)
   }
 
   if since is none or keeps_time(whole) {
@@ -430,10 +478,10 @@ proof fn entries_keep_promises(
       enough_of_room(events, whole, member, since, began)
     }
 
-    prove every entry in entries { is_up_to_date(entry, room, member) } by {
-      entry_is_current(entry, events, room, member, marks, since)
+    prove every entry in entries { is_up_to_date(entry, room, member, cutoff) } by {
+      entry_is_current(entry, events, room, member, marks, since, cutoff)
     }
 
-    nothing_is_missing(all, events, room, member, since)
+    nothing_is_missing(all, events, room, member, since, cutoff)
   }
 }
