@@ -311,8 +311,8 @@ proof fn enough_of_room(
   prove every i in 0..began {
     if is_listed(whole[..began], member, i) { has_joined(whole, member, i + 1) }
   } by {
+    // Event `i` is their own join, or they were present for it and so had joined earlier.
     joined_earlier(whole, member, i)
-    prove whole[..began][..i] == whole[..i]
   }
 }
 
