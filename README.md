@@ -7,8 +7,9 @@ A command that writes a group chat as one member is entitled to see it. It pages
     python3 demo/servers.py tmp/main hike --member 1
     python3 demo/servers.py tmp/main hike --member 1 --since 2027-01-08 --out tmp/copy.txt
     python3 demo/servers.py tmp/main hike --member 1 --bundle tmp/copy
+    python3 demo/servers.py tmp/main hike --member 1 --until 2027-01-04
 
-The transcript's last day begins like this:
+The whole transcript's last day begins like this:
 
     --- Friday 2027-01-08 ---
     18:00 * 김민지 (1) joined
@@ -31,6 +32,7 @@ Only a member who is in the room as the export begins gets its title, since it m
 For real servers, set `RECENT_URL`, `RECENT_TOKEN`, `ARCHIVE_URL` and `ARCHIVE_TOKEN`, and run `tmp/main ROOM --member ID`. The URLs have to be https, unless they're on the same machine.
 
 - `--since DATE` begins on that day in Korea. Older messages that replies quote are fetched separately, unless there are over 500, when the whole history is read.
+- `--until DATE` gives the conversation as it stood at the end of that day in Korea, which may be the day of `--since`. Messages, joins and leaves that are dated later get no entry, and later edits and reactions don't count. An original is quoted whatever its own date. The heading ends with `Anything after DATE is left out.`
 - `--out FILE` saves the transcript, whole or not at all, in a file that only you can read.
 - `--bundle DIR` makes a new folder that only you can read, with `transcript.txt` and each file that it lists. A file is called `SEQ-N-NAME`, such as `3-1-북한산.png`. NAME is the last 50 code points of its name, with `_` for each that isn't `.`, `-`, a letter or a number. One that has expired is listed as `expired`, and has no file. Without `--bundle`, no file is requested.
 
@@ -38,7 +40,7 @@ For real servers, set `RECENT_URL`, `RECENT_TOKEN`, `ARCHIVE_URL` and `ARCHIVE_T
 |-|-|
 | 0 | The transcript is complete, and so is any folder. |
 | 1 | There's no such room, or that person has never been in it. |
-| 2 | An option or a setting is wrong. That includes a room name that can't be sent, such as `..`, `..;` or `%2e%2e`, `--bundle` with `--out`, and anything that already exists at DIR. |
+| 2 | An option or a setting is wrong. That includes a room name that can't be sent, such as `..`, `..;` or `%2e%2e`, an `--until` that's before `--since`, `--bundle` with `--out`, and anything that already exists at DIR. |
 | 3 | Part of the history or a file couldn't be fetched, or a file had the wrong length, so nothing was kept. |
 | 4 | The transcript or a file couldn't be saved or printed. |
 
@@ -47,6 +49,7 @@ The history is held in memory. Against the stand-ins, a room with two million ev
 ## Limits
 - API.md is the contract, and the servers' clocks and filters are trusted to keep it. If they don't, a transcript can lack messages or show text from an absence, and the exit code is still 0. The command has never been tried against a real service.
 - People's names are today's, for a former member too.
+- With `--until`, the names, the read marks and the title are still today's, and a message that has been deleted since that day is shown as deleted. So the later history is still fetched, and the option saves little time.
 - Someone who left without reading a message still counts as unread.
 - An edit that was made during the member's absence stays hidden, even after they rejoin. They get the last wording that they were there for.
 - Once the history has been fetched, the command looks at the room a second time, to find what was deleted meanwhile. If it then downloads any files, it looks once more after them. A deletion that's made after the last look is missed.
@@ -62,10 +65,11 @@ The history is held in memory. Against the stand-ins, a room with two million ev
 These hold of the room's real log, and not just of what was fetched, if the servers are true to it. src/promises.stet states them, and `export` in src/main.stet claims them of the title and entries that it hands over to be laid out.
 - Nothing from an absence appears: no message, edit, quotation or reaction, and no join or leave apart from the member's own joins.
 - A member who was in the room as the export began gets today's title. Anyone else gets the name on the command line in its place, and the note that the title is left out.
-- No deleted text appears, even in a quotation. That includes deletions made during the export, up to when the room is asked for its last event again, after its history and any files have been fetched.
+- With `--until`, no entry, edit or reaction appears that's dated after that day in Korea, and no such edit appears in a quotation either.
+- No deleted text appears, even in a quotation. That includes deletions dated after `--until`, and those made during the export, up to when the room is asked for its last event again, after its history and any files have been fetched.
 - A message or a quotation is only shown as deleted if it really was.
-- Every message, join and leave that the member was there for appears once, in order, with its own time and person. With `--since`, that's exactly those dated from then on.
-- A message that's shown with text has the latest wording that the member was there for. If it's a reply, it quotes the message that it names, with that one's author, time and latest wording, and that's withheld only if the member never saw it.
+- Every message, join and leave that the member was there for appears once, in order, with its own time and person. With `--since` or `--until`, that's exactly those dated on the days that were asked for.
+- A message that's shown with text has the latest wording that the member was there for, leaving out edits dated after `--until`, and counts as edited just if that's an edit's. If it's a reply, it quotes the message that it names, with that one's author, time and latest wording, and that's withheld only if the member never saw it.
 - A message or a quotation has just the attachments that it was sent with, in order, and none if it's shown as deleted.
 - No file is requested that was sent during an absence, or whose message had been deleted by the look at the room before the downloads.
 - A message's unread count is the number of people, other than its author, who were in the room when it was sent and whose read mark is before it.
@@ -73,12 +77,12 @@ These hold of the room's real log, and not just of what was fetched, if the serv
 Of the events that were gathered (src/gather.stet and src/history.stet):
 - They include every event from the member's first join until the export began. With `--since`, they may start later, at the first event that's dated from then on.
 - A message is shown as deleted exactly if one of them deletes it or has its text erased.
-- Any other message has each person's latest reaction that the member was there for, unless that was withdrawn, and no others.
+- Any other message has each person's latest reaction that the member was there for, unless that was withdrawn, and no others. Reactions and withdrawals dated after `--until` don't count.
 
 Whatever the servers send:
 - Paging never returns an event twice, and with no filter it skips none in the range that it covers. This holds because every page is checked as it arrives, and a bad one stops the run.
 - Gathering the events takes at most eight passes through the log, however much is quoted.
-- The transcript is made for the room, member and date on the command line, from the names and read marks that the recent server gave. It's only written once the export has succeeded.
+- The transcript is made for the room, member and dates on the command line, from the names and read marks that the recent server gave. It's only written once the export has succeeded.
 - It has no ASCII control characters but tabs and line feeds. Every line of an entry after its first is indented, so typed text can't begin another entry.
 - Without `--bundle`, no file is requested. With it, the files to keep are just those of the entries that are written, and no file is downloaded twice, apart from retries. That each of them was among the downloads is checked on every call.
 - A file's name begins with its SEQ-N and has no slash, and two files never get the same name (src/attachments.stet).
@@ -86,19 +90,19 @@ Whatever the servers send:
 
 ### Where the proofs stop
 - **The servers are trusted** to send only real events and files, to erase only deleted text, to leave nothing out of a filtered page, and to give the newest event as `last_seq` (src/whole_log.stet). The program only checks that `last_seq` doesn't go backward.
-- **With `--since`, so are their clocks.** If an event is dated over two days before an earlier one, entries may be missing and a quotation may be withheld. Absences, deletions, unread counts and who gets the title don't depend on the clocks.
+- **With `--since`, so are their clocks.** If an event is dated over two days before an earlier one, entries may be missing and a quotation may be withheld. Absences, deletions, unread counts and who gets the title don't depend on the clocks. `--until` takes each event's time as it's given, and doesn't need them to be in order.
 - The claims about the real log leave out an edit or a deletion that comes before its message.
 - The proofs begin at a page that has been read from JSON, and end at the title and entries, apart from the rules on control characters and line breaks. For a folder, they end at the calls that download, remove and save. They don't say that an export succeeds.
 
 ## What's only tested
 - The URLs that ask for each page, and reading the answers from JSON.
-- The transcript's layout: that the heading and each entry are written out with the right words, names and Korean times, and that `--since` begins at midnight in Korea.
+- The transcript's layout: that the heading and each entry are written out with the right words, names and Korean times, and that `--since` begins at midnight in Korea. `--until` is proved to end just where the transcript's own dates change, so it too rests on those being Korean.
 - That control characters and direction marks outside ASCII are replaced.
-- That no file is requested which the member may see but the transcript leaves out, as with `--since`.
+- That no file is requested which the member may see but the transcript leaves out, as with `--since` or `--until`.
 - What ends up in a folder: that each file has the server's bytes and the right length, that only a 410 makes it `expired`, that a deleted message's files are removed, that only you can read it, and which characters a name keeps.
 - That a failed run leaves nothing, and that a kill or a power cut never leaves a transcript without its files. Those are simulated at the file operations and requests of a small bundle.
 - That no name or emoji can put a number in round brackets, as an id is.
 - That a room name is refused, with no request, exactly if it can't be sent.
-- That an export succeeds when the servers work, retries, `--out`, and the exit codes.
+- That an export succeeds when the servers work, retries, `--out`, which dates are refused, and the exit codes.
 
-The whole command is compared with a plain model on random rooms. In those, events happen and move to the archive during the export, clocks step back, people are missing from the room's list, and pages overlap. For a bundle, files are on either server or have expired, and messages are deleted during the downloads. It's also run against servers that fail, and on the same room under two titles, which have to give a former member the same copy.
+The whole command is compared with a plain model on random rooms, with and without `--since` and `--until`. In those, events happen and move to the archive during the export, clocks step back, people are missing from the room's list, and pages overlap. For a bundle, files are on either server or have expired, and messages are deleted during the downloads. It's also run against servers that fail, and on the same room under two titles, which have to give a former member the same copy.
