@@ -56,49 +56,49 @@ The history is held in memory. Against the stand-ins, a room with two million ev
 - A run that's killed, even by Ctrl-C, leaves an unfinished DIR with no `transcript.txt`. That may hold files that have since been deleted, so remove it and don't hand it over. A run that fails removes DIR, or says that the disk wouldn't let it.
 - A download that breaks off starts again from its beginning. The servers give no checksum, so only a file's length is checked.
 - A deletion that's numbered before its message still deletes it, if it's fetched. One from before the member's first join, or from days before `--since`, may not be.
-- An event of an unknown type stops the run with exit code 3, even in a page's overlap.
+- An event of an unknown type stops the run with exit code 3 if it's fetched, even in a page's overlap.
 - Only the id in round brackets tells equal names apart. Brackets in a name are shown as square ones.
 - Lines aren't wrapped, so a viewer that wraps them may make padded text seem to begin a line.
 - The transcript's own words are in English.
 
 ## What's proved
-These hold of the room's real log, and not just of what was fetched, if the servers are true to it. src/promises.stet states them, and `export` in src/main.stet claims them of the title and entries that it hands over to be laid out.
+These rules are proved of what goes into a transcript, measured against all that really happened in the room. They suppose that the servers keep to API.md. src/promises.stet has the main ones.
 - Nothing from an absence appears: no message, edit, quotation or reaction, and no join or leave apart from the member's own joins.
-- A member who was in the room as the export began gets today's title. Anyone else gets the name on the command line in its place, and the note that the title is left out.
-- With `--until`, no entry, edit or reaction appears that's dated after that day in Korea, and no such edit appears in a quotation either.
-- No deleted text appears, even in a quotation. That includes deletions dated after `--until`, and those made during the export, up to when the room is asked for its last event again, after its history and any files have been fetched.
-- A message or a quotation is only shown as deleted if it really was.
+- Only a member who was in the room as the export began gets today's title. Anyone else gets the name on the command line, and a note that the title is left out.
+- No deleted text appears, even in a quotation, and nothing is shown as deleted unless it was. That includes deletions dated after `--until`, and those made during the export, until the history and any files have been fetched.
 - Every message, join and leave that the member was there for appears once, in order, with its own time and person. With `--since` or `--until`, that's exactly those dated on the days that were asked for.
-- A message that's shown with text has the latest wording that the member was there for, leaving out edits dated after `--until`, and counts as edited just if that's an edit's. If it's a reply, it quotes the message that it names, with that one's author, time and latest wording, and that's withheld only if the member never saw it.
-- A message or a quotation has just the attachments that it was sent with, in order, and none if it's shown as deleted.
-- No file is requested that was sent during an absence, or whose message had been deleted by the look at the room before the downloads.
-- A message's unread count is the number of people, other than its author, who were in the room when it was sent and whose read mark is before it.
+- With `--until`, no entry, edit or reaction appears that's dated after that day. A message that's dated later can still appear in a quotation.
+- A message has the latest wording that the member was there for, up to any `--until`. It's marked as edited only when that wording came from an edit.
+- A reply quotes the message that it names, with that one's author, time and latest wording. The quotation is withheld only if the member never saw the original.
+- A message has each person's latest reaction that the member was there for, up to any `--until`, unless that was withdrawn. A deleted message has none. This rule is proved of the fetched events, and those are proved to include everything from that message until the export began.
+- A message or a quotation lists just the attachments that it was sent with, in order, and none if it was deleted.
+- No file is picked for download that was sent during an absence, or whose message had been deleted by the time the history was fetched.
+- A message's unread count is the number of people, other than its author, who were in the room when it was sent and haven't read that far.
 
-Of the events that were gathered (src/gather.stet and src/history.stet):
-- They include every event from the member's first join until the export began. With `--since`, they may start later, at the first event that's dated from then on.
-- A message is shown as deleted exactly if one of them deletes it or has its text erased.
-- Any other message has each person's latest reaction that the member was there for, unless that was withdrawn, and no others. Reactions and withdrawals dated after `--until` don't count.
-
-Whatever the servers send:
-- Paging never returns an event twice, and with no filter it skips none in the range that it covers. This holds because every page is checked as it arrives, and a bad one stops the run.
-- Gathering the events takes at most eight passes through the log, however much is quoted.
+These are proved whatever the servers send:
+- A pass through the log never takes an event twice, and with no filter it skips none. That's checked on every page, and a bad page stops the run.
+- Fetching the history takes at most eight passes through the log, however much is quoted.
 - The transcript is made for the room, member and dates on the command line, from the names and read marks that the recent server gave. It's only written once the export has succeeded.
-- It has no ASCII control characters but tabs and line feeds. Every line of an entry after its first is indented, so typed text can't begin another entry.
-- Without `--bundle`, no file is requested. With it, the files to keep are just those of the entries that are written, and no file is downloaded twice, apart from retries. That each of them was among the downloads is checked on every call.
-- A file's name begins with its SEQ-N and has no slash, and two files never get the same name (src/attachments.stet).
-- `transcript.txt` is only saved after the downloads. A run that fails tries to remove the folder, and never does unless it made it.
+- The transcript has no ASCII control characters but tabs and line feeds. Every line of an entry after its first is indented, so typed text can't begin another entry.
+- Without `--bundle`, no file is requested. With it, the files picked to keep are just those that the transcript lists. That each was among the downloads is checked on every call.
+- A file's name begins with its SEQ-N and has no slash, and two files never get the same name.
+- `transcript.txt` is only saved after the downloads, and a run that fails tries to remove its folder.
 
 ### Where the proofs stop
-- **The servers are trusted** to send only real events and files, to erase only deleted text, to leave nothing out of a filtered page, and to give the newest event as `last_seq` (src/whole_log.stet). The program only checks that `last_seq` doesn't go backward.
-- **With `--since`, so are their clocks.** If an event is dated over two days before an earlier one, entries may be missing and a quotation may be withheld. Absences, deletions, unread counts and who gets the title don't depend on the clocks. `--until` takes each event's time as it's given, and doesn't need them to be in order.
-- The claims about the real log leave out an edit or a deletion that comes before its message.
-- The proofs begin at a page that has been read from JSON, and end at the title and entries, apart from the rules on control characters and line breaks. For a folder, they end at the calls that download, remove and save. They don't say that an export succeeds.
+- **The servers are trusted** to send only real events and files, to erase only deleted text, to leave nothing out of a filtered page, and to give the newest event as `last_seq`. src/whole_log.stet states what's assumed of their pages.
+- **With `--since`, so are their clocks.** If an event is dated over two days before an earlier one, entries may be missing and a quotation may be withheld, and the rules on wordings and reactions aren't proved. Absences, deletions, unread counts and who gets the title don't depend on the clocks. `--until` doesn't need the times to be in order.
+- **Only API.md's six types of event are covered.** An unknown type stops the run only if it's fetched. With `--since`, an older one may not be, so a new way to leave could let text from an absence through.
+- **For a bundle, the proofs cover which files are picked, and not what ends up on the disk.** Nothing proves that the folder a run fills or removes is its own. If DIR is removed or renamed during a run and another run takes the name, the first can overwrite or remove the second's bundle (REVIEWS.md).
+- The rules leave out an edit or a deletion that's numbered before its message.
+- The requests, the reading of their answers and the transcript's layout are only tested. So is that an export succeeds at all.
 
 ## What's only tested
-- The URLs that ask for each page, and reading the answers from JSON.
-- The transcript's layout: that the heading and each entry are written out with the right words, names and Korean times, and that `--since` begins at midnight in Korea. `--until` is proved to end just where the transcript's own dates change, so it too rests on those being Korean.
+- That each request asks for the right page, or the right file of the right room, and reading the answers from JSON.
+- The transcript's layout: that the heading and each entry are written out with the right words, names and Korean times.
+- That the days of `--since` and `--until` begin and end at midnight in Korea. `--until` is proved to end just where the transcript's own dates change.
 - That control characters and direction marks outside ASCII are replaced.
-- That no file is requested which the member may see but the transcript leaves out, as with `--since` or `--until`.
+- That no file is requested which the member may see but the transcript leaves out, as with `--since` or `--until`, and that none is downloaded twice.
+- That a run leaves alone a folder that was already there.
 - What ends up in a folder: that each file has the server's bytes and the right length, that only a 410 makes it `expired`, that a deleted message's files are removed, that only you can read it, and which characters a name keeps.
 - That a failed run leaves nothing, and that a kill or a power cut never leaves a transcript without its files. Those are simulated at the file operations and requests of a small bundle.
 - That no name or emoji can put a number in round brackets, as an id is.
