@@ -40,3 +40,38 @@ I saw each of these. All but the first and the last are already in README.md or 
 6. **Text that its author edited away during an absence is still shown,** even after the member rejoins. A door code that was removed by an edit stays in their copy.
 7. **Ctrl-C leaves the downloaded files in DIR,** and removing such folders by hand is what leads to bug 1.
 8. **One event dated 9999-12-31 in UTC makes the room impossible to export,** with exit code 3, even if `--until` would leave it out.
+
+## 2027-01-09, second review, at 6569402
+I ran the built program over real sockets, looking where the review above didn't. The code is the same, so its bugs and gaps still stand, and the numbers here go on from its own.
+- https, with trusted, untrusted and wrongly named certificates. Gzip, chunks, answers with no stated length, redirects, odd statuses and `Retry-After`.
+- Servers that fail or limit the rate all through a long export, send slowly, or both lack an event for 14 or 16 seconds.
+- Odd URLs, tokens, options and paths, room names of up to 100,000 characters, 64-bit ids, times with offsets, odd unknown fields, and every code point in a message.
+- Closed or full standard output, `--out` onto a pipe or a hard link, umasks, few file descriptors, signals during the last save, and one bundle inside another.
+- Size: a long list of people, a 4.4 GB file, 3,000 files on one message, 100,000 reactions to one message, a 5 GB transcript, and a million messages among 50,000 people. None took over 17 seconds.
+
+I found two bugs. Both refuse an export that should work. I saw no wrong transcript.
+
+### Bug 3: a room whose list of people is over 16 MiB can't be exported
+**Input.** `hike --member 1`. Person 1 joins, 299,999 others each join and leave, and 1 sends "hello". `GET /rooms/hike` lists them all, each like `{"id": 7, "name": "김민지", "last_read": 12}`, in 17.2 MB. 50,000 people are enough if each also has an unknown field of 300 bytes, such as a picture's address.
+
+**Right answer.** The transcript, and exit code 0. API.md limits only pages to 16 MiB. It has the server list every former member in this one answer, which has no paging, so a long-lived open room only grows. README.md and NOTES.md give no such limit.
+
+**What happened.** Exit code 3 at the first request, with or without `--since`: `the recent server: the response was too large, because its body is over the call's max_body`. So nobody in that room can get a copy. An answer of 16,777,216 bytes works and one more byte fails. With 290,000 people, the export takes 2 seconds.
+
+### Bug 4: over https, a whole file is refused if its answer has no stated length and ends with a plain close
+**Input.** `--bundle`, on a room with one attachment of size 3. The server is https. It answers the request for the file with a 200, `Connection: close`, no `Content-Length` and the bytes `abc`. It then closes without TLS's `close_notify`, as Python's `http.server` does.
+
+**Right answer.** Exit code 0, with the file in the folder. API.md asks for no `Content-Length`, and all `size` bytes came. README.md says that only a file's length is checked, and NOTES.md counts a download as cut off when it's shorter than its `size`. This is the lesser bug, since few servers close in that way.
+
+**What happened.** The file was downloaded whole five times, and then the bundle was discarded with exit code 3: `file 3-1: responded with 200, but its body only ended because the connection closed, … (to accept that, set Request.allow_close_delimited)`. Staff can't set that. The same answer is accepted over http, or with `close_notify`, and so is a page that ends in the same way over https.
+
+### More gaps for the owner to decide
+I saw each of these.
+
+9. **Ctrl-C or a kill while `--out` is saving leaves part of the transcript in a hidden file** beside FILE, such as `.copy.txt.4e2e3afa9a6fea32.saving~`. Only its owner can read it, and the next save to the same FILE removes it. README.md mentions leftovers only for `--bundle`.
+10. **A run that fails also removes a finished bundle that was made inside its folder meanwhile,** as with `--bundle copy` and `--bundle copy/two`. This is close to bug 1.
+11. **A file that the recent server can't deliver isn't asked of the archive.** Five 500s or five short answers give exit code 3, though the archive has the file.
+12. **One request can end a long export sooner than five tries.** A 503 for every third request gave exit code 3 after 27 seconds, though each retry had succeeded. NOTES.md allows that for a server that "keeps failing". Every fifth request was fine. A page that takes 36 seconds to arrive never succeeds either.
+13. **One odd value makes a room impossible to export,** as in gap 8: `"reply_to": 0`, a null `name` or `last_read`, or an id of 2^63 or more. A bad `reply_to` or date stops the run even in a page's overlap, which API.md says is ignored.
+14. **If `--member` or `--until` is given twice, the last one wins with no warning.** `--member 1 --member 2` gives member 2's copy, though its heading does say so.
+15. **Lookalikes of round brackets get through in a name,** as in `x ⎛2⎞` and `x ᑕ2ᑐ`. The real id still follows.
