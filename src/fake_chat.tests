@@ -31,7 +31,11 @@ pub shared type FakeChat {
   pub file_requests: List<Text> = [],
   pub last_seq_after_files: Int? = none,  // How many events there were after the last of those.
   pub during: Map<Text, List<Change>> = Map(),  // What happens while each file is being sent.
+  pub hold: Hold? = none,  // It's taken once its request has come.
 }
+
+// The next request whose path ends like this is answered 20 seconds late, perhaps with a refusal.
+pub data Hold { path_end: Text, status: Int? = none }
 
 pub type Holding = only_on(Text) | lost | expired | with_size(Int)
 
@@ -84,6 +88,12 @@ pub FakeChat is Peers {
     }
 
     if request.route.has("attachments") { @last_seq_after_files = @events.size }
+    if @hold is some(hold) and request.route.join("/").ends_with(hold.path_end) {
+      status = hold.status else response.status
+      @hold = none
+      return FakeResponse { ..response, status, delay_ms: 20_000 }
+    }
+
     response
   }
 }

@@ -6,10 +6,10 @@ import tasks
 import web
 import server/scenarios {
   Behavior, CommandResult, Peers, checkpoint, main_host, peer_address, power_loss, read_file,
-  read_file_bytes, run_command, set_peer, set_peer_behavior, write_file,
+  read_file_bytes, run_command, set_peer, set_peer_behavior, wait_for, write_file,
 }
 import ./events { Change, Person, Post }
-import ./fake_chat { FakeChat, Holding, Storage, contents }
+import ./fake_chat { FakeChat, Hold, Holding, Storage, contents }
 import ./model { Model }
 import ./servers { Profile }
 import ./stories {
@@ -798,6 +798,71 @@ test "of the runs that want the same folder at once, one fills it and the others
     runs = simulate(only: [], () => tasks.map_index(3, _ => run_command(bundle_command)))
     expect runs.map(run => run.exit_code).sorted() == [0, 2, 2]
     expect files_at("copy") == summit_bundle()
+  })
+}
+
+// Only Minji may have the first photo.
+fn with_secret(scene: fn()) {
+  story = [
+    joins(minji),
+    sends(minji, [photo("secret.jpg", 3)], "secret"),
+    joins(seojun),
+    sends(minji, [photo("hello.jpg", 3)], "hello"),
+  ]
+  with_room(story, scene)
+}
+
+// Makes Minji's bundle, and calls `meanwhile` while a server holds back an answer.
+fn held_bundle(hold: Hold, meanwhile: fn()) -> CommandResult {
+  Peers.hold = hold
+  run = scenarios.start_command(bundle_command)
+  wait_for(10s, () => Peers.hold is none)
+  meanwhile()
+  exit_code = run.wait_for_exit(5m) else panic("it ends")
+  CommandResult { exit_code, stdout: run.stdout(), stderr: run.stderr() }
+}
+
+type Eviction = removed | renamed
+
+fn evict(how: Eviction) {
+  main_host().run_function(() => match how {
+    :removed => io.remove_tree("copy")
+    :renamed => io.rename("copy", "old")
+  })
+}
+
+test "a run whose folder is removed or renamed fails, and leaves the next run's bundle alone" {
+  with_secret(() => {
+    how = each(Eviction.all)
+    hold = Hold { path_end: each("events", "4/1"), status: each(none, 403) }
+    var theirs = Files()
+    run = held_bundle(hold, () => {
+      evict(how)
+      expect run_command("hike --member 2 --bundle copy") == CommandResult {}
+      theirs = files_at("copy")
+    })
+
+    expect theirs.keys() == ["4-1-hello.jpg", "transcript.txt"] and files_at("copy") == theirs
+    expect how is :removed or names_at("old").is_empty()
+    if hold.status is none {
+      expect run
+        == CommandResult { exit_code: 4, stderr: "chat-history: copy was removed or renamed\n" }
+    } else {
+      expect run.exit_code == 3
+    }
+  })
+}
+
+test "a file that goes or changes length before the transcript is saved fails the run" {
+  with_secret(() => {
+    left = each(none, "", "four")
+    run = held_bundle(Hold { path_end: "4/1" }, () => match left {
+      some(text) => write_file("copy/2-1-secret.jpg", text)
+      none => scenarios.remove_file("copy/2-1-secret.jpg")
+    })
+
+    expect run.exit_code == 4 and run.stderr.contains("copy/2-1-secret.jpg")
+    expect names_left().is_empty()
   })
 }
 
