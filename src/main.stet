@@ -3,6 +3,7 @@
 // Writes a transcript of a group chat as one member is entitled to see it. RECENT_URL and
 // ARCHIVE_URL say where the two servers are, and RECENT_TOKEN and ARCHIVE_TOKEN are their tokens.
 import cli
+import file_details
 import io
 import time
 import ./attachments { FileId, Listing }
@@ -319,6 +320,31 @@ fn main() -> u8 {
     bundle.finish,
     bundle.discard,
   ]
+
+  // A name can pass to another folder, so a bundle is only changed through the one that was opened.
+  // Its name is only used to make it, to look, to sync, and to remove a folder that's empty.
+  claim io.Folder.open_to_edit.calls.size <= 1
+  claim never uses files except [
+    deliver,
+    io.exists,
+    file_details.make_folder,
+    file_details.metadata,
+    file_details.metadata_of,
+    io.sync_parent,
+    io.remove_folder_if_empty,
+    io.Folder.open_to_edit,
+    io.Folder.lock,
+    io.Folder.list_names,
+    io.Folder.exists,
+    io.Folder.stat,
+    io.Folder.save_new,
+    io.Folder.save_with,
+    io.Folder.remove,
+    io.Folder.remove_tree,
+    io.Folder.sync,
+    io.Folder.sync_tree,
+  ]
+
   claim never uses Stdout except [deliver, cli.read, cli.report]  // Those two print --help.
 
   options = cli.read<Options>("chat-history") catch e { return cli.report(e) }

@@ -2,6 +2,7 @@
 import file_details
 import random
 import shlex
+import sim
 import tasks
 import web
 import server/scenarios {
@@ -863,6 +864,120 @@ test "a file that goes or changes length before the transcript is saved fails th
 
     expect run.exit_code == 4 and run.stderr.contains("copy/2-1-secret.jpg")
     expect names_left().is_empty()
+  })
+}
+
+// Makes Minji's bundle, and calls `meanwhile` just before one of its file operations, once the
+// folder exists. The test is run for each of them. Returns both results, if `meanwhile` was called.
+fn interrupted_bundle<T: Owned>(meanwhile: concurrent fn() -> T) -> (CommandResult, T)? {
+  operation = each(1..=80)
+  (run, during) = sim.pause_at_file_operation(
+    operation,
+    1m,
+    () => run_command(bundle_command),
+    _ => if names_left().has("copy") { some(meanwhile()) } else { none },
+  )
+
+  if operation == 80 { expect during is none }  // So no operation was left out.
+  (run, try (try during))
+}
+
+fn seojuns_bundle() -> Files {
+  expect run_command("hike --member 2 --bundle sample") == CommandResult {}
+  files = files_at("sample")
+  main_host().run_function(() => io.remove_tree("sample"))
+  files
+}
+
+test "whenever a run's folder is replaced, the run fails and leaves the new one alone" {
+  set_time_limit(120s)
+  with_secret(() => {
+    theirs = seojuns_bundle()
+    how = each(Eviction.all)
+    is_doomed = each(false, true)
+    if is_doomed { Peers.files["2-1"] = :with_size(4) }
+    (run, _) = interrupted_bundle(() => {
+      evict(how)
+      for name, bytes in theirs { write_file("copy/{name}", bytes) }
+    }) else return
+
+    expect run.exit_code == 4 or (is_doomed and run.exit_code == 3)
+    expect files_at("copy") == theirs
+    expect how is :removed or names_at("old").is_empty()
+  })
+}
+
+test "whenever another run takes the name, it gets its own bundle, though its folder is empty" {
+  set_time_limit(120s)
+  with_secret(() => {
+    theirs = seojuns_bundle()
+    how = each(Eviction.all)
+    (run, other) = interrupted_bundle(() => {
+      evict(how)
+      Peers.hold = Hold { path_end: "hike" }
+      started = scenarios.start_command("hike --member 2 --bundle copy")
+      wait_for(10s, () => Peers.hold is none)
+      started
+    }) else return
+
+    expect run.exit_code == 4 and run.stderr.contains("copy")
+    expect other.wait_for_exit(5m) == 0 and files_at("copy") == theirs
+    expect how is :removed or names_at("old").is_empty()
+  })
+}
+
+test "whenever a run's folder is renamed, the run fails and empties it, even if a link leads there" {
+  set_time_limit(120s)
+  with_secret(() => {
+    is_linked = each(false, true)
+    (run, _) = interrupted_bundle(() => {
+      evict(:renamed)
+      if is_linked {
+        main_host().run_function(() => file_details.make_symlink("old", "copy"))
+      }
+    }) else return
+
+    expect run.exit_code == 4 and run.stderr.contains("copy")
+    expect names_at("old").is_empty() and names_left().has("copy") == is_linked
+  })
+}
+
+test "whenever a file is spoiled before the transcript is there, the run fails and leaves nothing" {
+  set_time_limit(120s)
+  with_secret(() => {
+    name = each("2-1-secret.jpg", "4-1-hello.jpg")
+    left = each(none, "four")
+    (run, is_spoiled) = interrupted_bundle(() => {
+      names = names_at("copy")
+      if not names.has(name) or names.has("transcript.txt") { return false }
+      scenarios.remove_file("copy/{name}")
+      if left is some(text) { write_file("copy/{name}", text) }
+      true
+    }) else return
+
+    expect run.exit_code == if is_spoiled { 4 } else { 0 }
+    expect names_left().is_empty() == is_spoiled
+  })
+}
+
+test "what others add stays if the run succeeds, and goes with the folder if it fails" {
+  with_secret(() => {
+    (added, exit_code) = each(
+      ("notes.txt", 0),
+      ("two/transcript.txt", 0),
+      ("4-1-hello.jpg", 4),
+      ("transcript.txt", 4),
+      ("transcript.txt/a", 4),
+    )
+    is_refused = each(false, true)
+    hold = Hold { path_end: "4/1", status: if is_refused { 403 } else { none } }
+    run = held_bundle(hold, () => write_file("copy/{added}", "theirs"))
+    expect run.exit_code == if is_refused { 3 } else { exit_code }
+    if run.exit_code == 0 {
+      expect read_file("copy/{added}") == "theirs" and names_at("copy").size == 4
+    } else {
+      expect names_left().is_empty()
+    }
   })
 }
 
