@@ -12,12 +12,13 @@
 6. Nothing that someone types can pass for another person's message, or take over my terminal.
 7. If I'm no longer in the room, my copy is the same whatever the room is called today.
 8. Exit code 3 means that a server was asked and the history or a file couldn't be had, and never that I typed a bad room name.
-9. My folder has the transcript, each file that it lists as not expired, byte for byte, and nothing else.
+9. Exit code 0 means that my folder has my own transcript and each file that it lists as not expired. The run puts those there byte for byte, and nothing else.
 10. I never get a file, or its name, that was sent while I was away or has been deleted.
 11. No name that someone gives a file can put it outside my folder, or replace another.
-12. A run that fails leaves nothing behind, and even one that's killed never leaves a `transcript.txt` without all its files.
+12. A run that fails leaves nothing behind, apart from its empty folder if that was renamed, and even one that's killed never leaves a `transcript.txt` without all its files.
 13. My copy has no entry, edit or reaction that's dated after the day that I asked for.
 14. Without `--until`, nothing is left out of my copy for being dated too late.
+15. A run never writes into or removes a folder that took the place of its own.
 
 ## Other rules
 - The order of the log decides who was present and what comes first. Times only label entries and apply `--since` and `--until`.
@@ -43,5 +44,7 @@
 - A file that neither server has gives exit code 3, even if its message was deleted during the downloads. The next run doesn't ask for it.
 - A file that was only listed in a quotation isn't kept if the reply is deleted during the downloads.
 - If the disk refuses to remove a failed run's folder, a message says so. A run that's killed, even by Ctrl-C, leaves its folder with no transcript, to be removed by hand.
+- A run whose folder was removed or renamed gives exit code 4 in place of 1, but a failed fetch that comes before it notices still gives 3. It looks before each download. A link at DIR to the renamed folder doesn't count as the folder.
+- If someone else puts anything in the folder under the name of the transcript, or of a file that's still to be saved, it isn't replaced, and the run fails with exit code 4.
 - In a file's name, a letter or a number is one of Unicode's categories L and N, so a combining mark becomes `_`.
 - A bad date is reported first, then `--bundle` with `--out`, then an `--until` that's before `--since`, then anything that exists at DIR, even a dangling link, and then a missing setting. The folder above DIR has to exist, or the exit code is 4.

@@ -42,7 +42,7 @@ For real servers, set `RECENT_URL`, `RECENT_TOKEN`, `ARCHIVE_URL` and `ARCHIVE_T
 | 1 | There's no such room, or that person has never been in it. |
 | 2 | An option or a setting is wrong. That includes a room name that can't be sent, such as `..`, `..;` or `%2e%2e`, an `--until` that's before `--since`, `--bundle` with `--out`, and anything that already exists at DIR. |
 | 3 | Part of the history or a file couldn't be fetched, or a file had the wrong length, so nothing was kept. |
-| 4 | The transcript or a file couldn't be saved or printed. |
+| 4 | The transcript or a file couldn't be saved or printed. That includes a DIR that was removed or renamed during the run, and a file in it that went or changed length. |
 
 The history is held in memory. Against the stand-ins, a room with two million events and 3,000 people takes 6 to 15 seconds, depending on the machine, and 700 MB. Files go straight to the disk, one at a time, so ten of 300 MB each take under 20 MB of memory.
 
@@ -53,7 +53,10 @@ The history is held in memory. Against the stand-ins, a room with two million ev
 - Someone who left without reading a message still counts as unread.
 - An edit that was made during the member's absence stays hidden, even after they rejoin. They get the last wording that they were there for.
 - Once the history has been fetched, the command looks at the room a second time, to find what was deleted meanwhile. If it then downloads any files, it looks once more after them. A deletion that's made after the last look is missed.
-- A run that's killed, even by Ctrl-C, leaves an unfinished DIR with no `transcript.txt`. That may hold files that have since been deleted, so remove it and don't hand it over. A run that fails removes DIR, or says that the disk wouldn't let it.
+- A run that's killed, even by Ctrl-C, leaves an unfinished DIR with no `transcript.txt`. That may hold files that have since been deleted, so remove it and don't hand it over. A run that fails removes its folder, or says that the disk wouldn't let it.
+- If DIR is removed or renamed during a run, that run fails, empties its renamed folder and leaves alone whatever is now at DIR. The folder's place and each file's length are checked just before `transcript.txt` is saved, and for the last time just after. A later change isn't noticed, and nor is one that keeps a file's length.
+- What others add inside a run's folder stays if the run succeeds, so it's handed over too. It goes with the folder if the run fails, even if it's another bundle.
+- A folder is made and removed by its name. So an empty one can be taken for the run's own if it's swapped in at the instant after the run makes its folder, or the instant before a failed run removes it. One with anything in it never is.
 - A download that breaks off starts again from its beginning. The servers give no checksum, so only a file's length is checked.
 - A deletion that's numbered before its message still deletes it, if it's fetched. One from before the member's first join, or from days before `--since`, may not be.
 - An event of an unknown type stops the run with exit code 3 if it's fetched, even in a page's overlap.
@@ -83,12 +86,14 @@ These are proved whatever the servers send:
 - Without `--bundle`, no file is requested. With it, the files picked to keep are just those that the transcript lists. That each was among the downloads is checked on every call.
 - A file's name begins with its SEQ-N and has no slash, and two files never get the same name.
 - `transcript.txt` is only saved after the downloads, and a run that fails tries to remove its folder.
+- A run opens one folder, and writes and removes a bundle's files only through that, never by DIR's name. By that name it can only remove a folder that's empty.
+- A bundle only succeeds if its folder's place and its files were checked both before the transcript was saved and after.
 
 ### Where the proofs stop
 - **The servers are trusted** to send only real events and files, to erase only deleted text, to leave nothing out of a filtered page, and to give the newest event as `last_seq`. src/whole_log.stet states what's assumed of their pages.
 - **With `--since`, so are their clocks.** If an event is dated over two days before an earlier one, entries may be missing and a quotation may be withheld, and the rules on wordings and reactions aren't proved. Absences, deletions, unread counts and who gets the title don't depend on the clocks. `--until` doesn't need the times to be in order.
 - **Only API.md's six types of event are covered.** An unknown type stops the run only if it's fetched. With `--since`, an older one may not be, so a new way to leave could let text from an absence through.
-- **For a bundle, the proofs cover which files are picked, and not what ends up on the disk.** Nothing proves that the folder a run fills or removes is its own. If DIR is removed or renamed during a run and another run takes the name, the first can overwrite or remove the second's bundle (REVIEWS.md).
+- **For a bundle, the proofs cover which files are picked, and not what ends up on the disk.** That the folder a run opens is the one that it made, and that the checks notice a change, are only tested.
 - The rules leave out an edit or a deletion that's numbered before its message.
 - The requests, the reading of their answers and the transcript's layout are only tested. So is that an export succeeds at all.
 
@@ -98,7 +103,7 @@ These are proved whatever the servers send:
 - That the days of `--since` and `--until` begin and end at midnight in Korea. `--until` is proved to end just where the transcript's own dates change.
 - That control characters and direction marks outside ASCII are replaced.
 - That no file is requested which the member may see but the transcript leaves out, as with `--since` or `--until`, and that none is downloaded twice.
-- That a run leaves alone a folder that was already there.
+- That a run leaves alone a folder that was already there, or that took the place of its own, and fails if its folder or a file is taken away. Those changes are tried before each file operation of a small bundle.
 - What ends up in a folder: that each file has the server's bytes and the right length, that only a 410 makes it `expired`, that a deleted message's files are removed, that only you can read it, and which characters a name keeps.
 - That a failed run leaves nothing, and that a kill or a power cut never leaves a transcript without its files. Those are simulated at the file operations and requests of a small bundle.
 - That no name or emoji can put a number in round brackets, as an id is.

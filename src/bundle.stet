@@ -10,15 +10,64 @@ const transcript_name = "transcript.txt"
 // Something is already where the folder would go.
 pub data Taken { path: Text }
 
+// The run's folder is no longer where it was made.
+pub data Displaced { path: Text }
+
+// The folder that this run made. Its name may be given to another at any time, so all that's in it
+// is reached through `opened`, and never through `dir`.
+pub type OwnFolder { dir: Path, opened: io.Folder, lock: io.Lock? }
+
 pub fn check_free(dir: Path) {
   if io.exists(dir) { fail Taken { path: dir.display() } }
 }
 
-// Fails if anything is there, so two runs never share a folder, and `discard` only removes ours.
-pub fn create(dir: Path) {
+// Fails if anything is there, so two runs never share a folder.
+pub fn create(dir: Path) -> OwnFolder {
   file_details.make_folder(dir, 0o700, durable: false) catch io.Error { reason: :exists, .. } {
     fail Taken { path: dir.display() }
   }
+
+  open_new(dir) catch io.Error(failure) {
+    _ = io.remove_folder_if_empty(dir) catch stuck {
+      report_stuck(stuck)
+      false
+    }
+
+    fail failure
+  }
+}
+
+// A folder can't be made and opened in one step, so this may find another in its place. If that's
+// another run's, it's either locked or has something in it.
+fn open_new(dir: Path) -> OwnFolder {
+  displaced = Displaced { path: dir.display() }
+  opened = io.Folder.open_to_edit(dir) catch io.Error { reason: :missing, .. } { fail displaced }
+  lock: io.Lock? = opened.lock(0s) catch e {
+    match e.reason {
+      :busy => fail displaced
+      :unsupported => none
+      else => fail e
+    }
+  }
+
+  folder = OwnFolder { dir, opened, lock }
+  if not folder.names().is_empty() or not folder.is_in_place() { fail displaced }
+  folder
+}
+
+fn OwnFolder.names(self) -> List<Text> {
+  @opened.list_names() catch io.Error { reason: :missing, .. } { [] }
+}
+
+// While a folder is open, no other can get its inode, even if it has been removed.
+fn OwnFolder.is_in_place(self) -> Bool {
+  own = file_details.metadata_of(@opened)
+  file_details.metadata(@dir, follow: false) is some(found)
+    and (found.device, found.inode) == (own.device, own.inode)
+}
+
+fn OwnFolder.check_place(self) {
+  if not @is_in_place() { fail Displaced { path: @dir.display() } }
 }
 
 spec fn was_downloaded(id: FileId, expired: Set<FileId>) -> Bool {
@@ -28,7 +77,7 @@ spec fn was_downloaded(id: FileId, expired: Set<FileId>) -> Bool {
 }
 
 // Downloads each file, and returns those that have expired.
-pub fn fill(dir: Path, chat: Servers, room: Str, listing: Listing) -> Set<FileId> {
+pub fn fill(folder: OwnFolder, chat: Servers, room: Str, listing: Listing) -> Set<FileId> {
   // Only what's listed is requested, and it's saved under its own name and held to its own size.
   claim before Servers.download(_, asked, id, size, _, name) {
     asked == room
@@ -43,42 +92,105 @@ pub fn fill(dir: Path, chat: Servers, room: Str, listing: Listing) -> Set<FileId
     every id, _ in listing { was_downloaded(id, result) }
   }
 
-  folder = io.Folder.open_to_edit(dir)
   var expired = Set<FileId>()
   for id, attachment in listing {
     invariant every gone in expired { not _rest.has(gone) }
     invariant every done, _ in listing { _rest.has(done) or was_downloaded(done, expired) }
 
-    match chat.download(room, id, attachment.size, folder, file_name(id, attachment.name)) {
+    folder.check_place()
+    match chat.download(room, id, attachment.size, folder.opened, file_name(id, attachment.name)) {
       :saved => {}
       :expired => expired.add(id)
     }
   }
 
-  folder.sync_tree()
+  folder.opened.sync_tree()
   expired
 }
 
-// Removes the files that `fill` was given and that are no longer listed.
-pub fn prune(dir: Path, filled: Listing, listed: Listing) {
+// Removes the files that `fill` saved and that are no longer listed.
+pub fn prune(folder: OwnFolder, filled: Listing, listed: Listing, expired: Set<FileId>) {
   require listed.all((id, attachment) => filled.get(id) == attachment)
 
   for id, attachment in filled {
-    if not listed.has(id) { io.remove("{dir}/{file_name(id, attachment.name)}") }
+    if not listed.has(id) and not expired.has(id) {
+      folder.opened.remove(file_name(id, attachment.name))
+    }
   }
 }
 
-pub fn finish(dir: Path, transcript: Str) {
-  io.sync_parent(dir)
-  io.save_private("{dir}/{transcript_name}", transcript)
+// A transcript, the files that it lists, and which of those have expired.
+pub data Contents { transcript: Text, listed: Listing, expired: Set<FileId> }
+
+fn OwnFolder.check_file(self, name: Str, size: Int) {
+  found = @opened.stat(name) else fail @opened.error(name, :missing)
+  if found.kind is not :file or found.size != size { fail @opened.error(name, :changed) }
 }
 
-pub fn discard(dir: Path) {
+fn OwnFolder.check_files(self, contents: Contents) {
+  for id, attachment in contents.listed {
+    if not contents.expired.has(id) { @check_file(file_name(id, attachment.name), attachment.size) }
+  }
+}
+
+pub fn finish(folder: OwnFolder, contents: Contents) {
+  // The files and the folder's place are checked both before the transcript is saved and after.
+  claim before io.Folder.save_new(_, _, _, _, _) {
+    OwnFolder.check_files returned _ and last OwnFolder.is_in_place returned true
+  }
+
+  claim if succeeds {
+    io.Folder.save_new returned _ and after io.Folder.save_new returned _ {
+      OwnFolder.check_files returned _ and OwnFolder.is_in_place returned true
+    }
+  }
+
+  io.sync_parent(folder.dir)
+  folder.check_files(contents)
+  folder.check_place()
+  folder.opened.save_new(transcript_name, contents.transcript, mode: 0o600)
+
+  // A save can take a while.
+  folder.check_files(contents)
+  folder.check_file(transcript_name, contents.transcript.size)
+  folder.check_place()
+}
+
+fn report_stuck(failure: io.Error) {
+  Log.line("chat-history: the unfinished folder may remain: {failure}")
+}
+
+// Removes all that it can, and then fails if anything is left.
+fn OwnFolder.empty(self) {
   // A save can fail after the file has its name. If the transcript won't go, its files stay too.
-  transcript: Path = "{dir}/{transcript_name}"
-  io.remove(transcript) catch e {
-    if io.exists(transcript) { fail e }
+  @opened.remove_tree(transcript_name) catch e {
+    if @opened.exists(transcript_name) { fail e }
   }
 
-  io.remove_tree(dir)
+  var stuck: io.Error? = none
+  for name in @names() {
+    @opened.remove_tree(name, durable: false) catch e { stuck = e }
+  }
+
+  if stuck is some(failure) { fail failure }
+}
+
+// Empties the folder, wherever it is now, and removes it if it's still in its place. Returns true
+// if it wasn't.
+pub fn discard(folder: OwnFolder) -> Bool {
+  claim before io.remove_folder_if_empty(_, _) { last OwnFolder.is_in_place returned true }
+
+  {
+    folder.empty()
+    if folder.is_in_place() {
+      if io.remove_folder_if_empty(folder.dir) { return false }
+      if folder.is_in_place() { fail io.error(folder.dir, :not_empty) }
+    }
+
+    folder.opened.sync()
+    true
+  } catch stuck {
+    report_stuck(stuck)
+    false
+  }
 }

@@ -7,7 +7,7 @@ import file_details
 import io
 import time
 import ./attachments { FileId, Listing }
-import ./bundle
+import ./bundle { Contents, OwnFolder }
 import ./events { Event, Person }
 import ./gather { Gathered }
 import ./history { Entry }
@@ -112,8 +112,10 @@ spec fn may_have_all(listing: Listing, member: Person) -> Bool {
     }
 }
 
-// With --bundle, this also downloads the files that the transcript lists.
-fn export(chat: Servers, options: Options) -> Text {
+// With --bundle, this also downloads the files that the transcript lists, and says which they are.
+fn export(chat: Servers, options: Options, folder: read OwnFolder?) -> Contents {
+  proved require (folder is none) == (options.bundle is none)
+
   // The transcript's entries keep SPEC.md's promises, and only a member who was in the room as the
   // export began gets its title, if the servers are true to the room's log.
   claim before transcript.write(title: title, entries: entries) {
@@ -151,7 +153,7 @@ fn export(chat: Servers, options: Options) -> Text {
   claim if options.bundle is none { Servers.download never called }
 
   // The last look at the room comes after the downloads.
-  claim before bundle.prune(_, _, _) {
+  claim before bundle.prune(_, _, _, _) {
     after bundle.fill returned _ { Servers.room returned _ }
   }
 
@@ -159,7 +161,7 @@ fn export(chat: Servers, options: Options) -> Text {
   claim before transcript.write(entries: entries, expired: expired) {
     if bundle.fill called {
       any bundle.fill(listing: wanted) returned gone {
-        gone == expired and any bundle.prune(_, filled, kept) returned _ {
+        gone == expired and any bundle.prune(_, filled, kept, _) returned _ {
           filled == wanted and kept == attachments.listed_in(entries)
         }
       }
@@ -202,7 +204,11 @@ fn export(chat: Servers, options: Options) -> Text {
   }
 
   claim if succeeds {
-    any transcript.write(_, _, _, _, _, _, _) returned text { text == result }
+    any transcript.write(entries: entries, expired: expired) returned text {
+      text == result.transcript
+        and expired == result.expired
+        and (options.bundle is none or result.listed == attachments.listed_in(entries))
+    }
   }
 
   room = chat.room(options.room) else fail Refusal.no_room
@@ -222,12 +228,12 @@ fn export(chat: Servers, options: Options) -> Text {
   marks = read_marks(room)
   cutoff = options.until.map(transcript.korean_day_end)
   var entries = entries_from(gathered, options.member, marks, start, cutoff)
-  var expired = Set<FileId>()
-  if options.bundle is some(dir) {
+  var listed = Listing(), expired = Set<FileId>()
+  if folder is some(own) {
     wanted = attachments.listed_in(entries)
     if not wanted.is_empty() {
       proof promises.files_follow_from(entries, options.member, marks, start, cutoff, room.last_seq)
-      expired = bundle.fill(dir.path(), chat, options.room, wanted)
+      expired = bundle.fill(own, chat, options.room, wanted)
 
       // Downloads take long, and what's deleted meanwhile mustn't be handed over.
       spec earlier = gathered
@@ -235,7 +241,8 @@ fn export(chat: Servers, options: Options) -> Text {
       proof gather.stays_true(earlier, gathered, options.member, start, room.last_seq + 1)
       entries = entries_from(gathered, options.member, marks, start, cutoff)
       proof promises.files_follow_from(entries, options.member, marks, start, cutoff, room.last_seq)
-      bundle.prune(dir.path(), wanted, attachments.listed_in(entries))
+      listed = attachments.listed_in(entries)
+      bundle.prune(own, wanted, listed, expired)
     }
   }
 
@@ -254,7 +261,7 @@ fn export(chat: Servers, options: Options) -> Text {
     }
   }
 
-  transcript.write(
+  text = transcript.write(
     title,
     options.member,
     names_in(room),
@@ -263,6 +270,7 @@ fn export(chat: Servers, options: Options) -> Text {
     options.until,
     expired,
   )
+  Contents { transcript: text, listed, expired }
 }
 
 fn deliver(text: Str, out: cli.File?) {
@@ -274,21 +282,21 @@ fn deliver(text: Str, out: cli.File?) {
 }
 
 fn export_bundle(chat: Servers, options: Options, dir: Path) {
+  proved require options.bundle is not none
+
   // The transcript is only saved once its files are there.
-  claim before bundle.finish(_, text) {
-    any export(_, _) returned whole { whole == text }
+  claim before bundle.finish(_, contents) {
+    any export(_, _, _) returned whole { whole == contents }
   }
 
-  // A run that fails removes the folder, and never one that it didn't make.
+  // A run that fails discards the folder that it made.
   claim if fails { bundle.create failed _ or bundle.discard called }
   claim before bundle.discard(_) { bundle.create returned _ }
 
-  bundle.create(dir)
-  bundle.finish(dir, export(chat, options)) catch e {
-    bundle.discard(dir) catch stuck {
-      Log.line("chat-history: the unfinished folder may remain: {stuck}")
-    }
-
+  folder = bundle.create(dir)
+  bundle.finish(folder, export(chat, options, folder)) catch e {
+    was_displaced = bundle.discard(folder)
+    if was_displaced and e is not FetchFailure(_) { fail bundle.Displaced { path: dir.display() } }
     fail e
   }
 }
@@ -296,15 +304,15 @@ fn export_bundle(chat: Servers, options: Options, dir: Path) {
 fn main() -> u8 {
   // Nothing is written unless the whole history was fetched.
   claim before deliver(text, _) {
-    any export(_, _) returned whole { whole == text }
+    any export(_, _, _) returned whole { whole.transcript == text }
   }
 
-  claim before export(_, asked) {
+  claim before export(_, asked, _) {
     any cli.read<Options>(_, _, _, _, _) returned options { identical(options, asked) }
   }
 
   claim before deliver(_, out) {
-    any export(_, asked) returned _ { identical(asked.out, out) }
+    any export(_, asked, _) returned _ { identical(asked.out, out) }
   }
 
   claim if result == 0 {
@@ -354,12 +362,13 @@ fn main() -> u8 {
     chat = Servers.from_env() catch e { return io.report(2, "chat-history: {e}") }
     match options.bundle {
       some(dir) => export_bundle(chat, options, dir.path())
-      none => deliver(export(chat, options), options.out)
+      none => deliver(export(chat, options, none).transcript, options.out)
     }
   } catch e {
     return match e {
       Refusal(refusal) => io.report(1, "chat-history: {refusal.message}")
       bundle.Taken(taken) => io.report(2, "chat-history: {taken.path} already exists")
+      bundle.Displaced(lost) => io.report(4, "chat-history: {lost.path} was removed or renamed")
       FetchFailure(failure) =>
         io.report(3, "chat-history: no transcript was written: {failure.message}")
       io.Error(failure) => io.report(4, "chat-history: {failure}")

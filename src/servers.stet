@@ -194,6 +194,7 @@ fn save_body(
     }
 
     if left > 0 { fail web.SendResult.truncated(200, :ended_early) }
+    if folder.exists(name) { fail folder.error(name, :exists) }  // It's someone else's.
   })
 
   call.response

@@ -1,6 +1,6 @@
 #!/usr/bin/env python3
 # Runs the built program's --bundle over real sockets and a real disk: on the demo's room, on a
-# 300 MB file and on a thousand small ones.
+# 300 MB file, on a thousand small ones, and with its folder replaced.
 import os
 import pathlib
 import shutil
@@ -51,3 +51,28 @@ check_bundle(room_with("영상.mp4", [video]), {"2-1": "2-1-영상.mp4"})
 # Each of these letters takes four bytes, so the names are as long as they can be.
 album = room_with("𠀀" * 60, [[os.urandom(size)] for size in range(1000)])
 check_bundle(album, {key: f"{key}-{'𠀀' * 50}" for key in album.files})
+
+
+def check_replaced(evict):
+    """Another run takes the name during a download. A real disk is quick to reuse an inode."""
+    command = [os.environ["PROGRAM"], "hike", "--member", "1", "--bundle", folder]
+    port = int(os.environ["PORT"])
+
+    class Interrupted(servers.Chat):
+        def file(self, server, route):
+            if (pieces := super().file(server, route)) is not None:
+                evict()
+                servers.run(room_with("theirs", [[b"xyz"]]), command, port=port + 1, check=True, timeout=60)
+            return pieces
+
+    ours = room_with("ours", [[b"abc"]])
+    run = servers.run(Interrupted(ours.room, 500, ours.files), command, port=port, capture_output=True, timeout=60)
+    assert (run.returncode, run.stderr) == (4, b"chat-history: copy was removed or renamed\n"), run
+    assert sorted(os.listdir(folder)) == ["2-1-theirs", "transcript.txt"]
+    assert "theirs" in (folder / "transcript.txt").read_text(encoding="utf-8")
+    shutil.rmtree(folder)
+
+
+check_replaced(lambda: shutil.rmtree(folder))
+check_replaced(lambda: folder.rename("old"))
+assert os.listdir("old") == []
