@@ -31,6 +31,7 @@ pub shared type FakeChat {
   pub file_requests: List<Text> = [],
   pub last_seq_after_files: Int? = none,  // How many events there were after the last of those.
   pub during: Map<Text, List<Change>> = Map(),  // What happens while each file is being sent.
+  pub new_types: Map<Int, Text> = Map(),  // The leaves with these numbers have another type.
   pub hold: Hold? = none,  // It's taken once its request has come.
 }
 
@@ -62,7 +63,7 @@ pub FakeChat is Peers {
         }
       ["GET", "rooms", name, "events"] if name == @name => {
         log = if request.query.has("messages") { @other_log else @events } else { @events }
-        FakeResponse { body: json.encode(page(log, @storage, request)) }
+        FakeResponse { body: encode(page(log, @new_types, @storage, request), @new_types) }
       }
       ["GET", "rooms", name, "attachments", seq, n] if name == @name => {
         id = "{seq}-{n}"
@@ -115,7 +116,16 @@ fn file_response(id: Str, size: Int, holding: Holding?, server: Str) -> FakeResp
   }
 }
 
-fn page(log: [Event], storage: Storage, request: PeerRequest) -> Page {
+fn encode(page: Page, new_types: Map<Int, Text>) -> Text {
+  var text = json.encode(page)
+  for seq, name in new_types {
+    text = text.replace(`"leave","seq":` + "{seq},", json.encode(name) + ",\"seq\":{seq},")
+  }
+
+  text
+}
+
+fn page(log: [Event], new_types: Map<Int, Text>, storage: Storage, request: PeerRequest) -> Page {
   before = request.query["before"].to_int() else panic("`before` is a number")
   is_recent = request.peer == "recent"
   oldest = if is_recent { storage.dropped + 1 } else { 1 }
@@ -124,7 +134,8 @@ fn page(log: [Event], storage: Storage, request: PeerRequest) -> Page {
 
   from = max(oldest, before - storage.page_size)
   last = min(before - 1 + storage.spill, min(newest, log.size))
-  wanted = log[from - 1..last].reversed().filter(event => is_wanted(event, request))
+  wanted = log[from - 1..last].reversed()
+    .filter(event => is_wanted(event, new_types.has(event.seq), request))
   records = wanted.map(event => {
     change = if is_recent { without_deleted_text(log, event) } else { event.change }
     Record { seq: event.seq, at: event.at, change: format.Flat(change) }
@@ -133,8 +144,11 @@ fn page(log: [Event], storage: Storage, request: PeerRequest) -> Page {
   Page { from, events: records }
 }
 
-fn is_wanted(event: Event, request: PeerRequest) -> Bool {
-  if request.query.get("only") == "membership" { return event.change is :join(_) | :leave(_) }
+fn is_wanted(event: Event, is_unknown: Bool, request: PeerRequest) -> Bool {
+  if request.query.get("only") == "membership" {
+    return not is_unknown and event.change is :join(_) | :leave(_)
+  }
+
   messages = (request.query.get("messages") else return true).split(',').list()
   expect messages.size <= 100
 

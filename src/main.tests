@@ -487,6 +487,17 @@ test "--since keeps a message from a clock a day fast, that's followed by one fr
   })
 }
 
+test "a removal of an unknown type stops an export that begins days later" {
+  talk = List.filled(8, says(seojun, "secret"))
+  with_room([joins(minji), joins(seojun), leaves(minji)] + talk + [joins(haeun)], () => {
+    Peers.new_types[3] = "kick"
+    for i in 0..12 { Peers.events[i].at += 24h * ((i - 2).clamp(0, 8) - 3) }  // January 1 to 9
+    Peers.storage = Storage { page_size: 2 }
+    run = run_command(each("hike --member 1 --since 2027-01-09", "hike --member 3"))
+    expect run.exit_code == 3 and run.stdout == "" and run.stderr.contains("type")
+  })
+}
+
 // In these rooms, Minji and Seojun have joined and read everything, and every event is at 09:00.
 fn with_pair(story: [Change], scene: fn()) {
   with_room([joins(minji), joins(seojun)] + story, () => {
