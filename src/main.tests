@@ -1278,6 +1278,29 @@ test "a bundle has just the files that a plain model lists, for any room" (seed:
   })
 }
 
+test "no option gets anyone a transcript of a room with an event of an unknown type" (seed: u64) {
+  var rng = random.new(seed), story = List<Change>()
+  for seq in 1..=90 { story.push(random_change(edit rng, seq)) }
+  odd = 1 + rng.below(60)
+  story[odd - 1] = leaves(1 + rng.below(3))
+
+  with_room(story, () => {
+    names: [Str] = ["kick", "pin", "Leave", "revise", ""]
+    Peers.new_types[odd] = names[rng.below(names.size)]
+
+    // Person 4 has never been in the room.
+    for member in 1..=4 {
+      start_room(edit rng, story)
+      since = if rng.below(3) > 0 { model.day(Peers.events[rng.below(60)]) } else { "" }
+      dates = date_options(since, random_until(edit rng, since))
+      outputs: [Str] = ["", "--out copy.txt", "--bundle copy"]
+      run = run_command("hike --member {member}{dates} {outputs[rng.below(outputs.size)]}")
+      expect run.exit_code == 3 and run.stdout == "" and run.stderr.contains("type")
+      expect names_left().is_empty()
+    }
+  })
+}
+
 test "a title is for those in the room, and changes nothing for the others" (
   seed: u64,
   title: Text,
