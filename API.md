@@ -31,7 +31,7 @@ A request may add one filter. The answer then covers F to B − 1 in the same wa
 
 | Filter | Matches |
 |-|-|
-| `&only=membership` | each `join` and `leave` |
+| `&only=membership` | each `join` and `leave`, and every event whose `type` isn't one of the six above |
 | `&messages=N,M,…` | those messages, at most 100, and each `edit` and `delete` of them |
 
 ## Moving to the archive

@@ -19,6 +19,7 @@
 13. My copy has no entry, edit or reaction that's dated after the day that I asked for.
 14. Without `--until`, nothing is left out of my copy for being dated too late.
 15. A run never writes into or removes a folder that took the place of its own.
+16. No option gets me a transcript of a room whose history has an event that the command doesn't understand.
 
 ## Other rules
 - The order of the log decides who was present and what comes first. Times only label entries and apply `--since` and `--until`.
@@ -32,6 +33,7 @@
 - Other people's joins and leaves appear only if the member was there for them.
 - The member counts as unread like anyone else. Someone who rejoins and reads on counts as having read all that came before their mark.
 - A join or a leave during the export doesn't change who gets the title, and nor does `--since` or `--until`.
+- In a room with an event of an unknown type, someone who never joined gets exit code 3 and not 1, since that event may be their join.
 - Someone that the room doesn't list is "Unknown", and has read nothing.
 - A room name is refused just when the HTTP client wouldn't send it, and before any setting is looked at. One that can be sent isn't a bad one, so a server's refusal such as 414 gives exit code 3.
 - Control characters and direction marks are replaced with U+FFFD, apart from tabs and a message's line breaks. That includes ROOM, where it stands in for the title.

@@ -41,7 +41,7 @@ For real servers, set `RECENT_URL`, `RECENT_TOKEN`, `ARCHIVE_URL` and `ARCHIVE_T
 | 0 | The transcript is complete, and so is any folder. |
 | 1 | There's no such room, or that person has never been in it. |
 | 2 | An option or a setting is wrong. That includes a room name that can't be sent, such as `..`, `..;` or `%2e%2e`, an `--until` that's before `--since`, `--bundle` with `--out`, and anything that already exists at DIR. |
-| 3 | Part of the history or a file couldn't be fetched, or a file had the wrong length, so nothing was kept. |
+| 3 | Part of the history or a file couldn't be fetched or understood, or a file had the wrong length, so nothing was kept. |
 | 4 | The transcript or a file couldn't be saved or printed. That includes a DIR that was removed or renamed during the run, and a file in it that went or changed length. |
 
 The history is held in memory. Against the stand-ins, a room with two million events and 3,000 people takes 6 to 15 seconds, depending on the machine, and 700 MB. Files go straight to the disk, one at a time, so ten of 300 MB each take under 20 MB of memory.
@@ -59,7 +59,7 @@ The history is held in memory. Against the stand-ins, a room with two million ev
 - A folder is made and removed by its name. So an empty one can be taken for the run's own if it's swapped in at the instant after the run makes its folder, or the instant before a failed run removes it. One with anything in it never is.
 - A download that breaks off starts again from its beginning. The servers give no checksum, so only a file's length is checked.
 - A deletion that's numbered before its message still deletes it, if it's fetched. One from before the member's first join, or from days before `--since`, may not be.
-- An event of an unknown type stops the run with exit code 3 if it's fetched, even in a page's overlap.
+- An event of an unknown type from before the export began gives exit code 3, whatever the options, and even if it came before the member joined. That rests on the servers' `only=membership` filter, which has to match such events. One that comes later stops the run if it's fetched, even in a page's overlap.
 - Only the id in round brackets tells equal names apart. Brackets in a name are shown as square ones.
 - Lines aren't wrapped, so a viewer that wraps them may make padded text seem to begin a line.
 - The transcript's own words are in English.
@@ -80,7 +80,7 @@ These rules are proved of what goes into a transcript, measured against all that
 
 These are proved whatever the servers send:
 - A pass through the log never takes an event twice, and with no filter it skips none. That's checked on every page, and a bad page stops the run.
-- Fetching the history takes at most eight passes through the log, however much is quoted.
+- Fetching the history takes at most eight passes through the log, however much is quoted. One of them asks for `only=membership` from the export's start back to event 1, whatever the options.
 - The transcript is made for the room, member and dates on the command line, from the names and read marks that the recent server gave. It's only written once the export has succeeded.
 - The transcript has no ASCII control characters but tabs and line feeds. Every line of an entry after its first is indented, so typed text can't begin another entry.
 - Without `--bundle`, no file is requested. With it, the files picked to keep are just those that the transcript lists. That each was among the downloads is checked on every call.
@@ -92,7 +92,7 @@ These are proved whatever the servers send:
 ### Where the proofs stop
 - **The servers are trusted** to send only real events and files, to erase only deleted text, to leave nothing out of a filtered page, and to give the newest event as `last_seq`. src/whole_log.stet states what's assumed of their pages.
 - **With `--since`, so are their clocks.** If an event is dated over two days before an earlier one, entries may be missing and a quotation may be withheld, and the rules on wordings and reactions aren't proved. Absences, deletions, unread counts and who gets the title don't depend on the clocks. `--until` doesn't need the times to be in order.
-- **Only API.md's six types of event are covered.** An unknown type stops the run only if it's fetched. With `--since`, an older one may not be, so a new way to leave could let text from an absence through.
+- **Only API.md's six types of event are covered.** That any other stops the run is only tested. If the servers' `only=membership` leaves one out, a new way to leave could let text from an absence through.
 - **For a bundle, the proofs cover which files are picked, and not what ends up on the disk.** That the folder a run opens is the one that it made, and that the checks notice a change, are only tested.
 - The rules leave out an edit or a deletion that's numbered before its message.
 - The requests, the reading of their answers and the transcript's layout are only tested. So is that an export succeeds at all.
@@ -110,4 +110,4 @@ These are proved whatever the servers send:
 - That a room name is refused, with no request, exactly if it can't be sent.
 - That an export succeeds when the servers work, retries, `--out`, which dates are refused, and the exit codes.
 
-The whole command is compared with a plain model on random rooms, with and without `--since` and `--until`. In those, events happen and move to the archive during the export, clocks step back, people are missing from the room's list, and pages overlap. For a bundle, files are on either server or have expired, and messages are deleted during the downloads. It's also run against servers that fail, and on the same room under two titles, which have to give a former member the same copy.
+The whole command is compared with a plain model on random rooms, with and without `--since` and `--until`. In those, events happen and move to the archive during the export, clocks step back, people are missing from the room's list, and pages overlap. For a bundle, files are on either server or have expired, and messages are deleted during the downloads. It's also run against servers that fail, on rooms with an event of an unknown type, and on the same room under two titles, which have to give a former member the same copy.

@@ -14,7 +14,7 @@ import urllib.parse
 
 def matches(event, query):
     if query.get("only") == "membership":
-        return event["type"] in ("join", "leave")
+        return event["type"] not in ("message", "edit", "delete", "reaction")
     if "messages" in query:
         subject = event["seq"] if event["type"] == "message" else event.get("message")
         return event["type"] != "reaction" and f",{subject}," in f",{query['messages']},"

@@ -146,7 +146,7 @@ fn page(log: [Event], new_types: Map<Int, Text>, storage: Storage, request: Peer
 
 fn is_wanted(event: Event, is_unknown: Bool, request: PeerRequest) -> Bool {
   if request.query.get("only") == "membership" {
-    return not is_unknown and event.change is :join(_) | :leave(_)
+    return is_unknown or event.change is :join(_) | :leave(_)
   }
 
   messages = (request.query.get("messages") else return true).split(',').list()

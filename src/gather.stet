@@ -147,6 +147,14 @@ pub fn log_for(chat: Servers, room: Str, member: Person, since: Moment?, end: Cu
     if succeeds and is_served(whole) { (result is none) == not has_joined(whole, member, end - 1) }
   }
 
+  // Whatever the answer, the whole log was asked for its joins and leaves. The servers then also
+  // send any event of an unknown type, and a page that has one can't be read.
+  claim if succeeds {
+    any Servers.read_back(filter: filter, before: up_to) returned pass {
+      filter is :membership and up_to == end and pass.from == 1
+    }
+  }
+
   // No leave, edit or deletion is lost.
   claim every whole: List<Event> {
     if succeeds and is_served(whole) and result is some(gathered) {

@@ -28,6 +28,15 @@ copy = export(servers.sample())
 assert unread_counts(copy) == [(3, 0), (5, 0), (11, 0), (12, 0), (14, 2)], copy
 assert "> 토요일 8시" in copy and "1234" not in copy and "케이크" not in copy, copy
 
+# The stand-ins have to send an unknown type along with the joins and leaves.
+changes = [{"type": "join", "person": 1}, {"type": "join", "person": 2}, {"type": "kick", "person": 1}]
+changes += [{"type": "message", "author": 2, "text": "secret"}] * 8
+events = [{"seq": i + 1, "at": f"2027-01-0{max(1, i - 1)}T00:00:00Z", **change} for i, change in enumerate(changes)]
+kicked = servers.Chat({"title": "secret", "people": [], "events": events}, page_size=2)
+command = [os.environ["PROGRAM"], "hike", "--member", "1", "--since", "2027-01-09"]
+run = servers.run(kicked, command, port=int(os.environ["PORT"]), capture_output=True, timeout=60)
+assert (run.returncode, run.stdout) == (3, b""), run
+
 # 3,000 people join, and the odd-numbered ones never read anything. Member 1 is away for the second
 # half of every thousand events, and each reply quotes a message from long before.
 size, crowd = int(sys.argv[1]) if len(sys.argv) > 1 else 200_000, 3000
