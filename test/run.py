@@ -20,6 +20,14 @@ def export(chat, *options):
         return file.read()
 
 
+def refusal(chat, *options):
+    """Returns why the export failed, which has to be with exit code 3."""
+    command = [os.environ["PROGRAM"], "hike", "--member", "1", *options]
+    run = servers.run(chat, command, port=int(os.environ["PORT"]), capture_output=True, timeout=60)
+    assert (run.returncode, run.stdout) == (3, b""), run
+    return run.stderr.decode()
+
+
 def unread_counts(transcript):
     return [(int(seq), int(count)) for seq, count in re.findall(r"^\d.* #(\d+) · (\d+) unread", transcript, re.M)]
 
@@ -33,9 +41,17 @@ changes = [{"type": "join", "person": 1}, {"type": "join", "person": 2}, {"type"
 changes += [{"type": "message", "author": 2, "text": "secret"}] * 8
 events = [{"seq": i + 1, "at": f"2027-01-0{max(1, i - 1)}T00:00:00Z", **change} for i, change in enumerate(changes)]
 kicked = servers.Chat({"title": "secret", "people": [], "events": events}, page_size=2)
-command = [os.environ["PROGRAM"], "hike", "--member", "1", "--since", "2027-01-09"]
-run = servers.run(kicked, command, port=int(os.environ["PORT"]), capture_output=True, timeout=60)
-assert (run.returncode, run.stdout) == (3, b""), run
+assert "type" in refusal(kicked, "--since", "2027-01-09")
+
+# The room's own answer may be over 16 MiB, and a page may not.
+changes = [{"type": "join", "person": 1}, {"type": "message", "author": 1, "text": "hello"}]
+events = [{"seq": i + 1, "at": "2027-01-04T00:00:00Z", **change} for i, change in enumerate(changes)]
+people = [{"id": n, "name": f"회원 {n}", "last_read": 2, "picture": "x" * 300} for n in range(1, 50_001)]
+alone, crowded = (servers.Chat({"title": "", "people": listed, "events": events}, 2) for listed in (people[:1], people))
+assert export(crowded) == export(alone)
+
+events[1]["text"] = "x" * (16 << 20)
+assert "too large" in refusal(alone)
 
 # 3,000 people join, and the odd-numbered ones never read anything. Member 1 is away for the second
 # half of every thousand events, and each reply quotes a message from long before.
