@@ -52,39 +52,45 @@ class Chat:
         return {"from": start, "events": [e for e in reversed(self.events[start - 1:before - 1]) if matches(e, query)]}
 
 
-def run(chat, command, port=0, **options):
-    class Handler(http.server.BaseHTTPRequestHandler):
-        protocol_version = "HTTP/1.1"
-        disable_nagle_algorithm = True
+class Handler(http.server.BaseHTTPRequestHandler):
+    protocol_version = "HTTP/1.1"
+    disable_nagle_algorithm = True
 
-        def do_GET(self):
-            url = urllib.parse.urlsplit(self.path)
-            _, server, *route = url.path.split("/")
-            if self.headers["Authorization"] != f"Bearer {server}-token":
-                return self.reply(401, {})
-            if (pieces := chat.file(server, route)) is not None:
-                return self.send(200, pieces)
-            answer = chat.answer(server, route, dict(urllib.parse.parse_qsl(url.query)))
-            self.reply(404 if answer is None else 200, answer)
+    def do_GET(self):
+        chat = self.server.chat
+        url = urllib.parse.urlsplit(self.path)
+        _, server, *route = url.path.split("/")
+        if self.headers["Authorization"] != f"Bearer {server}-token":
+            return self.reply(401, {})
+        if (pieces := chat.file(server, route)) is not None:
+            return self.send(200, pieces)
+        answer = chat.answer(server, route, dict(urllib.parse.parse_qsl(url.query)))
+        self.reply(404 if answer is None else 200, answer)
 
-        def reply(self, status, value):
-            self.send(status, [json.dumps(value, ensure_ascii=False).encode()])
+    def reply(self, status, value):
+        self.send(status, [json.dumps(value, ensure_ascii=False).encode()])
 
-        def send(self, status, pieces):
-            self.send_response(status)
-            self.send_header("Content-Length", str(sum(map(len, pieces))))
-            self.end_headers()
-            for piece in pieces:
-                self.wfile.write(piece)
+    def send(self, status, pieces):
+        self.send_response(status)
+        self.send_header("Content-Length", str(sum(map(len, pieces))))
+        self.end_headers()
+        for piece in pieces:
+            self.wfile.write(piece)
 
-        def log_message(self, *_):
-            pass
+    def log_message(self, *_):
+        pass
 
-    with http.server.ThreadingHTTPServer(("127.0.0.1", port), Handler) as server:
+
+def run(chat, command, port=0, handler=Handler, tls=None, **options):
+    """With `tls`, an ssl.SSLContext, the servers are https."""
+    with http.server.ThreadingHTTPServer(("127.0.0.1", port), handler) as server:
+        server.chat = chat
+        if tls:
+            server.socket = tls.wrap_socket(server.socket, server_side=True)
         threading.Thread(target=server.serve_forever, daemon=True).start()
         settings = dict(os.environ)
         for name in ("recent", "archive"):
-            settings[f"{name.upper()}_URL"] = f"http://127.0.0.1:{server.server_port}/{name}"
+            settings[f"{name.upper()}_URL"] = f"{'https' if tls else 'http'}://127.0.0.1:{server.server_port}/{name}"
             settings[f"{name.upper()}_TOKEN"] = f"{name}-token"
         try:
             return subprocess.run(command, env=settings, **options)

@@ -1,0 +1,101 @@
+#!/usr/bin/env python3
+# Runs the built program's --bundle against servers that frame their answers in each way that HTTP
+# allows, over http and https. The room has one file, which holds "abc".
+import concurrent.futures
+import gzip
+import itertools
+import os
+import pathlib
+import ssl
+import subprocess
+import sys
+import tempfile
+
+sys.dont_write_bytecode = True
+sys.path.insert(0, os.path.join(os.path.dirname(os.path.abspath(__file__)), "..", "demo"))
+import servers
+
+subprocess.run(
+    "openssl req -x509 -newkey rsa:2048 -nodes -keyout key.pem -out cert.pem -subj /CN=stand-in"
+    " -addext subjectAltName=IP:127.0.0.1 -addext basicConstraints=critical,CA:FALSE".split(),
+    check=True, capture_output=True,
+)
+os.environ["SSL_CERT_FILE"] = os.path.abspath("cert.pem")
+https = ssl.SSLContext(ssl.PROTOCOL_TLS_SERVER)
+https.load_cert_chain("cert.pem", "key.pem")
+schemes = {"http": None, "https": https}
+
+
+def framed(framing, body):
+    """The headers and the body of an answer."""
+    if framing == "gzip":
+        return b"Content-Encoding: gzip\r\n" + framed("length", gzip.compress(body))
+    if framing == "length":
+        return b"Content-Length: %d\r\n\r\n%s" % (len(body), body)
+    if framing == "chunks":
+        return b"Transfer-Encoding: chunked\r\n\r\n%x\r\n%s\r\n0\r\n\r\n" % (len(body), body)
+    assert framing == "close"
+    return b"\r\n" + body
+
+
+def answer(framing):
+    """Returns a way to answer. The connection is then closed, without TLS's close_notify."""
+
+    def send(handler, body):
+        handler.wfile.write(b"HTTP/1.1 200 \r\nConnection: close\r\n" + framed(framing, body))
+
+    return send
+
+
+def export(scheme, subject, answers, people=()):
+    """The requests for `subject`, which is "room", "events" or "attachments", get `answers` in turn,
+    and then the usual one. Returns the run, its folder's files if it left one, and how many such
+    requests were answered."""
+    answers, asked = iter(answers), []
+
+    class Handler(servers.Handler):
+        def send(self, status, pieces):
+            route = self.path.split("?")[0].split("/") + ["room"]
+            if status == 200 and route[4] == subject:
+                asked.append(self.path)
+                if send := next(answers, None):
+                    self.close_connection = True
+                    return send(self, b"".join(pieces))
+            super().send(status, pieces)
+
+    attachments = [{"kind": "file", "name": "a", "size": 3}]
+    changes = [{"type": "join", "person": 1}, {"type": "message", "author": 1, "text": "", "attachments": attachments}]
+    events = [{"seq": i + 1, "at": "2027-01-04T00:00:00Z", **change} for i, change in enumerate(changes)]
+    chat = servers.Chat({"title": "", "people": list(people), "events": events}, 2, {"2-1": [b"abc"]})
+    folder = pathlib.Path(tempfile.mkdtemp(dir=".")) / "copy"
+    command = [os.environ["PROGRAM"], "hike", "--member", "1", "--bundle", folder]
+    run = servers.run(chat, command, handler=Handler, tls=schemes[scheme], capture_output=True, timeout=300)
+    files = {path.name: path.read_bytes() for path in folder.iterdir()} if folder.exists() else None
+    return run, files, len(asked)
+
+
+_, whole_bundle, _ = export("http", "room", [])
+assert sorted(whole_bundle) == ["2-1-a", "transcript.txt"] and whole_bundle["2-1-a"] == b"abc"
+usual_requests = {subject: export("http", subject, [])[2] for subject in ("room", "events", "attachments")}
+
+
+def check_success(scheme, subject, answers, retries, people=()):
+    run, files, requests = export(scheme, subject, answers, people)
+    assert run.returncode == 0 and files == whole_bundle, run
+    assert requests == usual_requests[subject] + retries, requests
+
+
+checks = []
+with concurrent.futures.ThreadPoolExecutor(40) as pool:
+
+    def start(title, check, *arguments):
+        checks.append((title, pool.submit(check, *arguments)))
+
+    # A room of any size is read, however it's framed.
+    crowd = [{"id": n, "name": "", "last_read": 0, "picture": "x" * (1 << 20)} for n in range(2, 19)]
+    for scheme, framing, people in itertools.product(schemes, ("length", "chunks", "close", "gzip"), ([], crowd)):
+        title = f"{scheme}, a room of {len(people)} MiB, framed by {framing}"
+        start(title, check_success, scheme, "room", itertools.repeat(answer(framing)), 0, people)
+
+failures = [f"{title}: {check.exception()!r}" for title, check in checks if check.exception()]
+assert not failures, "\n".join([f"{len(failures)} of {len(checks)} failed", *failures])
