@@ -44,7 +44,7 @@ For real servers, set `RECENT_URL`, `RECENT_TOKEN`, `ARCHIVE_URL` and `ARCHIVE_T
 | 3 | Part of the history or a file couldn't be fetched or understood, or a file had the wrong length, so nothing was kept. |
 | 4 | The transcript or a file couldn't be saved or printed. That includes a DIR that was removed or renamed during the run, and a file in it that went or changed length. |
 
-The history is held in memory. Against the stand-ins, a room with two million events and 3,000 people takes 6 to 15 seconds, depending on the machine, and 700 MB. Files go straight to the disk, one at a time, so ten of 300 MB each take under 20 MB of memory.
+The history is held in memory. Against the stand-ins, a room with two million events and 3,000 people takes 6 to 15 seconds, depending on the machine, and 700 MB. Files go straight to the disk, one at a time, so ten of 300 MB each take under 20 MB of memory. A page may be up to 16 MiB, and the room's own answer any size: one that lists a million people in 330 MiB takes 500 MB of memory.
 
 ## Limits
 - API.md is the contract, and the servers' clocks and filters are trusted to keep it. If they don't, a transcript can lack messages or show text from an absence, and the exit code is still 0. The command has never been tried against a real service.

@@ -52,9 +52,17 @@ pub fn can_send_name(room: Str) -> Bool {
   true
 }
 
+// This is what `get_json` sends, but with no limit: a room lists everyone who has ever been in it.
+const room_request = web.Request {
+  headers: [("accept", "application/json")],
+  max_body: system.no_limit,
+  decompress: true,
+  allow_close_delimited: true,
+}
+
 // Returns none if there's no such room.
 pub fn Servers.room(self, room: Str) -> Room? {
-  @recent.get_json<Room>("/rooms/{room}") catch e {
+  @recent.request("/rooms/{room}", room_request).parse_json<Room>() catch e {
     if e.cause is :missing { return none }
     fail FetchFailure { message: "{Source.recent.title}: {e}" }
   }
