@@ -38,11 +38,13 @@ def framed(framing, body):
     return b"\r\n" + body
 
 
-def answer(framing):
-    """Returns a way to answer. The connection is then closed, without TLS's close_notify."""
+def answer(framing, status=200, body=None, lost=0):
+    """Returns a way to answer, with the right body or with `body`, but for its last `lost` bytes.
+    The connection is then closed, without TLS's close_notify."""
 
-    def send(handler, body):
-        handler.wfile.write(b"HTTP/1.1 200 \r\nConnection: close\r\n" + framed(framing, body))
+    def send(handler, right_body):
+        whole = b"HTTP/1.1 %d \r\nConnection: close\r\n" % status + framed(framing, body or right_body)
+        handler.wfile.write(whole[:len(whole) - lost])
 
     return send
 
@@ -96,6 +98,10 @@ with concurrent.futures.ThreadPoolExecutor(40) as pool:
     for scheme, framing, people in itertools.product(schemes, ("length", "chunks", "close", "gzip"), ([], crowd)):
         title = f"{scheme}, a room of {len(people)} MiB, framed by {framing}"
         start(title, check_success, scheme, "room", itertools.repeat(answer(framing)), 0, people)
+
+    for status in (429, 503):
+        busy = answer("length", status, b"busy".ljust(30), lost=26)
+        start(f"a file's {status} that's cut off", check_success, "http", "attachments", [busy], 1)
 
 failures = [f"{title}: {check.exception()!r}" for title, check in checks if check.exception()]
 assert not failures, "\n".join([f"{len(failures)} of {len(checks)} failed", *failures])
