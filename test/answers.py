@@ -1,15 +1,19 @@
 #!/usr/bin/env python3
 # Runs the built program's --bundle against servers that frame their answers in each way that HTTP
-# allows, over http and https. The room has one file, which holds "abc".
+# allows, or break them off, over http and https. The room has one file, which holds "abc".
 import concurrent.futures
+import contextlib
 import gzip
 import itertools
 import os
 import pathlib
+import socket
 import ssl
+import struct
 import subprocess
 import sys
 import tempfile
+import time
 
 sys.dont_write_bytecode = True
 sys.path.insert(0, os.path.join(os.path.dirname(os.path.abspath(__file__)), "..", "demo"))
@@ -38,13 +42,29 @@ def framed(framing, body):
     return b"\r\n" + body
 
 
-def answer(framing, status=200, body=None, lost=0):
-    """Returns a way to answer, with the right body or with `body`, but for its last `lost` bytes.
-    The connection is then closed, without TLS's close_notify."""
+def close(connection):
+    """The server does that by itself, without TLS's close_notify."""
+
+
+def reset(connection):
+    time.sleep(0.2)  # A reset could overtake what was sent.
+    connection.setsockopt(socket.SOL_SOCKET, socket.SO_LINGER, struct.pack("ii", 1, 0))
+    os.close(connection.detach())
+
+
+def stall(connection):
+    connection.settimeout(120)
+    with contextlib.suppress(OSError):
+        connection.recv(1)
+
+
+def answer(framing, status=200, body=None, lost=0, end=close):
+    """Returns a way to answer, with the right body or with `body`, but for its last `lost` bytes."""
 
     def send(handler, right_body):
         whole = b"HTTP/1.1 %d \r\nConnection: close\r\n" % status + framed(framing, body or right_body)
         handler.wfile.write(whole[:len(whole) - lost])
+        end(handler.connection)
 
     return send
 
@@ -87,21 +107,42 @@ def check_success(scheme, subject, answers, retries, people=()):
     assert requests == usual_requests[subject] + retries, requests
 
 
+def check_failure(scheme, subject, way, tries, reason):
+    run, files, requests = export(scheme, subject, itertools.repeat(way))
+    assert (run.returncode, run.stdout, files) == (3, b"", None) and reason in run.stderr, run
+    assert requests == tries, requests
+
+
 checks = []
-with concurrent.futures.ThreadPoolExecutor(40) as pool:
+with concurrent.futures.ThreadPoolExecutor(60) as pool:
 
     def start(title, check, *arguments):
         checks.append((title, pool.submit(check, *arguments)))
+
+    # Any request is retried after one of these statuses, whatever becomes of its body. A stall takes
+    # 30 seconds, so those go first.
+    bodies = {
+        "stalls": ("length", 26, stall),
+        "is whole": ("length", 0, close),
+        "is cut off": ("length", 26, close),
+        "is cut off between chunks": ("chunks", 5, close),
+        "has no length": ("close", 0, close),
+        "is reset": ("length", 26, reset),
+        "has no length and is reset": ("close", 0, reset),
+    }
+    for fate, scheme, subject, status in itertools.product(bodies, schemes, usual_requests, (429, 500, 502, 503, 504)):
+        framing, lost, end = bodies[fate]
+        busy = answer(framing, status, b"busy".ljust(30), lost, end)
+        title = f"{scheme}, {subject}, a {status} whose body {fate}"
+        start(title, check_success, scheme, subject, [busy], 1)
+        if status == 503 and fate == "is cut off":
+            start(f"{title} every time", check_failure, scheme, subject, busy, 5, b"503")
 
     # A room of any size is read, however it's framed.
     crowd = [{"id": n, "name": "", "last_read": 0, "picture": "x" * (1 << 20)} for n in range(2, 19)]
     for scheme, framing, people in itertools.product(schemes, ("length", "chunks", "close", "gzip"), ([], crowd)):
         title = f"{scheme}, a room of {len(people)} MiB, framed by {framing}"
         start(title, check_success, scheme, "room", itertools.repeat(answer(framing)), 0, people)
-
-    for status in (429, 503):
-        busy = answer("length", status, b"busy".ljust(30), lost=26)
-        start(f"a file's {status} that's cut off", check_success, "http", "attachments", [busy], 1)
 
 failures = [f"{title}: {check.exception()!r}" for title, check in checks if check.exception()]
 assert not failures, "\n".join([f"{len(failures)} of {len(checks)} failed", *failures])
