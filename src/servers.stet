@@ -178,8 +178,8 @@ pub fn Servers.read_back(
 }
 
 // The length is checked as the body arrives. As a `max_body`, it would also apply to an error's
-// body, and a 503 with a longer one wouldn't be retried.
-const file_request = web.Request { max_body: system.no_limit }
+// body. Without `truncate_body`, a 429 or 503 whose body breaks off wouldn't be retried.
+const file_request = web.Request { max_body: system.no_limit, truncate_body: true }
 
 // Makes one request, and saves a 200's body a piece at a time, if it has exactly `size` bytes.
 // The client's timeout is for each wait, so a large file can take as long as it needs.
