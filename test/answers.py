@@ -103,7 +103,7 @@ usual_requests = {subject: export("http", subject, [])[2] for subject in ("room"
 
 def check_success(scheme, subject, answers, retries, people=()):
     run, files, requests = export(scheme, subject, answers, people)
-    assert run.returncode == 0 and files == whole_bundle, run
+    assert (run.returncode, run.stdout, run.stderr, files) == (0, b"", b"", whole_bundle), run
     assert requests == usual_requests[subject] + retries, requests
 
 
@@ -137,6 +137,10 @@ with concurrent.futures.ThreadPoolExecutor(60) as pool:
         start(title, check_success, scheme, subject, [busy], 1)
         if status == 503 and fate == "is cut off":
             start(f"{title} every time", check_failure, scheme, subject, busy, 5, b"503")
+
+    for scheme, subject, end in itertools.product(schemes, usual_requests, (close, reset)):
+        title = f"{scheme}, {subject}, a 200 that lacks two bytes at a {end.__name__}"
+        start(title, check_success, scheme, subject, [answer("length", lost=2, end=end)], 1)
 
     # A room of any size is read, however it's framed.
     crowd = [{"id": n, "name": "", "last_read": 0, "picture": "x" * (1 << 20)} for n in range(2, 19)]
