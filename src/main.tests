@@ -805,6 +805,16 @@ test "whatever fails, a run that isn't killed leaves a whole bundle or nothing" 
   })
 }
 
+test "whatever goes wrong, a run that succeeds says nothing, and one that fails says why" {
+  set_time_limit(120s)
+  with_pair(summit(), () => {
+    options = each("", "--since 2027-01-04 --until 2027-01-04 --out copy.txt", "--bundle copy")
+    set_peer("recent", :flaky(20))
+    run = simulate(except: [:crash, :power_loss], () => run_command("hike --member 1 {options}"))
+    expect if run.exit_code == 0 { run.stderr == "" } else { run.stderr.contains("chat-history: ") }
+  })
+}
+
 test "of the runs that want the same folder at once, one fills it and the others leave it alone" {
   with_pair(summit(), () => {
     runs = simulate(only: [], () => tasks.map_index(3, _ => run_command(bundle_command)))
