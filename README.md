@@ -38,7 +38,7 @@ For real servers, set `RECENT_URL`, `RECENT_TOKEN`, `ARCHIVE_URL` and `ARCHIVE_T
 
 | Exit code | Meaning |
 |-|-|
-| 0 | The transcript is complete, and so is any folder. |
+| 0 | The transcript is complete, and so is any folder. Nothing is written on standard error, even after a retry (but see Limits). |
 | 1 | There's no such room, or that person has never been in it. |
 | 2 | An option or a setting is wrong. That includes a room name that can't be sent, such as `..`, `..;` or `%2e%2e`, an `--until` that's before `--since`, `--bundle` with `--out`, and anything that already exists at DIR. |
 | 3 | Part of the history or a file couldn't be fetched or understood, or a file had the wrong length, so nothing was kept. |
@@ -57,6 +57,7 @@ The history is held in memory. Against the stand-ins, a room with two million ev
 - If DIR is removed or renamed during a run, that run fails, empties its renamed folder and leaves alone whatever is now at DIR. The folder's place and each file's length are checked just before `transcript.txt` is saved, and for the last time just after. A later change isn't noticed, and nor is one that keeps a file's length.
 - What others add inside a run's folder stays if the run succeeds, so it's handed over too. It goes with the folder if the run fails, even if it's another bundle.
 - A folder is made and removed by its name. So an empty one can be taken for the run's own if it's swapped in at the instant after the run makes its folder, or the instant before a failed run removes it. One with anything in it never is.
+- Stet's runtime writes two warnings of its own on standard error, even in a run that succeeds: when a TLS handshake is rejected or broken off, and when `--out` saves to a disk that ignores modes, so that others can read the file.
 - A download that breaks off starts again from its beginning. The servers give no checksum, so only a file's length is checked.
 - A deletion that's numbered before its message still deletes it, if it's fetched. One from before the member's first join, or from days before `--since`, may not be.
 - An event of an unknown type from before the export began gives exit code 3, whatever the options, and even if it came before the member joined. That rests on the servers' `only=membership` filter, which has to match such events. One that comes later stops the run if it's fetched, even in a page's overlap.
@@ -108,6 +109,7 @@ These are proved whatever the servers send:
 - That a failed run leaves nothing, and that a kill or a power cut never leaves a transcript without its files. Those are simulated at the file operations and requests of a small bundle.
 - That no name or emoji can put a number in round brackets, as an id is.
 - That a room name is refused, with no request, exactly if it can't be sent.
+- That a run that succeeds is silent, and one that fails says why.
 - That an export succeeds when the servers work, retries, `--out`, which dates are refused, and the exit codes.
 
 The whole command is compared with a plain model on random rooms, with and without `--since` and `--until`. In those, events happen and move to the archive during the export, clocks step back, people are missing from the room's list, and pages overlap. For a bundle, files are on either server or have expired, and messages are deleted during the downloads. It's also run against servers that fail, on rooms with an event of an unknown type, and on the same room under two titles, which have to give a former member the same copy.

@@ -3,6 +3,7 @@
 // Writes a transcript of a group chat as one member is entitled to see it. RECENT_URL and
 // ARCHIVE_URL say where the two servers are, and RECENT_TOKEN and ARCHIVE_TOKEN are their tokens.
 import cli
+import client
 import file_details
 import io
 import time
@@ -360,9 +361,13 @@ fn main() -> u8 {
   {
     if options.bundle is some(dir) { bundle.check_free(dir.path()) }
     chat = Servers.from_env() catch e { return io.report(2, "chat-history: {e}") }
-    match options.bundle {
-      some(dir) => export_bundle(chat, options, dir.path())
-      none => deliver(export(chat, options, none).transcript, options.out)
+
+    // The client would log each try that fails, even if the next one works.
+    with Http = client.new_pool(quiet: true) {
+      match options.bundle {
+        some(dir) => export_bundle(chat, options, dir.path())
+        none => deliver(export(chat, options, none).transcript, options.out)
+      }
     }
   } catch e {
     return match e {
