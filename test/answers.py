@@ -142,6 +142,8 @@ with concurrent.futures.ThreadPoolExecutor(60) as pool:
         title = f"{scheme}, {subject}, a 200 that lacks two bytes at a {end.__name__}"
         start(title, check_success, scheme, subject, [answer("length", lost=2, end=end)], 1)
 
+    start("https, a file that ends at a bare close", check_success, "https", "attachments", [answer("close")], 0)
+
     # A room of any size is read, however it's framed.
     crowd = [{"id": n, "name": "", "last_read": 0, "picture": "x" * (1 << 20)} for n in range(2, 19)]
     for scheme, framing, people in itertools.product(schemes, ("length", "chunks", "close", "gzip"), ([], crowd)):
