@@ -142,7 +142,14 @@ with concurrent.futures.ThreadPoolExecutor(60) as pool:
         title = f"{scheme}, {subject}, a 200 that lacks two bytes at a {end.__name__}"
         start(title, check_success, scheme, subject, [answer("length", lost=2, end=end)], 1)
 
-    start("https, a file that ends at a bare close", check_success, "https", "attachments", [answer("close")], 0)
+    # Only its length decides whether a file is taken, whatever the scheme and the framing. One that's
+    # too short is retried, and one that's too long isn't.
+    for scheme, framing in itertools.product(schemes, ("length", "chunks", "close")):
+        title = f"{scheme}, a file framed by {framing}"
+        start(title, check_success, scheme, "attachments", [answer(framing)], 0)
+        for body, tries in ((b"ab", 5), (b"abcd", 1)):
+            wrong = answer(framing, body=body)
+            start(f"{title}, as {body}", check_failure, scheme, "attachments", wrong, tries, b"didn't come as 3 B")
 
     # A room of any size is read, however it's framed.
     crowd = [{"id": n, "name": "", "last_read": 0, "picture": "x" * (1 << 20)} for n in range(2, 19)]
