@@ -41,8 +41,8 @@
 - Brackets in a name, an emoji, or an attachment's kind or name are shown as square ones, so that a number in round brackets after a name is always that person's id.
 - `--since` stops paging at a page whose events are all dated over two days before that date, so it supposes that the servers' clocks are right to within a day.
 - If two answers that are both kept give different events the same number, or the room's last event goes backward, the export stops with exit code 3.
-- A request that fails or gets a 429, 500, 502, 503 or 504 is tried up to five times, for up to 30 seconds each, whatever becomes of that answer's body. It's given up sooner if the server keeps failing or asks for a wait of minutes, or if a room or a page with no stated length is cut off.
-- A download is retried in the same way, from its start, but its 30 seconds are for each silence and not for the whole file. An answer that's shorter than its `size` counts as cut off, and is always retried. A longer one stops the run at once.
+- A request that fails or gets a 429, 500, 502, 503 or 504 is tried up to five times, for up to 30 seconds each, even if that answer's body is cut off, reset or stalled. It's given up sooner if the server keeps failing or asks for a wait of minutes, or if a room or a page with no stated length is cut off.
+- A download is retried in the same way, from its start, but its 30 seconds are for each silence and not for the whole file. An answer that's shorter than its `size` counts as cut off, and is always retried. A longer one stops the run at once. One with no stated length that ends with a reset is retried, even if all its bytes came.
 - Files are downloaded one at a time, and the recent server is asked for each one first. A 410 from either server is final.
 - A file that neither server has gives exit code 3, even if its message was deleted during the downloads. The next run doesn't ask for it.
 - A file that was only listed in a quotation isn't kept if the reply is deleted during the downloads.

@@ -58,7 +58,7 @@ The history is held in memory. Against the stand-ins, a room with two million ev
 - What others add inside a run's folder stays if the run succeeds, so it's handed over too. It goes with the folder if the run fails, even if it's another bundle.
 - A folder is made and removed by its name. So an empty one can be taken for the run's own if it's swapped in at the instant after the run makes its folder, or the instant before a failed run removes it. One with anything in it never is.
 - Stet's runtime writes two warnings of its own on standard error, even in a run that succeeds: when a TLS handshake is rejected or broken off, and when `--out` saves to a disk that ignores modes, so that others can read the file.
-- A download that breaks off starts again from its beginning. The servers give no checksum, so only a file's length is checked.
+- A download that breaks off starts again from its beginning. The servers give no checksum, so only a file's length is checked. That's enough even for an answer with no stated length, whose https server closes without `close_notify`.
 - A deletion that's numbered before its message still deletes it, if it's fetched. One from before the member's first join, or from days before `--since`, may not be.
 - An event of an unknown type from before the export began gives exit code 3, whatever the options, and even if it came before the member joined. That rests on the servers' `only=membership` filter, which has to match such events. One that comes later stops the run if it's fetched, even in a page's overlap.
 - Only the id in round brackets tells equal names apart. Brackets in a name are shown as square ones.
@@ -109,6 +109,7 @@ These are proved whatever the servers send:
 - That a failed run leaves nothing, and that a kill or a power cut never leaves a transcript without its files. Those are simulated at the file operations and requests of a small bundle.
 - That no name or emoji can put a number in round brackets, as an id is.
 - That a room name is refused, with no request, exactly if it can't be sent.
+- That answers are read in each of HTTP's framings, over http and https, and retried however they break off.
 - That a run that succeeds is silent, and one that fails says why.
 - That an export succeeds when the servers work, retries, `--out`, which dates are refused, and the exit codes.
 

@@ -177,9 +177,11 @@ pub fn Servers.read_back(
   stretch
 }
 
-// The length is checked as the body arrives. As a `max_body`, it would also apply to an error's
-// body. Without `truncate_body`, a 429 or 503 whose body breaks off wouldn't be retried.
-const file_request = web.Request { max_body: system.no_limit, truncate_body: true }
+const file_request = web.Request {
+  max_body: system.no_limit,    // The length is checked as the body arrives,
+  allow_close_delimited: true,  // so a body that ends at a bare close can't pass for whole.
+  truncate_body: true,          // A 429 or 503 is retried even if its body breaks off.
+}
 
 // Makes one request, and saves a 200's body a piece at a time, if it has exactly `size` bytes.
 // The client's timeout is for each wait, so a large file can take as long as it needs.

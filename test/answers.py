@@ -151,6 +151,10 @@ with concurrent.futures.ThreadPoolExecutor(60) as pool:
             wrong = answer(framing, body=body)
             start(f"{title}, as {body}", check_failure, scheme, "attachments", wrong, tries, b"didn't come as 3 B")
 
+    for scheme in schemes:
+        title = f"{scheme}, a file with no length that ends at a reset"
+        start(title, check_success, scheme, "attachments", [answer("close", end=reset)], 1)
+
     # A room of any size is read, however it's framed.
     crowd = [{"id": n, "name": "", "last_read": 0, "picture": "x" * (1 << 20)} for n in range(2, 19)]
     for scheme, framing, people in itertools.product(schemes, ("length", "chunks", "close", "gzip"), ([], crowd)):
