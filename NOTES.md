@@ -1,12 +1,11 @@
 # Notes
 
 ## Open questions
-- **Should `--until` show a message that was only deleted after that day?** It doesn't: the message is shown as deleted, with no text or files, although it could still be read on that day. The ticket doesn't mention deletions, and rule 2 outranks "as it stood". So in a dispute, an author can still take a message out of the copy by deleting it.
 - **May a run that succeeds still show a warning from Stet's runtime?** It does if a TLS handshake was rejected or broken off and the retry worked, or if `--out`'s disk can't keep the file private. The runtime has no switch for those. The only way to lose them is to close the real standard error, which would also lose the reason for a panic or for running out of memory.
 
 ## Rules that must always hold
 1. I never see text that was sent while I was out of the room, whether as a message, an edit, a quotation or a reaction.
-2. What someone deleted stays deleted, in quotations too, even if the archive still holds it or I was away when they deleted it.
+2. What someone deleted stays deleted, in quotations too, even if the archive still holds it, I was away when they deleted it, or they deleted it after the day of `--until`.
 3. Every message that was sent while I was in the room appears once, in order, however the servers move things meanwhile.
 4. A message's unread count includes only people who were in the room when it was sent, and each of them once.
 5. If part of the history can't be fetched, I'm told so, and never handed a transcript with a hole in it.

@@ -49,19 +49,24 @@ The history is held in memory. Against the stand-ins, a room with two million ev
 ## Limits
 - API.md is the contract, and the servers' clocks and filters are trusted to keep it. If they don't, a transcript can lack messages or show text from an absence, and the exit code is still 0. The command has never been tried against a real service.
 - People's names are today's, for a former member too.
-- With `--until`, the names, the read marks and the title are still today's, and a message that has been deleted since that day is shown as deleted. So the later history is still fetched, and the option saves little time.
+- With `--until`, the names, the read marks and the title are still today's, and a message that has been deleted since that day is shown as deleted. So the later history is still fetched, and the option saves little time. A reply can also quote a message that's dated after that day.
 - Someone who left without reading a message still counts as unread.
 - An edit that was made during the member's absence stays hidden, even after they rejoin. They get the last wording that they were there for.
 - Once the history has been fetched, the command looks at the room a second time, to find what was deleted meanwhile. If it then downloads any files, it looks once more after them. A deletion that's made after the last look is missed.
 - A run that's killed, even by Ctrl-C, leaves an unfinished DIR with no `transcript.txt`. That may hold files that have since been deleted, so remove it and don't hand it over. A run that fails removes its folder, or says that the disk wouldn't let it.
+- A run that's killed while `--out` is saving can leave part of the transcript in a hidden file beside FILE. Only you can read it, and the next save to FILE removes it.
 - If DIR is removed or renamed during a run, that run fails, empties its renamed folder and leaves alone whatever is now at DIR. The folder's place and each file's length are checked just before `transcript.txt` is saved, and for the last time just after. A later change isn't noticed, and nor is one that keeps a file's length.
 - What others add inside a run's folder stays if the run succeeds, so it's handed over too. It goes with the folder if the run fails, even if it's another bundle.
 - A folder is made and removed by its name. So an empty one can be taken for the run's own if it's swapped in at the instant after the run makes its folder, or the instant before a failed run removes it. One with anything in it never is.
 - Stet's runtime writes two warnings of its own on standard error, even in a run that succeeds: when a TLS handshake is rejected or broken off, and when `--out` saves to a disk that ignores modes, so that others can read the file.
 - A download that breaks off starts again from its beginning. The servers give no checksum, so only a file's length is checked. That's enough even for an answer with no stated length, whose https server closes without `close_notify`.
+- A file that the recent server keeps failing to deliver isn't asked of the archive.
+- A server that fails often, such as for every third request, can end a long export before a request has had its five tries. A page, or the room's own answer, that takes over 30 seconds to arrive never succeeds.
+- One odd value makes a room impossible to export, with exit code 3: a time on 9999-12-31 in UTC, a `reply_to` of 0, a null `name` or `last_read`, or an id of 2^63 or more. That's so even in a page's overlap, or after `--until`.
+- If an option such as `--member` or `--until` is given twice, the last one wins with no warning.
 - A deletion that's numbered before its message still deletes it, if it's fetched. One from before the member's first join, or from days before `--since`, may not be.
 - An event of an unknown type from before the export began gives exit code 3, whatever the options, and even if it came before the member joined. That rests on the servers' `only=membership` filter, which has to match such events. One that comes later stops the run if it's fetched, even in a page's overlap.
-- Only the id in round brackets tells equal names apart. Brackets in a name are shown as square ones.
+- Only the id in round brackets tells equal names apart. Brackets in a name are shown as square ones, but lookalikes such as `⎛2⎞` aren't.
 - Lines aren't wrapped, so a viewer that wraps them may make padded text seem to begin a line.
 - The transcript's own words are in English.
 
