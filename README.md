@@ -92,8 +92,8 @@ These are proved whatever the servers send:
 - Without `--bundle`, no file is requested. With it, the files picked to keep are just those that the transcript lists. That each was among the downloads is checked on every call.
 - A file's name begins with its SEQ-N and has no slash, and two files never get the same name.
 - `transcript.txt` is only saved after the downloads, and a run that fails tries to remove its folder.
-- A run opens one folder, and writes and removes a bundle's files only through that, never by DIR's name. By that name it can only remove a folder that's empty.
-- A bundle only succeeds if its folder's place and its files were checked both before the transcript was saved and after.
+- A run opens one folder, and writes and removes a bundle's files only through that, never by DIR's name. All that it can remove by that name is an empty folder.
+- The step that saves `transcript.txt` only succeeds if it has checked the folder's place and its files, both before the save and after.
 
 ### Where the proofs stop
 - **The servers are trusted** to send only real events and files, to erase only deleted text, to leave nothing out of a filtered page, and to give the newest event as `last_seq`. src/whole_log.stet states what's assumed of their pages.
@@ -114,7 +114,7 @@ These are proved whatever the servers send:
 - That a failed run leaves nothing, and that a kill or a power cut never leaves a transcript without its files. Those are simulated at the file operations and requests of a small bundle.
 - That no name or emoji can put a number in round brackets, as an id is.
 - That a room name is refused, with no request, exactly if it can't be sent.
-- That answers are read in each of HTTP's framings, over http and https, and retried however they break off.
+- That answers are read in each of HTTP's framings, over http and https, and that a request is retried after an error whose body breaks off.
 - That a run that succeeds is silent, and one that fails says why.
 - That an export succeeds when the servers work, retries, `--out`, which dates are refused, and the exit codes.
 
