@@ -6,6 +6,25 @@ import ./events { Change, Event, Post, Revision }
 import ./pages { Page, Record }
 import ./servers { Profile, Room }
 
+pub shared type FakeChat {
+  pub room: FakeRoom = FakeRoom {},
+  pub storage: Storage = Storage {},
+  pub holdings: Map<Text, Holding> = Map(),  // By SEQ-N. Any other file is on both servers.
+  pub faults: Faults = Faults {},
+  pub traffic: Traffic = Traffic {},
+}
+
+// What has happened in the room, and what will happen during an export.
+pub data FakeRoom {
+  name: Text = "hike",
+  title: Text = "등산",
+  people: List<Profile> = [],
+  events: List<Event> = [],
+  upcoming: List<Event> = [],               // One of these happens after each request.
+  during: Map<Text, List<Change>> = Map(),  // What happens while each file is sent, by SEQ-N.
+}
+
+// Which server has each event, and how they're paged.
 pub data Storage {
   page_size: Int = 3,
   dropped: Int = 0,  // The recent server no longer has this many of the oldest events.
@@ -14,88 +33,99 @@ pub data Storage {
   spill: Int = 0,    // A page also has up to this many events from `before` on.
 }
 
-pub shared type FakeChat {
-  pub name: Text = "hike",
-  pub title: Text = "등산",
-  pub events: List<Event> = [],
-  pub upcoming: List<Event> = [],  // One of these happens after each request.
-  pub people: List<Profile> = [],
-  pub storage: Storage = Storage {},
-  pub is_closing: Bool = false,        // The room is removed once a page has been asked for.
-  pub later_last_seq: Int? = none,     // From then on, the room gives this as its last event.
-  pub final_last_seq: Int? = none,     // Its last event, once a file has been asked for.
-  pub other_log: List<Event>? = none,  // Requests for originals are answered from this.
-  pub answered: List<Answered> = [],
-  pub files: Map<Text, Holding> = Map(),  // By SEQ-N. Any other file is on both servers.
-  pub downloads: List<Text> = [],         // The SEQ-N of each file that was sent.
-  pub file_requests: List<Text> = [],
-  pub last_seq_after_files: Int? = none,  // How many events there were after the last of those.
-  pub during: Map<Text, List<Change>> = Map(),  // What happens while each file is being sent.
-  pub new_types: Map<Int, Text> = Map(),  // The leaves with these numbers have another type.
-  pub hold: Hold? = none,  // It's taken once its request has come.
+pub type Holding = only_on(Text) | lost | expired | with_size(Int)
+
+// What a test sets to make the servers go wrong.
+pub data Faults {
+  is_closing: Bool = false,           // The room is removed once a page has been asked for.
+  rewind_after_page: Int? = none,     // The `last_seq` to give once a page has been asked for.
+  rewind_after_file: Int? = none,     // The `last_seq` to give once a file has been asked for.
+  other_log: List<Event>? = none,     // Requests for originals are answered from this.
+  new_types: Map<Int, Text> = Map(),  // The leaves with these numbers have another type.
+  hold: Hold? = none,                 // It's taken once its request has come.
 }
 
 // The next request whose path ends like this is answered 20 seconds late, perhaps with a refusal.
 pub data Hold { path_end: Text, status: Int? = none }
 
-pub type Holding = only_on(Text) | lost | expired | with_size(Int)
+// What the servers record of their requests, for a test to read.
+pub data Traffic {
+  pages: List<PageRequest> = [],
+  files_asked: List<Text> = [],      // The SEQ-N of each request for a file.
+  files_sent: List<Text> = [],       // The same, for those that got a 200.
+  events_by_last_file: Int? = none,  // How many events there were after the last such request.
+}
+
+// A request for a page, and how many events there were before the next request.
+pub data PageRequest { before: Int, events_by_then: Int }
 
 // Each file's bytes are different, and aren't UTF-8.
 pub fn contents(id: Str, size: Int) -> List<u8> {
   List.filled_by(size, i => 255 - id.bytes[i % id.size])
 }
 
-// A request for a page, and how many events there were before the next request.
-pub data Answered { before: Int, last_seq: Int }
-
 pub FakeChat is Peers {
   fn respond(edit self, request: PeerRequest) -> FakeResponse {
     expect request.header("authorization") == "Bearer {request.peer}-token"
 
-    is_removed = @is_closing and not @answered.is_empty()
-    var last_seq: Int = @events.size
-    if not @answered.is_empty() { last_seq = @later_last_seq else last_seq }
-    if not @file_requests.is_empty() { last_seq = @final_last_seq else last_seq }
     response = match request.route {
-      ["GET", "rooms", name]
-        if name == @name and request.peer == "recent" and not is_removed => FakeResponse {
-          body: json.encode(Room { title: @title, last_seq, people: @people }),
-        }
-      ["GET", "rooms", name, "events"] if name == @name => {
-        log = if request.query.has("messages") { @other_log else @events } else { @events }
-        FakeResponse { body: encode(page(log, @new_types, @storage, request), @new_types) }
-      }
-      ["GET", "rooms", name, "attachments", seq, n] if name == @name => {
-        id = "{seq}-{n}"
-        answer = file_response(id, size_of(@events, seq, n), @files.get(id), request.peer)
-        @file_requests.push(id)
-        if answer.status == 200 { @downloads.push(id) }
-        for change in @during.swap_remove(id) else [] {
-          @events.push(Event { seq: @events.size + 1, at: request.at, change })
-        }
-
-        answer
-      }
+      ["GET", "rooms", name] if name == @room.name and request.peer == "recent" => @answer_room()
+      ["GET", "rooms", name, "events"] if name == @room.name => @answer_page(request)
+      ["GET", "rooms", name, "attachments", seq, n] if name == @room.name =>
+        @answer_file(request, seq, n)
       else => FakeResponse { status: 404 }
     }
 
-    @storage.dropped = min(@storage.dropped + @storage.drift, @events.size)
-    if not @upcoming.is_empty() {
-      @events.push(Event { ..@upcoming.remove(0), seq: @events.size + 1 })
-    }
-
+    @move_on()
     if request.query.get("before")?.to_int() is some(before) {
-      @answered.push(Answered { before, last_seq: @events.size })
+      @traffic.pages.push(PageRequest { before, events_by_then: @room.events.size })
     }
 
-    if request.route.has("attachments") { @last_seq_after_files = @events.size }
-    if @hold is some(hold) and request.route.join("/").ends_with(hold.path_end) {
+    if request.route.has("attachments") { @traffic.events_by_last_file = @room.events.size }
+    if @faults.hold is some(hold) and request.route.join("/").ends_with(hold.path_end) {
       status = hold.status else response.status
-      @hold = none
+      @faults.hold = none
       return FakeResponse { ..response, status, delay_ms: 20_000 }
     }
 
     response
+  }
+}
+
+fn FakeChat.answer_room(self) -> FakeResponse {
+  var last_seq: Int = @room.events.size
+  if not @traffic.pages.is_empty() {
+    if @faults.is_closing { return FakeResponse { status: 404 } }
+    last_seq = @faults.rewind_after_page else last_seq
+  }
+
+  if not @traffic.files_asked.is_empty() { last_seq = @faults.rewind_after_file else last_seq }
+  FakeResponse { body: json.encode(Room { title: @room.title, last_seq, people: @room.people }) }
+}
+
+fn FakeChat.answer_page(self, request: PeerRequest) -> FakeResponse {
+  is_for_originals = request.query.has("messages")
+  log = if is_for_originals { @faults.other_log else @room.events } else { @room.events }
+  FakeResponse { body: encode(page(log, @faults.new_types, @storage, request), @faults.new_types) }
+}
+
+fn FakeChat.answer_file(edit self, request: PeerRequest, seq: Str, n: Str) -> FakeResponse {
+  id = "{seq}-{n}"
+  response = file_response(id, size_of(@room.events, seq, n), @holdings.get(id), request.peer)
+  @traffic.files_asked.push(id)
+  if response.status == 200 { @traffic.files_sent.push(id) }
+  for change in @room.during.swap_remove(id) else [] {
+    @room.events.push(Event { seq: @room.events.size + 1, at: request.at, change })
+  }
+
+  response
+}
+
+// After each request, more of the log moves to the archive, and the next event happens.
+fn FakeChat.move_on(edit self) {
+  @storage.dropped = min(@storage.dropped + @storage.drift, @room.events.size)
+  if not @room.upcoming.is_empty() {
+    @room.events.push(Event { ..@room.upcoming.remove(0), seq: @room.events.size + 1 })
   }
 }
 
@@ -116,10 +146,16 @@ fn file_response(id: Str, size: Int, holding: Holding?, server: Str) -> FakeResp
   }
 }
 
+// A Page can't hold an unknown type, so each is patched into the JSON as text, over a leave's. That
+// relies on `json.encode` writing a record's `seq` straight after its `type`, and fails if it
+// doesn't.
 fn encode(page: Page, new_types: Map<Int, Text>) -> Text {
   var text = json.encode(page)
-  for seq, name in new_types {
-    text = text.replace(`"leave","seq":` + "{seq},", json.encode(name) + ",\"seq\":{seq},")
+  for record in page.events {
+    new_type = new_types.get(record.seq) else continue
+    next_field = ",\"seq\":{record.seq},"
+    expect text.contains(`"leave"` + next_field)
+    text = text.replace(`"leave"` + next_field, json.encode(new_type) + next_field)
   }
 
   text

@@ -22,8 +22,8 @@ with scenarios
 with Peers = FakeChat {}
 
 fn with_room(story: [Change], scene: fn()) {
-  Peers.events = numbered(story)
-  Peers.people = [
+  Peers.room.events = numbered(story)
+  Peers.room.people = [
     Profile { id: minji, name: "김민지", last_read: 99 },
     Profile { id: seojun, name: "박서준", last_read: 6 },
     Profile { id: haeun, name: "이하은", last_read: 0 },
@@ -128,8 +128,8 @@ test "a room name that can't be sent is a wrong option" {
 
 test "a room name that's only odd is sent as it is" {
   with_room(hike(), () => {
-    Peers.name = each("a;b", "...", "a/b?c#d%20", "주말 등산", "/", "a?..", "100%")
-    expect run_for_room(Peers.name) == CommandResult { stdout: hike_for_minji }
+    Peers.room.name = each("a;b", "...", "a/b?c#d%20", "주말 등산", "/", "a?..", "100%")
+    expect run_for_room(Peers.room.name) == CommandResult { stdout: hike_for_minji }
   })
 }
 
@@ -169,10 +169,10 @@ test "any room name is exported if it can be sent, and is otherwise a wrong opti
   with_room(hike(), () => {
     for _ in 0..10 {
       pieces = List.filled_by(1 + rng.below(5), _ => path_pieces[rng.below(path_pieces.size)])
-      Peers.name = pieces.join("")
+      Peers.room.name = pieces.join("")
       start = checkpoint()
-      run = run_for_room(Peers.name)
-      if does_client_send(Peers.name) {
+      run = run_for_room(Peers.room.name)
+      if does_client_send(Peers.room.name) {
         expect run == CommandResult { stdout: hike_for_minji }
       } else {
         expect is_about_room(run) and start.outgoing_calls("GET").is_empty()
@@ -192,14 +192,14 @@ test "a bad room name is reported before a missing setting" {
 test "what else happens during an export is left for the next one" {
   story = hike() + [says(seojun, "late"), edits(14, "late"), leaves(minji), joins(seojun)]
   with_room(story, () => {
-    Peers.upcoming = Peers.events.split_off(hike().size)
+    Peers.room.upcoming = Peers.room.events.split_off(hike().size)
     expect run_command("hike --member 1") == CommandResult { stdout: hike_for_minji }
   })
 }
 
 test "a deletion during an export applies, even to text that comes from the archive" {
   with_room(hike() + [deletes(4)], () => {
-    Peers.upcoming = Peers.events.split_off(hike().size)
+    Peers.room.upcoming = Peers.room.events.split_off(hike().size)
     Peers.storage = Storage { dropped: each(0, 4, 15), drift: 0 }
     run = run_command("hike --member 1")
     expect run.exit_code == 0 and not run.stdout.contains("7시") and not run.stdout.contains("8시")
@@ -208,7 +208,7 @@ test "a deletion during an export applies, even to text that comes from the arch
 
 test "a room that's removed during an export stops it, since deletions could be missed" {
   with_room(hike(), () => {
-    Peers.is_closing = true
+    Peers.faults.is_closing = true
     expect run_command("hike --member 1") == CommandResult {
       exit_code: 3,
       stderr: "chat-history: no transcript was written: the room has been removed\n",
@@ -218,9 +218,9 @@ test "a room that's removed during an export stops it, since deletions could be 
 
 test "a room whose last event goes backward stops the export, since deletions could be missed" {
   with_room(hike() + [deletes(4)], () => {
-    Peers.upcoming = Peers.events.split_off(hike().size)
+    Peers.room.upcoming = Peers.room.events.split_off(hike().size)
     Peers.storage = Storage { dropped: 6 }
-    Peers.later_last_seq = each(0, 14)
+    Peers.faults.rewind_after_page = each(0, 14)
     expect run_command("hike --member 1") == CommandResult {
       exit_code: 3,
       stderr: "chat-history: no transcript was written: the room's last event has gone backward\n",
@@ -294,7 +294,7 @@ fn departure() -> List<Change> {
 
 // Exports the room under a title that's only for those who are in it.
 fn secret_room_for(member: Person, options: Str = "") -> Text {
-  Peers.title = "비밀 모임"
+  Peers.room.title = "비밀 모임"
   run = run_command("hike --member {member} {options}")
   expect run.exit_code == 0
   run.stdout
@@ -328,7 +328,7 @@ test "a member who has come back gets the title" {
 
 test "who gets the title depends on the joins and leaves that --since doesn't show" {
   with_room(departure() + List.filled(16, says(seojun, "…")), () => {
-    for day in 1..=16 { Peers.events[3 + day].at += 24h * day }
+    for day in 1..=16 { Peers.room.events[3 + day].at += 24h * day }
     Peers.storage = Storage { page_size: 1 }
     stayer = secret_room_for(seojun, "--since 2027-01-20")
     expect stayer.starts_with(with_title)
@@ -344,29 +344,29 @@ test "who gets the title depends on the joins and leaves that --since doesn't sh
 
 test "coming back during an export doesn't earn the title" {
   with_room(departure() + [joins(minji)], () => {
-    Peers.upcoming = Peers.events.split_off(departure().size)
+    Peers.room.upcoming = Peers.room.events.split_off(departure().size)
     expect secret_room_for(minji).starts_with(without_title)
   })
 }
 
 test "leaving during an export doesn't lose the title" {
   with_room([joins(minji), leaves(minji)], () => {
-    Peers.upcoming = Peers.events.split_off(1)
+    Peers.room.upcoming = Peers.room.events.split_off(1)
     expect secret_room_for(minji).starts_with(with_title)
   })
 }
 
 test "the name that stands in for a title can't add a line or steer a terminal" {
   with_room(departure(), () => {
-    Peers.name = "등산\t(1)\n\u{1b}[2J\u{202e}"
-    expect run_command(shlex.join([Peers.name, "--member", "1"])).stdout
+    Peers.room.name = "등산\t(1)\n\u{1b}[2J\u{202e}"
+    expect run_command(shlex.join([Peers.room.name, "--member", "1"])).stdout
       .starts_with(without_title.replace("hike", "등산\t(1)\u{fffd}\u{fffd}[2J\u{fffd}"))
   })
 }
 
 // Moves the events from this number on to a week later, on 2027-01-11.
 fn delay_from(seq: Int) {
-  for i in seq - 1..Peers.events.size { Peers.events[i].at += 24h * 7 }
+  for i in seq - 1..Peers.room.events.size { Peers.room.events[i].at += 24h * 7 }
 }
 
 test "--since fetches older originals, and quotes them only as the member may see them" {
@@ -433,13 +433,13 @@ test "--since doesn't go back through the history once for every hundred origina
     delay_from(3002)
     Peers.storage = Storage { page_size: 250, dropped: 5001 }
     whole = run_command("hike --member 1").stdout
-    pages_for_whole = Peers.answered.size
+    pages_for_whole = Peers.traffic.pages.size
 
-    Peers.answered = []
+    Peers.traffic.pages = []
     ending = run_command("hike --member 1 --since 2027-01-11").stdout
     expect ending.count("\n  > old ") == 2000
       and whole.ends_with(ending.cut_text("\n--- ").1 else "?")
-    expect Peers.answered.size <= 2 * pages_for_whole
+    expect Peers.traffic.pages.size <= 2 * pages_for_whole
   })
 }
 
@@ -458,7 +458,7 @@ test "answers that disagree about an event stop the export" {
   with_room(story, () => {
     delay_from(4)
     Peers.storage = Storage { page_size: 1 }
-    Peers.other_log = numbered([joins(minji), says(minji, "not a join")] + story[2..])
+    Peers.faults.other_log = numbered([joins(minji), says(minji, "not a join")] + story[2..])
     expect run_command("hike --member 1 --since 2027-01-11") == CommandResult {
       exit_code: 3,
       stderr: "chat-history: no transcript was written: two answers disagree about an event\n",
@@ -469,8 +469,8 @@ test "answers that disagree about an event stop the export" {
 test "--since begins at midnight in Korea, even if the clock then stepped back" {
   with_room([joins(minji), says(minji, "new"), says(minji, "old")], () => {
     Peers.storage = Storage { page_size: 1 }
-    Peers.events[1].at = time.parse("2027-01-04T15:00:00Z") else panic("it's a time")
-    Peers.events[2].at = Peers.events[1].at - 1ms
+    Peers.room.events[1].at = time.parse("2027-01-04T15:00:00Z") else panic("it's a time")
+    Peers.room.events[2].at = Peers.room.events[1].at - 1ms
     out = run_command("hike --member 1 --since 2027-01-05").stdout
     expect out.contains("| new") and not out.contains("| old")
   })
@@ -480,8 +480,8 @@ test "--since keeps a message from a clock a day fast, that's followed by one fr
   with_room([joins(minji), says(minji, "fast"), says(minji, "slow")], () => {
     Peers.storage = Storage { page_size: 1 }
     both_sent = time.parse("2027-01-05T15:00:00Z") else panic("it's a time")
-    Peers.events[1].at = both_sent + 24h
-    Peers.events[2].at = both_sent - 24h
+    Peers.room.events[1].at = both_sent + 24h
+    Peers.room.events[2].at = both_sent - 24h
     out = run_command("hike --member 1 --since 2027-01-07").stdout
     expect out.contains("| fast") and not out.contains("| slow")
   })
@@ -490,8 +490,8 @@ test "--since keeps a message from a clock a day fast, that's followed by one fr
 test "a removal of an unknown type stops an export that begins days later" {
   talk = List.filled(8, says(seojun, "secret"))
   with_room([joins(minji), joins(seojun), leaves(minji)] + talk + [joins(haeun)], () => {
-    Peers.new_types[3] = "kick"
-    for i in 0..12 { Peers.events[i].at += 24h * ((i - 2).clamp(0, 8) - 3) }  // January 1 to 9
+    Peers.faults.new_types[3] = "kick"
+    for i in 0..12 { Peers.room.events[i].at += 24h * ((i - 2).clamp(0, 8) - 3) }  // January 1 to 9
     Peers.storage = Storage { page_size: 2 }
     run = run_command(each("hike --member 1 --since 2027-01-09", "hike --member 3"))
     expect run.exit_code == 3 and run.stdout == "" and run.stderr.contains("type")
@@ -501,8 +501,8 @@ test "a removal of an unknown type stops an export that begins days later" {
 // In these rooms, Minji and Seojun have joined and read everything, and every event is at 09:00.
 fn with_pair(story: [Change], scene: fn()) {
   with_room([joins(minji), joins(seojun)] + story, () => {
-    Peers.people[1].last_read = 99
-    for i in 0..Peers.events.size { Peers.events[i].at = stories.time_of(1) - 1m }
+    Peers.room.people[1].last_read = 99
+    for i in 0..Peers.room.events.size { Peers.room.events[i].at = stories.time_of(1) - 1m }
     scene()
   })
 }
@@ -568,16 +568,16 @@ test "without --bundle, attachments are listed and no file is requested" {
   with_pair(summit(), () => {
     expect run_command("hike --member 1") == CommandResult { stdout: summit_for_minji }
     expect run_command("hike --member 1 --out copy.txt") == CommandResult {}
-    expect Peers.file_requests.is_empty()
+    expect Peers.traffic.files_asked.is_empty()
   })
 }
 
 test "--bundle makes a private folder, with each file from whichever server has it" {
   with_pair(summit(), () => {
-    Peers.files = Map.of_pairs([("3-1", :only_on("archive")), ("3-2", :only_on("recent"))])
+    Peers.holdings = Map.of_pairs([("3-1", :only_on("archive")), ("3-2", :only_on("recent"))])
     expect run_command(bundle_command) == CommandResult {}
     expect names_left() == ["copy"] and files_at("copy") == summit_bundle()
-    expect Peers.downloads == ["3-1", "3-2"]
+    expect Peers.traffic.files_sent == ["3-1", "3-2"]
     expect mode_of("copy") == 0o700
     for name in names_at("copy") { expect mode_of("copy/{name}") == 0o600 }
   })
@@ -585,7 +585,7 @@ test "--bundle makes a private folder, with each file from whichever server has 
 
 test "--bundle has the files of a quotation from before --since" {
   with_pair(summit(), () => {
-    for i in 3..5 { Peers.events[i].at += 24h * 16 }
+    for i in 3..5 { Peers.room.events[i].at += 24h * 16 }
     Peers.storage = Storage { page_size: each(1, 5) }
     expect run_command("{bundle_command} --since 2027-01-20") == CommandResult {}
     expect names_at("copy") == summit_bundle().keys().sorted()
@@ -594,7 +594,7 @@ test "--bundle has the files of a quotation from before --since" {
 
 test "a file that has expired is listed as that, and the export succeeds" {
   with_pair(summit(), () => {
-    Peers.files["3-1"] = :expired
+    Peers.holdings["3-1"] = :expired
     expect run_command(bundle_command) == CommandResult {}
     expect names_at("copy") == ["3-2-회비__1월_.xlsx", "transcript.txt"]
     expect read_file("copy/transcript.txt") == summit_for_minji.replace("5 B", "expired")
@@ -608,7 +608,7 @@ test "a file that can't be had, or has the wrong length, stops the export and le
       (Holding.with_size(4), "the recent server: file 3-2: it didn't come as 3 B"),
       (Holding.lost, "neither server has file 3-2"),
     )
-    Peers.files["3-2"] = holding
+    Peers.holdings["3-2"] = holding
     expect run_command(bundle_command) == CommandResult {
       exit_code: 3,
       stderr: "chat-history: no transcript was written: {message}\n",
@@ -620,8 +620,8 @@ test "a file that can't be had, or has the wrong length, stops the export and le
 
 test "a file that neither server has stops the export, even if its message has just been deleted" {
   with_pair(summit(), () => {
-    Peers.during["3-1"] = [deletes(3)]
-    Peers.files["3-2"] = :lost
+    Peers.room.during["3-1"] = [deletes(3)]
+    Peers.holdings["3-2"] = :lost
     expect run_command(bundle_command) == CommandResult {
       exit_code: 3,
       stderr: "chat-history: no transcript was written: neither server has file 3-2\n",
@@ -635,9 +635,9 @@ test "a file that neither server has stops the export, even if its message has j
 
 test "a message that's deleted during the downloads is shown as deleted, and its files aren't kept" {
   with_pair(summit(), () => {
-    Peers.during["3-2"] = [says(seojun, "late"), deletes(3)]
+    Peers.room.during["3-2"] = [says(seojun, "late"), deletes(3)]
     expect run_command(bundle_command) == CommandResult {}
-    expect Peers.downloads == ["3-1", "3-2"] and names_at("copy") == ["transcript.txt"]
+    expect Peers.traffic.files_sent == ["3-1", "3-2"] and names_at("copy") == ["transcript.txt"]
     expect read_file("copy/transcript.txt") == pair_heading + """
       09:00 박서준 (2) · #3 · 0 unread · deleted
       09:00 김민지 (1) · #4 · 0 unread
@@ -650,8 +650,8 @@ test "a message that's deleted during the downloads is shown as deleted, and its
 
 test "a file that's erased during the downloads is shown as deleted, and not as expired" {
   with_pair(summit(), () => {
-    Peers.during["3-1"] = [deletes(3)]
-    Peers.files["3-2"] = :expired
+    Peers.room.during["3-1"] = [deletes(3)]
+    Peers.holdings["3-2"] = :expired
     expect run_command(bundle_command) == CommandResult {}
     expect names_at("copy") == ["transcript.txt"]
     expect read_file("copy/transcript.txt") is some(text) and not text.has('@')
@@ -660,26 +660,26 @@ test "a file that's erased during the downloads is shown as deleted, and not as 
 
 test "a quotation's files aren't kept if the only reply is deleted during the downloads" {
   with_pair(summit(), () => {
-    for i in 3..5 { Peers.events[i].at += 24h * 16 }
-    Peers.during["3-2"] = [deletes(4)]
+    for i in 3..5 { Peers.room.events[i].at += 24h * 16 }
+    Peers.room.during["3-2"] = [deletes(4)]
     expect run_command("{bundle_command} --since 2027-01-20") == CommandResult {}
-    expect Peers.downloads == ["3-1", "3-2"] and names_at("copy") == ["transcript.txt"]
+    expect Peers.traffic.files_sent == ["3-1", "3-2"] and names_at("copy") == ["transcript.txt"]
   })
 }
 
 test "no file is requested if its message was deleted while the history was fetched" {
   with_pair(summit() + [deletes(3)], () => {
-    Peers.upcoming = Peers.events.split_off(5)
+    Peers.room.upcoming = Peers.room.events.split_off(5)
     Peers.storage = Storage { dropped: 5 }
     expect run_command(bundle_command) == CommandResult {}
-    expect Peers.file_requests.is_empty() and names_at("copy") == ["transcript.txt"]
+    expect Peers.traffic.files_asked.is_empty() and names_at("copy") == ["transcript.txt"]
   })
 }
 
 test "a last event that goes backward during the downloads stops the export" {
   with_pair(summit() + [says(seojun, "late")], () => {
-    Peers.upcoming = Peers.events.split_off(5)
-    Peers.final_last_seq = 5
+    Peers.room.upcoming = Peers.room.events.split_off(5)
+    Peers.faults.rewind_after_file = 5
     expect run_command(bundle_command) == CommandResult {
       exit_code: 3,
       stderr: "chat-history: no transcript was written: the room's last event has gone backward\n",
@@ -698,7 +698,7 @@ test "a file from an absence is neither requested nor named" {
   ]
   with_pair(story, () => {
     expect run_command(bundle_command) == CommandResult {}
-    expect Peers.file_requests.is_empty() and names_at("copy") == ["transcript.txt"]
+    expect Peers.traffic.files_asked.is_empty() and names_at("copy") == ["transcript.txt"]
     expect read_file("copy/transcript.txt") is some(text)
       and not text.contains("비밀")
       and not text.has('@')
@@ -760,15 +760,15 @@ test "a file may take minutes to arrive, as long as it keeps coming" {
     start = Clock.monotonic()
     expect run_command(bundle_command) == CommandResult {}
     expect read_file_bytes("copy/3-1-영상.mp4") == contents("3-1", 6000)
-    expect Peers.downloads == ["3-1"] and Clock.monotonic() - start > 2m
+    expect Peers.traffic.files_sent == ["3-1"] and Clock.monotonic() - start > 2m
   })
 }
 
 // The summit's bundle, and one more file that's deleted while it's being downloaded.
 fn with_busy_summit(scene: fn(Files)) {
   with_pair(summit() + [sends(seojun, [photo("oops.jpg", 4)])], () => {
-    Peers.files["3-1"] = :only_on("archive")
-    Peers.during["6-1"] = [deletes(6)]
+    Peers.holdings["3-1"] = :only_on("archive")
+    Peers.room.during["6-1"] = [deletes(6)]
     var whole = summit_bundle()
     whole["transcript.txt"].extend("09:00 박서준 (2) · #6 · 0 unread · deleted\n")
     scene(whole)
@@ -836,9 +836,9 @@ fn with_secret(scene: fn()) {
 
 // Makes Minji's bundle, and calls `meanwhile` while a server holds back an answer.
 fn held_bundle(hold: Hold, meanwhile: fn()) -> CommandResult {
-  Peers.hold = hold
+  Peers.faults.hold = hold
   run = scenarios.start_command(bundle_command)
-  wait_for(10s, () => Peers.hold is none)
+  wait_for(10s, () => Peers.faults.hold is none)
   meanwhile()
   exit_code = run.wait_for_exit(5m) else panic("it ends")
   CommandResult { exit_code, stdout: run.stdout(), stderr: run.stderr() }
@@ -916,7 +916,7 @@ test "whenever a run's folder is replaced, the run fails and leaves the new one 
     theirs = seojuns_bundle()
     how = each(Eviction.all)
     is_doomed = each(false, true)
-    if is_doomed { Peers.files["2-1"] = :with_size(4) }
+    if is_doomed { Peers.holdings["2-1"] = :with_size(4) }
     (run, _) = interrupted_bundle(() => {
       evict(how)
       for name, bytes in theirs { write_file("copy/{name}", bytes) }
@@ -935,9 +935,9 @@ test "whenever another run takes the name, it gets its own bundle, though its fo
     how = each(Eviction.all)
     (run, other) = interrupted_bundle(() => {
       evict(how)
-      Peers.hold = Hold { path_end: "hike" }
+      Peers.faults.hold = Hold { path_end: "hike" }
       started = scenarios.start_command("hike --member 2 --bundle copy")
-      wait_for(10s, () => Peers.hold is none)
+      wait_for(10s, () => Peers.faults.hold is none)
       started
     }) else return
 
@@ -1017,10 +1017,10 @@ fn with_dues(scene: fn()) {
     sends(seojun, [photo("정상.jpg", 5)]),
   ]
   with_pair(story, () => {
-    Peers.title = "주말 등산"
-    Peers.events[4].at = korean("2027-01-05T23:59:59")
-    Peers.events[5].at = korean("2027-01-06T00:00:00")
-    for i in 6..8 { Peers.events[i].at = korean("2027-01-06T09:00:00") }
+    Peers.room.title = "주말 등산"
+    Peers.room.events[4].at = korean("2027-01-05T23:59:59")
+    Peers.room.events[5].at = korean("2027-01-06T00:00:00")
+    for i in 6..8 { Peers.room.events[i].at = korean("2027-01-06T09:00:00") }
     scene()
   })
 }
@@ -1053,7 +1053,7 @@ const dues_tuesday = """
 
 test "--until gives the conversation as it stood at the end of that day in Korea" {
   with_dues(() => {
-    Peers.events[4].at += each(0s, 999_999us)
+    Peers.room.events[4].at += each(0s, 999_999us)
     expected = dues_heading + until_tuesday + dues_monday + dues_tuesday
     expect run_command("hike --member 1 --until 2027-01-05") == CommandResult { stdout: expected }
     expect run_command("hike --member 1 --until 2027-01-05 --out copy.txt") == CommandResult {}
@@ -1067,7 +1067,7 @@ test "a bundle for one day requests only the files that its transcript lists" {
     expect names_at("copy") == ["3-1-회비.xlsx", "transcript.txt"]
     expect read_file("copy/transcript.txt")
       == dues_heading + "Anything before 2027-01-05 is left out.\n" + until_tuesday + dues_tuesday
-    expect Peers.file_requests == ["3-1"]
+    expect Peers.traffic.files_asked == ["3-1"]
   })
 }
 
@@ -1090,8 +1090,8 @@ test "an --until from before the member joined gives the heading alone" {
 
 test "--until goes by each event's own time, even where the times are out of order" {
   with_dues(() => {
-    Peers.events[4].at = korean("2027-01-06T00:00:00")
-    Peers.events[5].at = korean("2027-01-05T23:59:59")
+    Peers.room.events[4].at = korean("2027-01-06T00:00:00")
+    Peers.room.events[5].at = korean("2027-01-05T23:59:59")
     monday = dues_monday.replace("unread", "unread · edited").replace("3만", "5만")
     expect run_command("hike --member 1 --until 2027-01-05")
       == CommandResult { stdout: dues_heading + until_tuesday + monday }
@@ -1100,10 +1100,10 @@ test "--until goes by each event's own time, even where the times are out of ord
 
 test "what's deleted after --until stays deleted, and its files aren't requested" {
   with_dues(() => {
-    Peers.events[7].change = deletes(3)
+    Peers.room.events[7].change = deletes(3)
     Peers.storage = Storage { dropped: each(0, 8), drift: 0 }
     expect run_command("{bundle_command} --until 2027-01-05") == CommandResult {}
-    expect Peers.file_requests.is_empty() and names_at("copy") == ["transcript.txt"]
+    expect Peers.traffic.files_asked.is_empty() and names_at("copy") == ["transcript.txt"]
     expect read_file("copy/transcript.txt") is some(text)
       and text.count(" · deleted\n") == 2
       and not text.contains("회비")
@@ -1158,11 +1158,14 @@ fn random_change(edit rng: random.Rng, seq: Int) -> Change {
 // Gives the room 60 random events over about 12 days, with 30 more to come. In half of the rooms,
 // each event's clock is wrong by up to a day.
 fn start_room(edit rng: random.Rng, story: [Change]) {
-  Peers.events = numbered(story)
+  Peers.room.events = numbered(story)
   skew = if rng.below(2) == 0 { 0h } else { 1h }
-  for i in 0..story.size { Peers.events[i].at += 5h * i + skew * (rng.below(49) - 24) }
-  Peers.upcoming = Peers.events.split_off(60)
-  Peers.answered = []
+  for i in 0..story.size {
+    Peers.room.events[i].at += 5h * i + skew * (rng.below(49) - 24)
+  }
+
+  Peers.room.upcoming = Peers.room.events.split_off(60)
+  Peers.traffic.pages = []
   Peers.storage = Storage {
     page_size: 1 + rng.below(9),
     dropped: rng.below(61),
@@ -1175,7 +1178,7 @@ fn start_room(edit rng: random.Rng, story: [Change]) {
 // Half of the time, this is the day of one of the room's events, or `since` if that's later.
 fn random_until(edit rng: random.Rng, since: Str) -> Text? {
   if rng.below(2) == 0 { return none }
-  day = model.day(Peers.events[rng.below(60)])
+  day = model.day(Peers.room.events[rng.below(60)])
   if day < since { copy since } else { day }
 }
 
@@ -1194,20 +1197,21 @@ test "the transcript matches a plain model, for any room and any way of storing 
   for seq in 1..=90 { story.push(random_change(edit rng, seq)) }
 
   with_room(story, () => {
-    for i in 0..3 { Peers.people[i].last_read = rng.below(61) }
-    if rng.below(2) == 0 { _ = Peers.people.remove(rng.below(3)) }
+    for i in 0..3 { Peers.room.people[i].last_read = rng.below(61) }
+    if rng.below(2) == 0 { _ = Peers.room.people.remove(rng.below(3)) }
     for member in 1..=3 {
       start_room(edit rng, story)
-      since = if rng.below(2) == 0 { model.day(Peers.events[rng.below(60)]) } else { "" }
+      since = if rng.below(2) == 0 { model.day(Peers.room.events[rng.below(60)]) } else { "" }
       until = random_until(edit rng, since)
       run = run_command("hike --member {member}" + date_options(since, until))
 
       // Deletions count until the last page of the first 60 events has been sent.
-      last_page = Peers.answered.last_where(page => page.before <= 61) else panic("it read a page")
+      last_page =
+        Peers.traffic.pages.last_where(page => page.before <= 61) else panic("it read a page")
       expected = Model {
-        log: Peers.events[..60],
-        later: Peers.events[60..last_page.last_seq],
-        people: Peers.people,
+        log: Peers.room.events[..60],
+        later: Peers.room.events[60..last_page.events_by_then],
+        people: Peers.room.people,
         member,
         until,
       }
@@ -1230,13 +1234,13 @@ fn attachment_lines(entries: Str) -> List<(Text, Text, Text)> {
 // Puts each file somewhere, and has some messages deleted while files are being sent.
 fn scatter_files(edit rng: random.Rng) {
   holdings: [Holding] = [:only_on("recent"), :only_on("archive"), :only_on("archive"), :expired]
-  for event in copy Peers.events {
+  for event in copy Peers.room.events {
     :message(post) = event.change else continue
     for n in 1..=post.attachments.size {
       id = "{event.seq}-{n}"
-      if rng.below(5) > 0 { Peers.files[id] = holdings[rng.below(holdings.size)] }
+      if rng.below(5) > 0 { Peers.holdings[id] = holdings[rng.below(holdings.size)] }
       if rng.below(3) == 0 {
-        Peers.during[id] = [deletes(max(1, event.seq - 2 + rng.below(6)))]
+        Peers.room.during[id] = [deletes(max(1, event.seq - 2 + rng.below(6)))]
       }
     }
   }
@@ -1249,29 +1253,34 @@ test "a bundle has just the files that a plain model lists, for any room" (seed:
   with_room(story, () => {
     start_room(edit rng, story)
     scatter_files(edit rng)
-    since = if rng.below(2) == 0 { model.day(Peers.events[rng.below(60)]) } else { "" }
+    since = if rng.below(2) == 0 { model.day(Peers.room.events[rng.below(60)]) } else { "" }
     until = random_until(edit rng, since)
     expect run_command(bundle_command + date_options(since, until)) == CommandResult {}
 
-    last_page = Peers.answered.last_where(page => page.before <= 61) else panic("it read a page")
+    last_page =
+      Peers.traffic.pages.last_where(page => page.before <= 61) else panic("it read a page")
     at_first = Model {
-      log: Peers.events[..60],
-      later: Peers.events[60..last_page.last_seq],
-      people: Peers.people,
+      log: Peers.room.events[..60],
+      later: Peers.room.events[60..last_page.events_by_then],
+      people: Peers.room.people,
       member: minji,
-      expired: Peers.files.filter_map((id, holding) => if holding is :expired { id } else { none }),
+      expired: Peers.holdings.filter_map((id, holding) => if holding is :expired {
+        id
+      } else {
+        none
+      }),
       until,
     }
 
     // Only what the member could see is requested, and nothing is downloaded twice.
     visible = attachment_lines(at_first.entries(since)).map(line => line.0)
-    expect Set.of(Peers.file_requests) == Set.of(visible)
-    expect Set.of(Peers.downloads).size == Peers.downloads.size
+    expect Set.of(Peers.traffic.files_asked) == Set.of(visible)
+    expect Set.of(Peers.traffic.files_sent).size == Peers.traffic.files_sent.size
 
     // Deletions count until the last file has been sent.
     at_last = Model {
       ..at_first,
-      later: Peers.events[60..Peers.last_seq_after_files else last_page.last_seq],
+      later: Peers.room.events[60..Peers.traffic.events_by_last_file else last_page.events_by_then],
     }
 
     transcript = read_file("copy/transcript.txt") else panic("there's a transcript")
@@ -1296,12 +1305,12 @@ test "no option gets anyone a transcript of a room with an event of an unknown t
 
   with_room(story, () => {
     names: [Str] = ["kick", "pin", "Leave", "revise", ""]
-    Peers.new_types[odd] = names[rng.below(names.size)]
+    Peers.faults.new_types[odd] = names[rng.below(names.size)]
 
     // Person 4 has never been in the room.
     for member in 1..=4 {
       start_room(edit rng, story)
-      since = if rng.below(3) > 0 { model.day(Peers.events[rng.below(60)]) } else { "" }
+      since = if rng.below(3) > 0 { model.day(Peers.room.events[rng.below(60)]) } else { "" }
       dates = date_options(since, random_until(edit rng, since))
       outputs: [Str] = ["", "--out copy.txt", "--bundle copy"]
       run = run_command("hike --member {member}{dates} {outputs[rng.below(outputs.size)]}")
@@ -1324,11 +1333,11 @@ test "a title is for those in the room, and changes nothing for the others" (
     copies = ["등산", title].map(called => {
       var same_rng = random.new(seed)
       start_room(edit same_rng, story)
-      Peers.title = called
+      Peers.room.title = called
       run_command("hike --member {member} {since}")
     })
 
-    if (Model { log: Peers.events[..60], later: [], people: [], member }).is_still_in() {
+    if (Model { log: Peers.room.events[..60], later: [], people: [], member }).is_still_in() {
       expect copies[0].stdout.starts_with("Room: 등산\n")
     } else {
       expect copies[0] == copies[1]
