@@ -4,15 +4,18 @@ import time
 import ./events { Event, Person, Seq }
 import ./servers { Profile }
 
+// The first and last days that count, such as "2027-01-04".
+pub data Dates { since: Text? = none, until: Text? = none }
+
 // `log` is the room when the export began, and `later` is what happened while that was fetched.
-// `expired` has the SEQ-N of each file that gets a 410, and `until` is the last day that counts.
+// `expired` has the SEQ-N of each file that gets a 410.
 pub data Model {
   log: List<Event>,
   later: List<Event>,
   people: List<Profile>,
   member: Person,
   expired: List<Text> = [],
-  until: Text? = none,
+  dates: Dates = Dates {},
 }
 
 fn Model.was_in(self, person: Person, seq: Seq) -> Bool {
@@ -24,7 +27,9 @@ fn Model.was_in(self, person: Person, seq: Seq) -> Bool {
 
 fn Model.witnessed(self) -> List<Event> { @log.filter(event => @was_in(@member, event.seq)) }
 
-fn Model.counts(self, event: Event) -> Bool { not (@until is some(last) and day(event) > last) }
+fn Model.counts(self, event: Event) -> Bool {
+  not (@dates.until is some(last) and day(event) > last)
+}
 
 fn Model.is_deleted(self, seq: Seq) -> Bool {
   (@log + @later).any(event => event.change is :delete(deletion) and deletion.message == seq)
@@ -120,13 +125,12 @@ fn minute(event: Event) -> Text { time.format(event.at + 9h)[11..16] }
 
 pub fn Model.is_still_in(self) -> Bool { @was_in(@member, @log.size + 1) }
 
-// The transcript's entries from the day `since` on, without its heading or the lines between days.
-pub fn Model.entries(self, since: Str) -> Text {
+// The transcript's entries, without its heading or the lines between days.
+pub fn Model.entries(self) -> Text {
   var out = ""
   for event in @log {
-    if day(event) >= since and @counts(event) and @entry(event) is some(entry) {
-      out.add("{minute(event)} {entry}")
-    }
+    if @dates.since is some(first) and day(event) < first { continue }
+    if @counts(event) and @entry(event) is some(entry) { out.add("{minute(event)} {entry}") }
   }
 
   out

@@ -1,10 +1,10 @@
 // The whole command on random rooms, mostly against the plain model.
 import random
 import server/scenarios { CommandResult, Peers, read_file, run_command }
-import ../events { Change, Post }
+import ../events { Change, Person, Post }
 import ../fake_chat { FakeChat, Holding, Storage, contents }
 import ../main { with_room }
-import ../model { Model }
+import ../model { Dates, Model }
 import ../stories {
   deletes, edits, joins, leaves, minji, numbered, photo, reacts, replies, says, sends,
 }
@@ -12,6 +12,10 @@ import ./disk { Files, bundle_command, files_at, names_left }
 
 with scenarios
 with Peers = FakeChat {}
+
+// A story has this many events before the export begins, and this many in all.
+const past_events = 60
+const all_events = 90
 
 // Each text is different, and most events are about a recent message, so that they often collide.
 fn random_change(edit rng: random.Rng, seq: Int) -> Change {
@@ -36,8 +40,14 @@ fn random_change(edit rng: random.Rng, seq: Int) -> Change {
   }
 }
 
-// Gives the room 60 random events over about 12 days, with 30 more to come. In half of the rooms,
-// each event's clock is wrong by up to a day.
+fn random_story(edit rng: random.Rng, opening: [Change] = []) -> List<Change> {
+  var story: List<Change> = copy opening
+  for seq in opening.size + 1..=all_events { story.push(random_change(edit rng, seq)) }
+  story
+}
+
+// Spreads the story's past over about 12 days, with the rest to come. In half of the rooms, each
+// event's clock is wrong by up to a day.
 fn start_room(edit rng: random.Rng, story: [Change]) {
   Peers.room.events = numbered(story)
   skew = if rng.below(2) == 0 { 0h } else { 1h }
@@ -45,11 +55,11 @@ fn start_room(edit rng: random.Rng, story: [Change]) {
     Peers.room.events[i].at += 5h * i + skew * (rng.below(49) - 24)
   }
 
-  Peers.room.upcoming = Peers.room.events.split_off(60)
+  Peers.room.upcoming = Peers.room.events.split_off(past_events)
   Peers.traffic.pages = []
   Peers.storage = Storage {
     page_size: 1 + rng.below(9),
-    dropped: rng.below(61),
+    dropped: rng.below(past_events + 1),
     overlap: rng.below(5),
     drift: rng.below(4),
     spill: rng.below(4),
@@ -71,16 +81,36 @@ fn scatter_files(edit rng: random.Rng) {
   }
 }
 
-// Half of the time, this is the day of one of the room's events, or `since` if that's later.
-fn random_until(edit rng: random.Rng, since: Str) -> Text? {
-  if rng.below(2) == 0 { return none }
-  day = model.day(Peers.room.events[rng.below(60)])
-  if day < since { copy since } else { day }
+fn random_day(edit rng: random.Rng) -> Text { model.day(Peers.room.events[rng.below(past_events)]) }
+
+// Half of the time there's an `until`, which is never before `since`.
+fn random_dates(edit rng: random.Rng, has_since: Bool) -> Dates {
+  since: Text? = if has_since { random_day(edit rng) } else { none }
+  if rng.below(2) == 0 { return Dates { since } }
+  day = random_day(edit rng)
+  Dates { since, until: if since is some(first) and day < first { first } else { day } }
 }
 
-fn date_options(since: Str, until: Text?) -> Text {
-  first = if since == "" { "" } else { " --since {since}" }
-  if until is some(day) { "{first} --until {day}" } else { first }
+fn date_options(dates: Dates) -> Text {
+  var options = ""
+  if dates.since is some(day) { options.add(" --since {day}") }
+  if dates.until is some(day) { options.add(" --until {day}") }
+  options
+}
+
+// The model of the export that has just run. Deletions count until the last page of the room's past
+// was sent.
+fn model_of_export(member: Person, dates: Dates = Dates {}) -> Model {
+  last_page = Peers.traffic.pages.last_where(page => page.before <= past_events + 1)
+    else panic("it read a page")
+  Model {
+    log: Peers.room.events[..past_events],
+    later: Peers.room.events[past_events..last_page.events_by_then],
+    people: Peers.room.people,
+    member,
+    expired: Peers.holdings.keys().filter(id => Peers.holdings[id] is :expired),
+    dates,
+  }
 }
 
 fn entries_in(transcript: Str) -> Text {
@@ -98,74 +128,46 @@ fn attachment_lines(entries: Str) -> List<(Text, Text, Text)> {
 }
 
 test "the transcript matches a plain model, for any room and any way of storing it" (seed: u64) {
-  var rng = random.new(seed), story = List<Change>()
-  for seq in 1..=90 { story.push(random_change(edit rng, seq)) }
+  var rng = random.new(seed)
+  story = random_story(edit rng)
 
   with_room(story, () => {
-    for i in 0..3 { Peers.room.people[i].last_read = rng.below(61) }
+    for i in 0..3 { Peers.room.people[i].last_read = rng.below(past_events + 1) }
     if rng.below(2) == 0 { _ = Peers.room.people.remove(rng.below(3)) }
     for member in 1..=3 {
       start_room(edit rng, story)
-      since = if rng.below(2) == 0 { model.day(Peers.room.events[rng.below(60)]) } else { "" }
-      until = random_until(edit rng, since)
-      run = run_command("hike --member {member}" + date_options(since, until))
-
-      // Deletions count until the last page of the first 60 events has been sent.
-      last_page =
-        Peers.traffic.pages.last_where(page => page.before <= 61) else panic("it read a page")
-      expected = Model {
-        log: Peers.room.events[..60],
-        later: Peers.room.events[60..last_page.events_by_then],
-        people: Peers.room.people,
-        member,
-        until,
-      }
-
-      expect entries_in(run.stdout) == expected.entries(since)
-      expect run.exit_code == if story[..60].has(joins(member)) { 0 } else { 1 }
+      dates = random_dates(edit rng, has_since: rng.below(2) == 0)
+      run = run_command("hike --member {member}" + date_options(dates))
+      expect entries_in(run.stdout) == model_of_export(member, dates).entries()
+      expect run.exit_code == if story[..past_events].has(joins(member)) { 0 } else { 1 }
     }
   })
 }
 
 test "a bundle has just the files that a plain model lists, for any room" (seed: u64) {
-  var rng = random.new(seed), story: List<Change> = [joins(minji)]
-  for seq in 2..=90 { story.push(random_change(edit rng, seq)) }
+  var rng = random.new(seed)
+  story = random_story(edit rng, [joins(minji)])
 
   with_room(story, () => {
     start_room(edit rng, story)
     scatter_files(edit rng)
-    since = if rng.below(2) == 0 { model.day(Peers.room.events[rng.below(60)]) } else { "" }
-    until = random_until(edit rng, since)
-    expect run_command(bundle_command + date_options(since, until)) == CommandResult {}
-
-    last_page =
-      Peers.traffic.pages.last_where(page => page.before <= 61) else panic("it read a page")
-    at_first = Model {
-      log: Peers.room.events[..60],
-      later: Peers.room.events[60..last_page.events_by_then],
-      people: Peers.room.people,
-      member: minji,
-      expired: Peers.holdings.filter_map((id, holding) => if holding is :expired {
-        id
-      } else {
-        none
-      }),
-      until,
-    }
+    dates = random_dates(edit rng, has_since: rng.below(2) == 0)
+    expect run_command(bundle_command + date_options(dates)) == CommandResult {}
 
     // Only what the member could see is requested, and nothing is downloaded twice.
-    visible = attachment_lines(at_first.entries(since)).map(line => line.0)
+    at_first = model_of_export(minji, dates)
+    visible = attachment_lines(at_first.entries()).map(line => line.0)
     expect Set.of(Peers.traffic.files_asked) == Set.of(visible)
     expect Set.of(Peers.traffic.files_sent).size == Peers.traffic.files_sent.size
 
     // Deletions count until the last file has been sent.
-    at_last = Model {
-      ..at_first,
-      later: Peers.room.events[60..Peers.traffic.events_by_last_file else last_page.events_by_then],
+    var at_last = at_first
+    if Peers.traffic.events_by_last_file is some(count) {
+      at_last.later = Peers.room.events[past_events..count]
     }
 
     transcript = read_file("copy/transcript.txt") else panic("there's a transcript")
-    expect entries_in(transcript) == at_last.entries(since)
+    expect entries_in(transcript) == at_last.entries()
 
     var expected: Files = Map.of_pairs([("transcript.txt", copy transcript.bytes)])
     for (id, size, name) in attachment_lines(transcript) {
@@ -179,9 +181,8 @@ test "a bundle has just the files that a plain model lists, for any room" (seed:
 }
 
 test "no option gets anyone a transcript of a room with an event of an unknown type" (seed: u64) {
-  var rng = random.new(seed), story = List<Change>()
-  for seq in 1..=90 { story.push(random_change(edit rng, seq)) }
-  odd = 1 + rng.below(60)
+  var rng = random.new(seed), story = random_story(edit rng)
+  odd = 1 + rng.below(past_events)
   story[odd - 1] = leaves(1 + rng.below(3))
 
   with_room(story, () => {
@@ -191,8 +192,7 @@ test "no option gets anyone a transcript of a room with an event of an unknown t
     // Person 4 has never been in the room.
     for member in 1..=4 {
       start_room(edit rng, story)
-      since = if rng.below(3) > 0 { model.day(Peers.room.events[rng.below(60)]) } else { "" }
-      dates = date_options(since, random_until(edit rng, since))
+      dates = date_options(random_dates(edit rng, has_since: rng.below(3) > 0))
       outputs: [Str] = ["", "--out copy.txt", "--bundle copy"]
       run = run_command("hike --member {member}{dates} {outputs[rng.below(outputs.size)]}")
       expect run.exit_code == 3 and run.stdout == "" and run.stderr.contains("type")
@@ -205,20 +205,20 @@ test "a title is for those in the room, and changes nothing for the others" (
   seed: u64,
   title: Text,
 ) {
-  var rng = random.new(seed), story = List<Change>()
-  for seq in 1..=90 { story.push(random_change(edit rng, seq)) }
+  var rng = random.new(seed)
+  story = random_story(edit rng)
 
   with_room(story, () => {
     member = 1 + rng.below(3)
-    since = if rng.below(2) == 0 { "" } else { "--since 2027-01-{10 + rng.below(10)}" }
+    since: Text? = if rng.below(2) == 0 { none } else { "2027-01-{10 + rng.below(10)}" }
     copies = ["등산", title].map(called => {
       var same_rng = random.new(seed)
       start_room(edit same_rng, story)
       Peers.room.title = called
-      run_command("hike --member {member} {since}")
+      run_command("hike --member {member}" + date_options(Dates { since }))
     })
 
-    if (Model { log: Peers.room.events[..60], later: [], people: [], member }).is_still_in() {
+    if model_of_export(member).is_still_in() {
       expect copies[0].stdout.starts_with("Room: 등산\n")
     } else {
       expect copies[0] == copies[1]
