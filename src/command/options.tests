@@ -43,6 +43,11 @@ fn is_about_room(run: CommandResult) -> Bool {
   run.exit_code == 2 and run.stdout == "" and run.stderr.starts_with("chat-history: ROOM: ")
 }
 
+// The options were accepted, and the run stopped at the first setting.
+fn is_about_setting(run: CommandResult) -> Bool {
+  run.exit_code == 2 and run.stdout == "" and run.stderr.contains("RECENT_URL")
+}
+
 fn does_client_send(room: Str) -> Bool {
   var http = web.FakeHttp {}
   api = web.Client { site: web.site("https://recent.example") }
@@ -73,17 +78,13 @@ test "an unknown room, a stranger and a missing option are refused" {
 }
 
 test "a missing setting is refused" {
-  without_settings(() => {
-    run = run_command("hike --member 1")
-    expect run.exit_code == 2 and run.stdout == "" and run.stderr.contains("RECENT_URL")
-  })
+  without_settings(() => { expect is_about_setting(run_command("hike --member 1")) })
 }
 
 test "a bad room name is reported before a missing setting" {
   without_settings(() => {
     expect is_about_room(run_command("'{each("..;", "%2e%2e")}' --member 1"))
-    run = run_command("'a;b' --member 1")
-    expect run.exit_code == 2 and run.stdout == "" and run.stderr.contains("RECENT_URL")
+    expect is_about_setting(run_command("'a;b' --member 1"))
   })
 }
 
@@ -96,8 +97,7 @@ test "a bad --until, or one before --since, is refused before a missing setting"
     expect backward.exit_code == 2 and backward.stdout == ""
     expect backward.stderr.contains("--until is before --since")
 
-    unset = run_command("hike --member 1 --since 2027-01-05 --until 2027-01-05")
-    expect unset.exit_code == 2 and unset.stdout == "" and unset.stderr.contains("RECENT_URL")
+    expect is_about_setting(run_command("hike --member 1 --since 2027-01-05 --until 2027-01-05"))
   })
 }
 
@@ -108,8 +108,7 @@ test "--bundle with --out, or with something in its way, is refused before a mis
     expect both.exit_code == 2 and both.stdout == ""
     expect both.stderr.contains("--bundle") and both.stderr.contains("--out")
 
-    unset = run_command(bundle_command)
-    expect unset.exit_code == 2 and unset.stdout == "" and unset.stderr.contains("RECENT_URL")
+    expect is_about_setting(run_command(bundle_command))
     expect names_left().is_empty()
 
     obstacle = each("copy", "copy/old.txt")
