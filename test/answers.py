@@ -16,8 +16,7 @@ import tempfile
 import time
 
 sys.dont_write_bytecode = True
-sys.path.insert(0, os.path.join(os.path.dirname(os.path.abspath(__file__)), "..", "demo"))
-import servers
+from harness import export, joins, make_room, sends, servers
 
 subprocess.run(
     "openssl req -x509 -newkey rsa:2048 -nodes -keyout key.pem -out cert.pem -subj /CN=stand-in"
@@ -69,7 +68,7 @@ def answer(framing, status=200, body=None, lost=0, end=close):
     return send
 
 
-def export(scheme, subject, answers, people=()):
+def bundle_after(scheme, subject, answers, people=()):
     """The requests for `subject`, which is "room", "events" or "attachments", get `answers` in turn,
     and then the usual one. Returns the run, its folder's files if it left one, and how many such
     requests were answered."""
@@ -85,30 +84,26 @@ def export(scheme, subject, answers, people=()):
                     return send(self, b"".join(pieces))
             super().send(status, pieces)
 
-    attachments = [{"kind": "file", "name": "a", "size": 3}]
-    changes = [{"type": "join", "person": 1}, {"type": "message", "author": 1, "text": "", "attachments": attachments}]
-    events = [{"seq": i + 1, "at": "2027-01-04T00:00:00Z", **change} for i, change in enumerate(changes)]
-    chat = servers.Chat({"title": "", "people": list(people), "events": events}, 2, {"2-1": [b"abc"]})
+    chat = servers.Chat(make_room([joins(1), sends(1, "a", 3)], people), 2, {"2-1": [b"abc"]})
     folder = pathlib.Path(tempfile.mkdtemp(dir=".")) / "copy"
-    command = [os.environ["PROGRAM"], "hike", "--member", "1", "--bundle", folder]
-    run = servers.run(chat, command, handler=Handler, tls=schemes[scheme], capture_output=True, timeout=300)
+    run = export(chat, "--bundle", folder, port=0, timeout=300, handler=Handler, tls=schemes[scheme])
     files = {path.name: path.read_bytes() for path in folder.iterdir()} if folder.exists() else None
     return run, files, len(asked)
 
 
-_, whole_bundle, _ = export("http", "room", [])
+_, whole_bundle, _ = bundle_after("http", "room", [])
 assert sorted(whole_bundle) == ["2-1-a", "transcript.txt"] and whole_bundle["2-1-a"] == b"abc"
-usual_requests = {subject: export("http", subject, [])[2] for subject in ("room", "events", "attachments")}
+usual_requests = {subject: bundle_after("http", subject, [])[2] for subject in ("room", "events", "attachments")}
 
 
 def check_success(scheme, subject, answers, retries, people=()):
-    run, files, requests = export(scheme, subject, answers, people)
+    run, files, requests = bundle_after(scheme, subject, answers, people)
     assert (run.returncode, run.stdout, run.stderr, files) == (0, b"", b"", whole_bundle), run
     assert requests == usual_requests[subject] + retries, requests
 
 
 def check_failure(scheme, subject, way, tries, reason):
-    run, files, requests = export(scheme, subject, itertools.repeat(way))
+    run, files, requests = bundle_after(scheme, subject, itertools.repeat(way))
     assert (run.returncode, run.stdout, files) == (3, b"", None) and reason in run.stderr, run
     assert requests == tries, requests
 

@@ -8,17 +8,15 @@ import sys
 import time
 
 sys.dont_write_bytecode = True
-sys.path.insert(0, os.path.join(os.path.dirname(os.path.abspath(__file__)), "..", "demo"))
-import servers
+from harness import PORT, export, joins, make_room, sends, servers
 
 folder = pathlib.Path("copy")
 
 
 def check_bundle(chat, names):
     """`names` has the name that each of the chat's files should get, by SEQ-N."""
-    command = [os.environ["PROGRAM"], "hike", "--member", "1", "--bundle", folder]
     began = time.monotonic()
-    run = servers.run(chat, command, port=int(os.environ["PORT"]), capture_output=True, timeout=600, umask=0)
+    run = export(chat, "--bundle", folder, timeout=600, umask=0)
     print(f"{len(names)} files in {time.monotonic() - began:.1f} s")
     assert (run.returncode, run.stdout, run.stderr) == (0, b"", b""), run
 
@@ -33,13 +31,9 @@ def check_bundle(chat, names):
 
 def room_with(name, contents):
     """A room with a message for each file, from event 2 on."""
-    events = [{"type": "join", "person": 1}]
-    for pieces in contents:
-        attachment = {"kind": "file", "name": name, "size": sum(map(len, pieces))}
-        events.append({"type": "message", "author": 1, "text": "", "attachments": [attachment]})
-    events = [{"seq": i + 1, "at": "2027-01-04T00:00:00Z", **event} for i, event in enumerate(events)]
+    changes = [joins(1)] + [sends(1, name, sum(map(len, pieces))) for pieces in contents]
     files = {f"{i + 2}-1": pieces for i, pieces in enumerate(contents)}
-    return servers.Chat({"title": "", "people": [], "events": events}, page_size=500, files=files)
+    return servers.Chat(make_room(changes), page_size=500, files=files)
 
 
 check_bundle(servers.sample(), {"3-1": "3-1-북한산.png"})
@@ -55,18 +49,16 @@ check_bundle(album, {key: f"{key}-{'𠀀' * 50}" for key in album.files})
 
 def check_replaced(evict):
     """Another run takes the name during a download. A real disk is quick to reuse an inode."""
-    command = [os.environ["PROGRAM"], "hike", "--member", "1", "--bundle", folder]
-    port = int(os.environ["PORT"])
 
     class Interrupted(servers.Chat):
         def file(self, server, route):
             if (pieces := super().file(server, route)) is not None:
                 evict()
-                servers.run(room_with("theirs", [[b"xyz"]]), command, port=port + 1, check=True, timeout=60)
+                export(room_with("theirs", [[b"xyz"]]), "--bundle", folder, port=PORT + 1, check=True)
             return pieces
 
     ours = room_with("ours", [[b"abc"]])
-    run = servers.run(Interrupted(ours.room, 500, ours.files), command, port=port, capture_output=True, timeout=60)
+    run = export(Interrupted(ours.room, 500, ours.files), "--bundle", folder)
     assert (run.returncode, run.stderr) == (4, b"chat-history: copy was removed or renamed\n"), run
     assert sorted(os.listdir(folder)) == ["2-1-theirs", "transcript.txt"]
     assert "theirs" in (folder / "transcript.txt").read_text(encoding="utf-8")

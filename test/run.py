@@ -1,6 +1,7 @@
 #!/usr/bin/env python3
-# Runs the built program over real sockets, on the demo's room and on a large one. The large room
-# has 200,000 events, or as many as the first argument says.
+# Runs the built program over real sockets, on five rooms: the demo's, one with an event of an unknown
+# type, one with a long list of people, one with a page that's too large, and one with a long history.
+# That last has 200,000 events, or as many as the first argument says.
 import datetime
 import os
 import re
@@ -8,13 +9,12 @@ import sys
 import time
 
 sys.dont_write_bytecode = True
-sys.path.insert(0, os.path.join(os.path.dirname(os.path.abspath(__file__)), "..", "demo"))
-import servers
+from harness import export, joins, make_room, says, servers
 
 
-def export(chat, *options):
-    command = [os.environ["PROGRAM"], "hike", "--member", "1", "--out", "copy.txt", *options]
-    servers.run(chat, command, port=int(os.environ["PORT"]), check=True, timeout=600)
+def transcript(chat, *options):
+    run = export(chat, "--out", "copy.txt", *options, timeout=600)
+    assert run.returncode == 0, run
     assert os.stat("copy.txt").st_mode & 0o777 == 0o600
     with open("copy.txt", encoding="utf-8") as file:
         return file.read()
@@ -22,79 +22,107 @@ def export(chat, *options):
 
 def refusal(chat, *options):
     """Returns why the export failed, which has to be with exit code 3."""
-    command = [os.environ["PROGRAM"], "hike", "--member", "1", *options]
-    run = servers.run(chat, command, port=int(os.environ["PORT"]), capture_output=True, timeout=60)
+    run = export(chat, *options)
     assert (run.returncode, run.stdout) == (3, b""), run
     return run.stderr.decode()
 
 
-def unread_counts(transcript):
-    return [(int(seq), int(count)) for seq, count in re.findall(r"^\d.* #(\d+) · (\d+) unread", transcript, re.M)]
+def unread_counts(text):
+    return [(int(seq), int(count)) for seq, count in re.findall(r"^\d.* #(\d+) · (\d+) unread", text, re.M)]
 
 
-copy = export(servers.sample())
-assert unread_counts(copy) == [(3, 0), (5, 0), (11, 0), (12, 0), (14, 2)], copy
-assert "> 토요일 8시" in copy and "1234" not in copy and "케이크" not in copy, copy
+def check_demo_room():
+    copy = transcript(servers.sample())
+    assert unread_counts(copy) == [(3, 0), (5, 0), (11, 0), (12, 0), (14, 2)], copy
+    assert "> 토요일 8시" in copy and "1234" not in copy and "케이크" not in copy, copy
 
-# The stand-ins have to send an unknown type along with the joins and leaves.
-changes = [{"type": "join", "person": 1}, {"type": "join", "person": 2}, {"type": "kick", "person": 1}]
-changes += [{"type": "message", "author": 2, "text": "secret"}] * 8
-events = [{"seq": i + 1, "at": f"2027-01-0{max(1, i - 1)}T00:00:00Z", **change} for i, change in enumerate(changes)]
-kicked = servers.Chat({"title": "secret", "people": [], "events": events}, page_size=2)
-assert "type" in refusal(kicked, "--since", "2027-01-09")
 
-# The room's own answer may be over 16 MiB, and a page may not.
-changes = [{"type": "join", "person": 1}, {"type": "message", "author": 1, "text": "hello"}]
-events = [{"seq": i + 1, "at": "2027-01-04T00:00:00Z", **change} for i, change in enumerate(changes)]
-people = [{"id": n, "name": f"회원 {n}", "last_read": 2, "picture": "x" * 300} for n in range(1, 50_001)]
-alone, crowded = (servers.Chat({"title": "", "people": listed, "events": events}, 2) for listed in (people[:1], people))
-assert export(crowded) == export(alone)
+def check_unknown_type():
+    """The stand-ins have to send an unknown type along with the joins and leaves."""
+    changes = [joins(1), joins(2), {"type": "kick", "person": 1}] + [says(2, "secret")] * 8
+    room = make_room(changes, title="secret", time_of=lambda seq: f"2027-01-0{max(1, seq - 2)}T00:00:00Z")
+    assert "type" in refusal(servers.Chat(room, page_size=2), "--since", "2027-01-09")
 
-events[1]["text"] = "x" * (16 << 20)
-assert "too large" in refusal(alone)
 
-# 3,000 people join, and the odd-numbered ones never read anything. Member 1 is away for the second
-# half of every thousand events, and each reply quotes a message from long before.
-size, crowd = int(sys.argv[1]) if len(sys.argv) > 1 else 200_000, 3000
-start = datetime.datetime(2020, 1, 1, tzinfo=datetime.timezone.utc)
-events, visible = [], []
-for seq in range(1, size + 1):
-    is_away = seq % 1000 > 500
-    if seq <= crowd:
-        change = {"type": "join", "person": seq}
-    elif seq % 500 == 0:
-        change = {"type": "leave" if seq % 1000 else "join", "person": 1}
-    elif seq % 10 == 2:
-        change = {"type": "delete", "message": seq - 1}
-    else:
-        word = "secret" if is_away or seq % 10 == 1 else "안녕하세요"
-        change = {"type": "message", "author": 2, "text": f"{word} {seq}. 오늘 저녁에 다 같이 만날까요?"}
-        if seq % 10 == 3:
-            change["reply_to"] = seq // 2
-        if not is_away:
-            visible.append((seq, crowd // 2))
-    events.append({"seq": seq, "at": (start + datetime.timedelta(minutes=seq)).isoformat(), **change})
+def greeting(text, head_count):
+    """A chat with one message, whose room lists this many people."""
+    people = [{"id": n, "name": f"회원 {n}", "last_read": 2, "picture": "x" * 300} for n in range(1, head_count + 1)]
+    return servers.Chat(make_room([joins(1), says(1, text)], people), page_size=2)
 
-people = [{"id": n, "name": f"회원 {n}", "last_read": 0 if n % 2 else size} for n in range(1, crowd + 1)]
-room = {"title": "큰 방", "people": people, "events": events}
 
-began = time.monotonic()
-whole = export(servers.Chat(room, page_size=5000))
-print(f"{size} events in {time.monotonic() - began:.1f} s")
-assert unread_counts(whole) == visible
-assert "secret" not in whole
+def check_room_may_be_over_16_mib():
+    assert transcript(greeting("hello", 50_000)) == transcript(greeting("hello", 1))
 
-last_day = (start + datetime.timedelta(minutes=size - 2000)).date()
-began = time.monotonic()
-ending = export(servers.Chat(room, page_size=5000), "--since", str(last_day))
-print(f"the last days in {time.monotonic() - began:.1f} s")
-assert "\n  > " in ending and whole.endswith(ending[ending.index("\n--- "):])
 
-# This room has no edits or reactions, and its deletions apply whatever their date.
-middle_day = (start + datetime.timedelta(minutes=size // 2)).date()
-began = time.monotonic()
-opening = export(servers.Chat(room, page_size=5000), "--until", str(middle_day))
-print(f"the first half in {time.monotonic() - began:.1f} s")
-opening = opening.replace(f"Anything after {middle_day} is left out.\n", "", 1)
-assert whole.startswith(opening)
-assert re.match(rf"\n--- \w+ {middle_day + datetime.timedelta(days=1)} ---\n", whole[len(opening):])
+def check_page_may_not_be_over_16_mib():
+    assert "too large" in refusal(greeting("x" * (16 << 20), 1))
+
+
+def long_history_time(seq):
+    return datetime.datetime(2020, 1, 1, tzinfo=datetime.timezone.utc) + datetime.timedelta(minutes=seq)
+
+
+def long_history(size):
+    """Returns a room, and the number and unread count of each message that member 1 may see.
+
+    3,000 people join, and the odd-numbered ones never read anything. Member 1 is away for the second
+    half of every thousand events, and each reply quotes a message from long before.
+    """
+    crowd = 3000
+    changes, visible = [], []
+    for seq in range(1, size + 1):
+        is_away = seq % 1000 > 500
+        if seq <= crowd:
+            change = joins(seq)
+        elif seq % 500 == 0:
+            change = {"type": "leave" if seq % 1000 else "join", "person": 1}
+        elif seq % 10 == 2:
+            change = {"type": "delete", "message": seq - 1}
+        else:
+            word = "secret" if is_away or seq % 10 == 1 else "안녕하세요"
+            change = says(2, f"{word} {seq}. 오늘 저녁에 다 같이 만날까요?")
+            if seq % 10 == 3:
+                change["reply_to"] = seq // 2
+            if not is_away:
+                visible.append((seq, crowd // 2))
+        changes.append(change)
+
+    people = [{"id": n, "name": f"회원 {n}", "last_read": 0 if n % 2 else size} for n in range(1, crowd + 1)]
+    return make_room(changes, people, "큰 방", lambda seq: long_history_time(seq).isoformat()), visible
+
+
+def timed_transcript(label, room, *options):
+    began = time.monotonic()
+    text = transcript(servers.Chat(room, page_size=5000), *options)
+    print(f"{label} in {time.monotonic() - began:.1f} s")
+    return text
+
+
+def check_since_gives_the_ending(room, whole, day):
+    ending = timed_transcript("the last days", room, "--since", str(day))
+    assert "\n  > " in ending and whole.endswith(ending[ending.index("\n--- "):])
+
+
+def check_until_gives_the_opening(room, whole, day):
+    """The room has no edits or reactions, and its deletions apply whatever their date."""
+    opening = timed_transcript("the first half", room, "--until", str(day))
+    opening = opening.replace(f"Anything after {day} is left out.\n", "", 1)
+    assert whole.startswith(opening)
+    assert re.match(rf"\n--- \w+ {day + datetime.timedelta(days=1)} ---\n", whole[len(opening):])
+
+
+def check_long_history(size):
+    room, visible = long_history(size)
+    whole = timed_transcript(f"{size} events", room)
+    assert unread_counts(whole) == visible
+    assert "secret" not in whole
+
+    check_since_gives_the_ending(room, whole, long_history_time(size - 2000).date())
+    check_until_gives_the_opening(room, whole, long_history_time(size // 2).date())
+
+
+check_demo_room()
+check_unknown_type()
+check_room_may_be_over_16_mib()
+check_page_may_not_be_over_16_mib()
+check_long_history(int(sys.argv[1]) if len(sys.argv) > 1 else 200_000)
