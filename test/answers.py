@@ -1,6 +1,6 @@
 #!/usr/bin/env python3
 # Runs the built program's --bundle against servers that frame their answers in each way that HTTP
-# allows, or break them off, over http and https. The room has one file, which holds "abc".
+# allows, or break them off, over http and https. Each of the room's files holds "abc".
 import concurrent.futures
 import contextlib
 import gzip
@@ -68,6 +68,13 @@ def answer(framing, status=200, body=None, lost=0, end=close):
     return send
 
 
+def bundle(chat, handler, scheme="http"):
+    """Returns the run, and its folder's files if it left one."""
+    folder = pathlib.Path(tempfile.mkdtemp(dir=".")) / "copy"
+    run = export(chat, "--bundle", folder, port=0, timeout=300, handler=handler, tls=schemes[scheme])
+    return run, {path.name: path.read_bytes() for path in folder.iterdir()} if folder.exists() else None
+
+
 def bundle_after(scheme, subject, answers, people=()):
     """The requests for `subject`, which is "room", "events" or "attachments", get `answers` in turn,
     and then the usual one. Returns the run, its folder's files if it left one, and how many such
@@ -85,9 +92,7 @@ def bundle_after(scheme, subject, answers, people=()):
             super().send(status, pieces)
 
     chat = servers.Chat(make_room([joins(1), sends(1, "a", 3)], people), 2, {"2-1": [b"abc"]})
-    folder = pathlib.Path(tempfile.mkdtemp(dir=".")) / "copy"
-    run = export(chat, "--bundle", folder, port=0, timeout=300, handler=Handler, tls=schemes[scheme])
-    files = {path.name: path.read_bytes() for path in folder.iterdir()} if folder.exists() else None
+    run, files = bundle(chat, Handler, scheme)
     return run, files, len(asked)
 
 
@@ -106,6 +111,28 @@ def check_failure(scheme, subject, way, tries, reason):
     run, files, requests = bundle_after(scheme, subject, itertools.repeat(way))
     assert (run.returncode, run.stdout, files) == (3, b"", None) and reason in run.stderr, run
     assert requests == tries, requests
+
+
+def check_cut_off_refusals():
+    """A 410 or a 404 whose body breaks off still says what it says, and isn't retried."""
+    asked = []
+
+    class Handler(servers.Handler):
+        def send(self, status, pieces):
+            _, server, *route = self.path.split("/")
+            if "attachments" in route:
+                asked.append((server, route[3]))
+                if server == "recent":
+                    self.close_connection = True
+                    return answer("length", {"2": 410, "4": 404}[route[3]], b"busy".ljust(30), lost=26)(self, None)
+            super().send(status, pieces)
+
+    room = make_room([joins(1), sends(1, "secret.jpg", 3, "photo"), joins(2), sends(1, "hello.jpg", 3, "photo")])
+    run, files = bundle(servers.Chat(room, 2, {"2-1": [b"abc"], "4-1": [b"abc"]}), Handler)
+    assert (run.returncode, run.stdout, run.stderr) == (0, b"", b""), run
+    assert asked == [("recent", "2"), ("recent", "4"), ("archive", "4")], asked
+    assert sorted(files) == ["4-1-hello.jpg", "transcript.txt"], files
+    assert "  @ 2-1 · photo · expired · secret.jpg" in files["transcript.txt"].decode().splitlines()
 
 
 checks = []
@@ -136,6 +163,8 @@ with concurrent.futures.ThreadPoolExecutor(60) as pool:
     for scheme, subject, end in itertools.product(schemes, usual_requests, (close, reset)):
         title = f"{scheme}, {subject}, a 200 that lacks two bytes at a {end.__name__}"
         start(title, check_success, scheme, subject, [answer("length", lost=2, end=end)], 1)
+
+    start("a 410 and a 404 whose bodies are cut off", check_cut_off_refusals)
 
     # Only its length decides whether a file is taken, whatever the scheme and the framing. One that's
     # too short is retried, and one that's too long isn't.

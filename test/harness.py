@@ -17,8 +17,8 @@ def says(author, text):
     return {"type": "message", "author": author, "text": text}
 
 
-def sends(author, name, size):
-    return {**says(author, ""), "attachments": [{"kind": "file", "name": name, "size": size}]}
+def sends(author, name, size, kind="file"):
+    return {**says(author, ""), "attachments": [{"kind": kind, "name": name, "size": size}]}
 
 
 def make_room(changes, people=(), title="", time_of=lambda seq: "2027-01-04T00:00:00Z"):

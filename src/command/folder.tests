@@ -45,9 +45,9 @@ fn seojuns_bundle() -> Files {
 }
 
 // Makes Minji's bundle, and calls `meanwhile` while a server holds back an answer.
-fn held_bundle(hold: Hold, meanwhile: fn()) -> CommandResult {
+fn held_bundle(hold: Hold, command: Str = bundle_command, meanwhile: fn()) -> CommandResult {
   Peers.faults.hold = hold
-  run = scenarios.start_command(bundle_command)
+  run = scenarios.start_command(command)
   wait_for(10s, () => Peers.faults.hold is none)
   meanwhile()
   exit_code = run.wait_for_exit(5m) else panic("it ends")
@@ -75,6 +75,18 @@ fn evict(how: Eviction) {
   main_host().run_function(() => match how {
     :removed => io.remove_tree("copy")
     :renamed => io.rename("copy", "old")
+  })
+}
+
+test "DIR may be reached through a link, and may end with a slash" {
+  with_secret(() => {
+    main_host().run_function(() => {
+      io.make_folders("real")
+      file_details.make_symlink("real", "link")
+    })
+
+    expect run_command("hike --member 1 --bundle link/copy/") == CommandResult {}
+    expect names_at("real/copy") == ["2-1-secret.jpg", "4-1-hello.jpg", "transcript.txt"]
   })
 }
 
@@ -149,6 +161,18 @@ test "a run whose folder is removed or renamed fails, and leaves the next run's 
     } else {
       expect run.exit_code == 3
     }
+  })
+}
+
+test "a run fails and empties its folder if the folder above that is renamed" {
+  with_secret(() => {
+    main_host().run_function(() => io.make_folders("p"))
+    run = held_bundle(Hold { path_end: "4/1" }, "hike --member 1 --bundle p/copy", () => {
+      main_host().run_function(() => io.rename("p", "q"))
+    })
+
+    expect run.exit_code == 4 and run.stderr.contains("p/copy was removed or renamed")
+    expect names_at("q/copy").is_empty()
   })
 }
 
@@ -254,5 +278,17 @@ test "what others add stays if the run succeeds, and goes with the folder if it 
     } else {
       expect names_left().is_empty()
     }
+  })
+}
+
+test "a run that fails removes a link that was put in its folder, and not what that leads to" {
+  with_secret(() => {
+    write_file("keep/mine.txt", "keep me")
+    run = held_bundle(Hold { path_end: "4/1", status: 403 }, () => {
+      main_host().run_function(() => file_details.make_symlink("../keep", "copy/link"))
+    })
+
+    expect run.exit_code == 3 and names_left() == ["keep"]
+    expect read_file("keep/mine.txt") == "keep me"
   })
 }

@@ -119,6 +119,21 @@ test "--bundle with --out, or with something in its way, is refused before a mis
   })
 }
 
+test "of several wrong options, the first in NOTES.md's order is reported" {
+  without_settings(() => {
+    write_file("copy/old.txt", "keep me\n")
+    backward = "--member 1 --since 2027-01-06 --until 2027-01-05"
+    (options, complaint) = each(
+      ("--member minji", "--member"),
+      ("--member 1 --since 2027-02-30 --bundle copy --out copy.txt", "--since"),
+      ("{backward} --bundle copy --out copy.txt", "together"),
+      ("{backward} --bundle copy", "before"),
+    )
+    run = run_command("hike {options}")
+    expect run.exit_code == 2 and run.stdout == "" and run.stderr.contains(complaint)
+  })
+}
+
 test "a room name that can't be sent is a wrong option" {
   with_room(hike(), () => {
     name = each("..;", ".;x", `..\a`, "%2e%2e", "..?", "..#", "%252e", "a%00", "%c0%ae", "")
