@@ -39,70 +39,76 @@ pub spec fn saw_text(events: [Event], member: Person, message: Seq, text: Str) -
   }
 }
 
-// With --until, the cutoff is the first moment after that day.
-pub spec fn is_in_time(at: Moment, cutoff: Moment?) -> Bool {
-  if cutoff is some(moment) { at < moment }
+// The start time is the first moment of the day of --since.
+pub spec fn is_from_start(at: Moment, start_time: Moment?) -> Bool {
+  if start_time is some(moment) { at >= moment }
 }
 
-// An edit that's dated before the cutoff gave the message this text.
-pub spec fn edited_in_time(events: [Event], message: Seq, text: Text, cutoff: Moment?) -> Bool {
+// The end time is the first moment after the day of --until.
+pub spec fn is_before_end(at: Moment, end_time: Moment?) -> Bool {
+  if end_time is some(moment) { at < moment }
+}
+
+// An edit that's dated before the end time gave the message this text.
+pub spec fn edited_in_time(events: [Event], message: Seq, text: Text, end_time: Moment?) -> Bool {
   any event in events {
     event.change is :revise(revision)
       and revision.message == message
       and revision.text == text
-      and is_in_time(event.at, cutoff)
+      and is_before_end(event.at, end_time)
   }
 }
 
-// The person made this reaction before the cutoff.
+// The person made this reaction before the end time.
 pub spec fn reacted_in_time(
   events: [Event],
   message: Seq,
   person: Person,
   emoji: Text,
-  cutoff: Moment?,
+  end_time: Moment?,
 ) -> Bool {
   any event in events {
     event.change is :reaction(made)
       and made.message == message
       and made.person == person
       and made.emoji == emoji
-      and is_in_time(event.at, cutoff)
+      and is_before_end(event.at, end_time)
   }
 }
 
-// The text of the message's latest edit that the member was there for, of those before the cutoff.
-pub spec fn last_edit(events: [Event], member: Person, message: Seq, cutoff: Moment?) -> Text? {
+// The text of the message's latest edit that the member was there for, of those before the end
+// time.
+pub spec fn last_edit(events: [Event], member: Person, message: Seq, end_time: Moment?) -> Text? {
   claim result is none or any event in events { event.seq > message }
-  claim if result is some(text) { edited_in_time(events, message, text, cutoff) }
+  claim if result is some(text) { edited_in_time(events, message, text, end_time) }
 
   last = events.last() else return none
   earlier = events[..events.size - 1]
   if last.change is :revise(revision) and revision.message == message and message < last.seq {
-    if is_present(earlier, member) and is_in_time(last.at, cutoff) { return revision.text }
+    if is_present(earlier, member) and is_before_end(last.at, end_time) { return revision.text }
   }
 
-  last_edit(earlier, member, message, cutoff)
+  last_edit(earlier, member, message, end_time)
 }
 
-// The person's reaction to the message, as the member last saw it before the cutoff.
+// The person's reaction to the message, as the member last saw it before the end time.
 pub spec fn last_reaction(
   events: [Event],
   member: Person,
   message: Seq,
   person: Person,
-  cutoff: Moment?,
+  end_time: Moment?,
 ) -> Text? {
   claim if result is some(emoji) { saw_reaction(events, member, message, person, emoji) }
-  claim if result is some(emoji) { reacted_in_time(events, message, person, emoji, cutoff) }
+  claim if result is some(emoji) { reacted_in_time(events, message, person, emoji, end_time) }
 
   last = events.last() else return none
   earlier = events[..events.size - 1]
   if last.change is :reaction(made) and made.message == message and made.person == person {
-    if is_present(earlier, member) and is_in_time(last.at, cutoff) { return made.emoji }
+    if is_present(earlier, member) and is_before_end(last.at, end_time) { return made.emoji }
   }
 
-  last_reaction(earlier, member, message, person, cutoff)
+  last_reaction(earlier, member, message, person, end_time)
 }
 
 // The person made this reaction while the member was in the room.

@@ -1,10 +1,11 @@
 // Fetches the part of a room's log that one member's history depends on.
+import ./entitlement { is_from_start }
 import ./events { Event, Log, Person, Seq }
 import ./pages { Cursor }
 import ./servers { FetchFailure, LastSeq, Servers, Stretch }
 import ./whole_log {
   has_deletions, has_event, has_joined, has_story, has_visits, is_copy, is_enough, is_excerpt,
-  is_in_period, is_numbered, is_part, is_safe_part, is_served, keeps_time, subject,
+  is_numbered, is_part, is_safe_part, is_served, keeps_time, subject,
 }
 
 part proofs/gather
@@ -20,13 +21,13 @@ const max_originals = 5 * originals_per_request
 
 // Returns the messages that the window's replies quote from before it. One from before the member
 // first joined can't be shown, so it isn't worth fetching. Nor is one that's only quoted before
-// `since`.
-fn missing_originals(window: Stretch, first_join: Seq, since: Moment?) -> Set<Seq> {
-  claim are_quoted(result.keys(), window, first_join, since)
+// `start_time`.
+fn missing_originals(window: Stretch, first_join: Seq, start_time: Moment?) -> Set<Seq> {
+  claim are_quoted(result.keys(), window, first_join, start_time)
 
   var originals = Set<Seq>()
   for event in window.events {
-    if since is some(start) and event.at < start { continue }
+    if start_time is some(moment) and event.at < moment { continue }
     if event.change is :message(post) and post.reply_to is some(original) {
       if first_join < original < window.from { originals.add(original) }
     }
@@ -35,20 +36,20 @@ fn missing_originals(window: Stretch, first_join: Seq, since: Moment?) -> Set<Se
   originals
 }
 
-// Returns the events up to `end`, from the first join or from a little before `since`, and the
+// Returns the events up to `end`, from the first join or from a little before `start_time`, and the
 // originals that are still to be fetched.
 fn read_window(
   chat: Servers,
   room: Str,
   first_join: Seq,
-  since: Moment?,
+  start_time: Moment?,
   end: Cursor,
 ) -> (Stretch, List<Seq>) {
   claim if succeeds {
-    reaches_back(result.0, first_join, since) and result.0.from <= end
+    reaches_back(result.0, first_join, start_time) and result.0.from <= end
   }
 
-  claim if succeeds { are_quoted(result.1, result.0, first_join, since) }
+  claim if succeeds { are_quoted(result.1, result.0, first_join, start_time) }
   claim if succeeds { result.1.size <= max_originals }
   claim every whole: List<Event> {
     if succeeds and is_served(whole) {
@@ -56,9 +57,9 @@ fn read_window(
     }
   }
 
-  horizon = since.map(start => start - clock_tolerance)
+  horizon = start_time.map(moment => moment - clock_tolerance)
   window = chat.read_back(room, :everything, first_join, end, horizon)
-  quoted = missing_originals(window, first_join, since).keys()
+  quoted = missing_originals(window, first_join, start_time).keys()
   if quoted.size <= max_originals { return (window, quoted) }
 
   (chat.read_back(room, :everything, first_join, end), [])
@@ -132,17 +133,26 @@ pub spec fn Gathered.is_true_to(
   self,
   whole: [Event],
   member: Person,
-  since: Moment?,
+  start_time: Moment?,
   end: Int,
 ) -> Bool {
   is_safe_part(@log.events, whole, end)
     and has_deletions(@log.events, whole, end, @last_seq)
-    and if since is none or keeps_time(whole) { is_enough(@log.events, whole, member, since, end) }
+    and if start_time is none or keeps_time(whole) {
+      is_enough(@log.events, whole, member, start_time, end)
+    }
 }
 
 // Returns none if the member never joined. Events from `end` on are left out, apart from deletions,
-// so that the log agrees with the read marks. With `since`, it's complete only from that time on.
-pub fn log_for(chat: Servers, room: Str, member: Person, since: Moment?, end: Cursor) -> Gathered? {
+// so that the log agrees with the read marks. With `start_time`, it's complete only from that time
+// on.
+pub fn log_for(
+  chat: Servers,
+  room: Str,
+  member: Person,
+  start_time: Moment?,
+  end: Cursor,
+) -> Gathered? {
   claim every whole: List<Event> {
     if succeeds and is_served(whole) { (result is none) == not has_joined(whole, member, end - 1) }
   }
@@ -183,8 +193,8 @@ pub fn log_for(chat: Servers, room: Str, member: Person, since: Moment?, end: Cu
     if succeeds
         and is_served(whole)
         and result is some(gathered)
-        and (since is none or keeps_time(whole)) {
-      is_enough(gathered.log.events, whole, member, since, end)
+        and (start_time is none or keeps_time(whole)) {
+      is_enough(gathered.log.events, whole, member, start_time, end)
     }
   }
 
@@ -194,7 +204,7 @@ pub fn log_for(chat: Servers, room: Str, member: Person, since: Moment?, end: Cu
     try visits.last_where(event => { event.change is :join(visit) and visit.person == member })
 
   // This includes the times when the member was away, because deletions made then still apply.
-  (window, quoted) = read_window(chat, room, first_join.seq, since, end)
+  (window, quoted) = read_window(chat, room, first_join.seq, start_time, end)
 
   earlier_visits = visits.filter(event => event.seq < window.from)
   originals = fetch_originals(chat, room, quoted, window.from)
@@ -213,12 +223,12 @@ pub fn log_for(chat: Servers, room: Str, member: Person, since: Moment?, end: Cu
   log = Log.of(window.events + earlier_visits + originals + late_deletions)
     else fail FetchFailure { message: "two answers disagree about an event" }
 
-  prove parts.make_up(log.events), parts.were_chosen_for(member, since)
+  prove parts.make_up(log.events), parts.were_chosen_for(member, start_time)
   prove every whole: List<Event> {
     if is_served(whole) { parts.come_from(whole, end) }
   }
 
-  proof parts_add_up(parts, log.events, member, since, end)
+  proof parts_add_up(parts, log.events, member, start_time, end)
   Gathered { log, last_seq }
 }
 

@@ -1,6 +1,6 @@
 // Rebuilds a room's log as one member is entitled to see it.
 import ./entitlement {
-  edited_in_time, erases, is_in_time, is_listed, last_edit, last_reaction, reacted_in_time,
+  edited_in_time, erases, is_before_end, is_listed, last_edit, last_reaction, reacted_in_time,
   saw_message, saw_reaction, saw_text, was_deleted,
 }
 import ./events { Attachment, Event, Log, Person, Post, Seq }
@@ -39,18 +39,18 @@ pub spec fn may_show(events: [Event], member: Person, message: Seq, body: Body) 
 }
 
 // Unless the message was deleted, this is its latest wording that the member was there for, as it
-// stood at the cutoff.
+// stood at the end time.
 pub spec fn is_latest(
   events: [Event],
   member: Person,
   message: Seq,
   post: Post,
   body: Body,
-  cutoff: Moment?,
+  end_time: Moment?,
 ) -> Bool {
   match body {
-    :original(text) => post.text == text and last_edit(events, member, message, cutoff) is none
-    :edited(text) => last_edit(events, member, message, cutoff) == text
+    :original(text) => post.text == text and last_edit(events, member, message, end_time) is none
+    :edited(text) => last_edit(events, member, message, end_time) == text
     :deleted => true
   }
 }
@@ -87,14 +87,14 @@ pub spec fn describes(
   member: Person,
   message: Seq,
   said: Said,
-  cutoff: Moment?,
+  end_time: Moment?,
 ) -> Bool {
   any event in events {
     event.seq == message
       and event.change is :message(post)
       and said.author == post.author
       and said.at == event.at
-      and is_latest(events, member, message, post, said.body, cutoff)
+      and is_latest(events, member, message, post, said.body, end_time)
   }
 }
 
@@ -104,12 +104,12 @@ pub spec fn quotes_rightly(
   member: Person,
   post: Post,
   quote: Quote?,
-  cutoff: Moment?,
+  end_time: Moment?,
 ) -> Bool {
   original = post.reply_to else return quote is none
   match quote {
     some(:of(quoted, said)) =>
-      quoted == original and describes(events, member, original, said, cutoff)
+      quoted == original and describes(events, member, original, said, end_time)
     some(:unavailable) => not saw_message(events, member, original)
     none => false
   }
@@ -121,38 +121,38 @@ pub spec fn are_reactions(
   member: Person,
   message: Seq,
   emotes: [Emote],
-  cutoff: Moment?,
+  end_time: Moment?,
 ) -> Bool {
   (every emote in emotes {
-    last_reaction(events, member, message, emote.person, cutoff) == emote.emoji
+    last_reaction(events, member, message, emote.person, end_time) == emote.emoji
   })
     and every person: Person {
       emotes.count(emote => emote.person == person)
-        == if last_reaction(events, member, message, person, cutoff) is none { 0 } else { 1 }
+        == if last_reaction(events, member, message, person, end_time) is none { 0 } else { 1 }
     }
 }
 
-// This is the text that the message was sent with, or that of an edit from before the cutoff.
-spec fn is_worded_in_time(events: [Event], message: Seq, body: Body, cutoff: Moment?) -> Bool {
+// This is the text that the message was sent with, or that of an edit from before the end time.
+spec fn is_worded_in_time(events: [Event], message: Seq, body: Body, end_time: Moment?) -> Bool {
   match body {
     :original(text) => any event in events {
       event.seq == message and event.change is :message(post) and post.text == text
     }
-    :edited(text) => edited_in_time(events, message, text, cutoff)
+    :edited(text) => edited_in_time(events, message, text, end_time)
     :deleted => true
   }
 }
 
-// Neither the entry, nor an edit or a reaction that it shows, is dated from the cutoff on.
-pub spec fn has_nothing_late(entry: Entry, events: [Event], cutoff: Moment?) -> Bool {
-  is_in_time(entry.at, cutoff)
+// Neither the entry, nor an edit or a reaction that it shows, is dated from the end time on.
+pub spec fn has_nothing_late(entry: Entry, events: [Event], end_time: Moment?) -> Bool {
+  is_before_end(entry.at, end_time)
     and if entry.item is :message(message) {
-      is_worded_in_time(events, entry.seq, message.body, cutoff)
+      is_worded_in_time(events, entry.seq, message.body, end_time)
         and (if message.quote is some(:of(quoted, said)) {
-          is_worded_in_time(events, quoted, said.body, cutoff)
+          is_worded_in_time(events, quoted, said.body, end_time)
         })
         and every emote in message.reactions {
-          reacted_in_time(events, entry.seq, emote.person, emote.emoji, cutoff)
+          reacted_in_time(events, entry.seq, emote.person, emote.emoji, end_time)
         }
     }
 }
@@ -190,17 +190,19 @@ fn deleted_messages(events: [Event]) -> Set<Seq> {
   deleted
 }
 
-fn is_late(event: Event, cutoff: Moment?) -> Bool { cutoff is some(moment) and event.at >= moment }
+fn is_late(event: Event, end_time: Moment?) -> Bool {
+  end_time is some(moment) and event.at >= moment
+}
 
 // Returns what's left of each message that the member saw, even a late one, which may be quoted. A
 // deletion always applies, but an edit applies only if they were there for it and it isn't late.
-fn messages_seen(events: [Event], member: Person, cutoff: Moment?) -> Map<Seq, Said> {
+fn messages_seen(events: [Event], member: Person, end_time: Moment?) -> Map<Seq, Said> {
   proved require every j in 0..events.size {
     every i in 0..j { events[i].seq < events[j].seq }
   }
 
   claim every message, said in result { may_show(events, member, message, said.body) }
-  claim every message, said in result { describes(events, member, message, said, cutoff) }
+  claim every message, said in result { describes(events, member, message, said, end_time) }
   claim every message, said in result { are_attached(events, message, said.body, said.attachments) }
   claim every message: Seq { result.has(message) == saw_message(events, member, message) }
 
@@ -217,11 +219,11 @@ fn messages_seen(events: [Event], member: Person, cutoff: Moment?) -> Map<Seq, S
       if events[k].change is :message(post) and seen.get(events[k].seq) is some(said) {
         said.author == post.author
           and said.at == events[k].at
-          and is_latest(events[..i], member, events[k].seq, post, said.body, cutoff)
+          and is_latest(events[..i], member, events[k].seq, post, said.body, end_time)
       }
     }
 
-    prove last_edit(events[..i + 1], member, event.seq, cutoff) is none
+    prove last_edit(events[..i + 1], member, event.seq, end_time) is none
 
     prove if event.change is :revise(revision) and revision.text is none {
       deleted.has(revision.message)
@@ -237,7 +239,7 @@ fn messages_seen(events: [Event], member: Person, cutoff: Moment?) -> Map<Seq, S
 
       seen[event.seq] = said
     } else if event.change is :revise(revision) and not deleted.has(revision.message) {
-      if is_late(event, cutoff) { continue }
+      if is_late(event, end_time) { continue }
       if revision.text is some(text) and edit seen.get(revision.message) is some(said) {
         said.body = :edited(text)
       }
@@ -247,20 +249,20 @@ fn messages_seen(events: [Event], member: Person, cutoff: Moment?) -> Map<Seq, S
   seen
 }
 
-// Returns each message's reactions as the member last saw them before the cutoff, oldest first.
-fn reactions_seen(events: [Event], member: Person, cutoff: Moment?) -> Map<Seq, List<Emote>> {
+// Returns each message's reactions as the member last saw them before the end time, oldest first.
+fn reactions_seen(events: [Event], member: Person, end_time: Moment?) -> Map<Seq, List<Emote>> {
   claim every message: Seq {
-    are_reactions(events, member, message, result.get(message) else [], cutoff)
+    are_reactions(events, member, message, result.get(message) else [], end_time)
   }
 
   was_there = presence.attendance(events, member)
   var reactions = Map<Seq, List<Emote>>()
   for i, event in events {
     invariant every message: Seq {
-      are_reactions(events[..i], member, message, reactions.get(message) else [], cutoff)
+      are_reactions(events[..i], member, message, reactions.get(message) else [], end_time)
     }
 
-    if was_there[i] and not is_late(event, cutoff) and event.change is :reaction(reaction) {
+    if was_there[i] and not is_late(event, end_time) and event.change is :reaction(reaction) {
       edit emotes = reactions.get_or_insert(reaction.message, [])
       proof removal_counts(emotes, reaction.person)
       emotes.retain(emote => emote.person != reaction.person)
@@ -285,9 +287,14 @@ fn quotation(seen: Map<Seq, Said>, original: Seq?) -> Quote? {
 }
 
 // Returns the messages, arrivals and departures that the member was there for, oldest first.
-// Whatever is dated `cutoff` or later gets no entry, and changes no wording or reaction. It still
+// Whatever is dated `end_time` or later gets no entry, and changes no wording or reaction. It still
 // decides who was present and what's deleted.
-pub fn rebuild(log: Log, member: Person, marks: ReadMarks, cutoff: Moment? = none) -> List<Entry> {
+pub fn rebuild(
+  log: Log,
+  member: Person,
+  marks: ReadMarks,
+  end_time: Moment? = none,
+) -> List<Entry> {
   // No text appears that was sent during an absence or was deleted, even in a quotation.
   claim every entry in result {
     if entry.item is :message(message) {
@@ -304,18 +311,18 @@ pub fn rebuild(log: Log, member: Person, marks: ReadMarks, cutoff: Moment? = non
       any event in log.events {
         event.seq == entry.seq
           and event.change is :message(post)
-          and is_latest(log.events, member, entry.seq, post, message.body, cutoff)
+          and is_latest(log.events, member, entry.seq, post, message.body, end_time)
           and if message.body is :deleted {
             message.quote is none
           } else {
-            quotes_rightly(log.events, member, post, message.quote, cutoff)
+            quotes_rightly(log.events, member, post, message.quote, end_time)
           }
       }
     }
   }
 
   claim every entry in result { lists_attachments(entry, log.events) }
-  claim every entry in result { has_nothing_late(entry, log.events, cutoff) }
+  claim every entry in result { has_nothing_late(entry, log.events, end_time) }
 
   // No reaction appears that was made during an absence, since its emoji could be any text.
   claim every entry in result {
@@ -332,13 +339,13 @@ pub fn rebuild(log: Log, member: Person, marks: ReadMarks, cutoff: Moment? = non
       if message.body is :deleted {
         message.reactions.is_empty()
       } else {
-        are_reactions(log.events, member, entry.seq, message.reactions, cutoff)
+        are_reactions(log.events, member, entry.seq, message.reactions, end_time)
       }
     }
   }
 
-  // The entries are the messages, joins and leaves that the member was there for before the cutoff,
-  // and no others.
+  // The entries are the messages, joins and leaves that the member was there for before the end
+  // time, and no others.
   claim every entry in result {
     any i in 0..log.events.size {
       is_listed(log.events, member, i) and reports(entry, log.events[i])
@@ -346,7 +353,7 @@ pub fn rebuild(log: Log, member: Person, marks: ReadMarks, cutoff: Moment? = non
   }
 
   claim every i in 0..log.events.size {
-    if is_listed(log.events, member, i) and is_in_time(log.events[i].at, cutoff) {
+    if is_listed(log.events, member, i) and is_before_end(log.events[i].at, end_time) {
       any entry in result { reports(entry, log.events[i]) }
     }
   }
@@ -358,7 +365,7 @@ pub fn rebuild(log: Log, member: Person, marks: ReadMarks, cutoff: Moment? = non
   claim every i in 0..log.events.size {
     if log.events[i].change is :message(post)
         and is_present(log.events[..i], member)
-        and is_in_time(log.events[i].at, cutoff) {
+        and is_before_end(log.events[i].at, end_time) {
       any entry in result {
         entry.seq == log.events[i].seq
           and entry.item is :message(message)
@@ -370,12 +377,12 @@ pub fn rebuild(log: Log, member: Person, marks: ReadMarks, cutoff: Moment? = non
 
   was_there = presence.attendance(log.events, member)
   unread = presence.unread_counts(log.events, marks)
-  seen = messages_seen(log.events, member, cutoff)
-  reactions = reactions_seen(log.events, member, cutoff)
+  seen = messages_seen(log.events, member, end_time)
+  reactions = reactions_seen(log.events, member, end_time)
 
   var entries = List<Entry>()
   for i, event in log.events {
-    if is_late(event, cutoff) { continue }
+    if is_late(event, end_time) { continue }
     item: Item = match event.change {
       :join(visit) if was_there[i] or visit.person == member => :joined(visit.person)
       :leave(visit) if was_there[i] => :left(visit.person)

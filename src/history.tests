@@ -4,13 +4,14 @@ import ./stories {
   time_of,
 }
 
-// Each story is told from Minji's side. If any events are `late`, they're dated just at a cutoff.
+// Each story is told from Minji's side. If any events are `late`, they're dated just at the end
+// time.
 fn items(story: [Change], late: [Seq] = []) -> List<Item> {
   var dated = numbered(story)
   for seq in late { dated[seq - 1].at = time_of(999) }
   log = Log.of(dated) else panic("the events have different numbers")
-  cutoff = if late.is_empty() { none } else { time_of(999) }
-  rebuild(log, minji, Map(), cutoff).map(entry => entry.item)
+  end_time = if late.is_empty() { none } else { time_of(999) }
+  rebuild(log, minji, Map(), end_time).map(entry => entry.item)
 }
 
 fn messages(story: [Change], late: [Seq] = []) -> List<Message> {

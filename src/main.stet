@@ -9,6 +9,7 @@ import io
 import time
 import ./attachments { FileId, Listing }
 import ./bundle { Contents, OwnFolder }
+import ./entitlement { is_from_start }
 import ./events { Event, Person }
 import ./gather { Gathered }
 import ./history { Entry }
@@ -16,7 +17,7 @@ import ./presence { ReadMarks }
 import ./promises
 import ./servers { FetchFailure, Room, Servers }
 import ./transcript
-import ./whole_log { is_in_period, is_numbered, is_served }
+import ./whole_log { is_numbered, is_served }
 
 // Writes a transcript of a group chat as one member is entitled to see it.
 data Options {
@@ -77,25 +78,27 @@ fn entries_from(
   gathered: Gathered,
   member: Person,
   marks: ReadMarks,
-  start: Moment?,
-  cutoff: Moment?,
+  start_time: Moment?,
+  end_time: Moment?,
 ) -> List<Entry> {
-  claim result == history.rebuild(gathered.log, member, marks, cutoff)
-    .filter(entry => is_in_period(entry.at, start))
+  claim result == history.rebuild(gathered.log, member, marks, end_time)
+    .filter(entry => is_from_start(entry.at, start_time))
   claim every began: Size {
     every whole: List<Event> {
       if is_numbered(whole)
           and began <= whole.size
-          and gathered.is_true_to(whole, member, start, began + 1) {
-        promises.are_kept(result, whole, member, marks, start, cutoff, began, gathered.last_seq)
+          and gathered.is_true_to(whole, member, start_time, began + 1) {
+        promises.are_kept(
+          result, whole, member, marks, start_time, end_time, began, gathered.last_seq,
+        )
       }
     }
   } by {
-    promises.follow_from(gathered.log, result, member, marks, start, cutoff, began)
+    promises.follow_from(gathered.log, result, member, marks, start_time, end_time, began)
   }
 
-  var entries = history.rebuild(gathered.log, member, marks, cutoff)
-  if start is some(moment) { entries.retain(entry => entry.at >= moment) }
+  var entries = history.rebuild(gathered.log, member, marks, end_time)
+  if start_time is some(moment) { entries.retain(entry => entry.at >= moment) }
   entries
 }
 
@@ -120,8 +123,8 @@ fn export(chat: Servers, options: Options, folder: read OwnFolder?) -> Contents 
   // The transcript's entries keep SPEC.md's promises, and only a member who was in the room as the
   // export began gets its title, if the servers are true to the room's log.
   claim before transcript.write(title: title, entries: entries) {
-    spec start = options.since.map(transcript.korean_midnight)
-    spec cutoff = options.until.map(transcript.korean_day_end)
+    spec start_time = options.since.map(transcript.korean_midnight)
+    spec end_time = options.until.map(transcript.korean_day_end)
     last Servers.room returned some(now)
       and any Servers.room(_, _) returned some(room) {
         every whole: List<Event> {
@@ -131,8 +134,8 @@ fn export(chat: Servers, options: Options, folder: read OwnFolder?) -> Contents 
               whole,
               options.member,
               read_marks(room),
-              start,
-              cutoff,
+              start_time,
+              end_time,
               room.last_seq,
               now.last_seq,
             )
@@ -184,8 +187,8 @@ fn export(chat: Servers, options: Options, folder: read OwnFolder?) -> Contents 
   // The transcript is of this member's history, with the room's own read marks, and it's cut at the
   // dates that were asked for and nowhere else.
   claim before transcript.write(_, member, names, entries, since, until) {
-    spec start = since.map(transcript.korean_midnight)
-    spec cutoff = until.map(transcript.korean_day_end)
+    spec start_time = since.map(transcript.korean_midnight)
+    spec end_time = until.map(transcript.korean_day_end)
     member == options.member
       and since == options.since
       and until == options.until
@@ -193,12 +196,13 @@ fn export(chat: Servers, options: Options, folder: read OwnFolder?) -> Contents 
         identical(names, names_in(room))
           and any gather.log_for(_, _, whose, from, end) returned some(gathered) {
             whose == member
-              and from == start
+              and from == start_time
               and end == room.last_seq + 1
-              and (entries == entries_from(gathered, member, read_marks(room), start, cutoff)
+              and (entries == entries_from(gathered, member, read_marks(room), start_time, end_time)
                 or any gather.with_new_deletions(_, _, earlier) returned later {
                   earlier == gathered
-                    and entries == entries_from(later, member, read_marks(room), start, cutoff)
+                    and entries
+                      == entries_from(later, member, read_marks(room), start_time, end_time)
                 })
           }
       }
@@ -213,8 +217,8 @@ fn export(chat: Servers, options: Options, folder: read OwnFolder?) -> Contents 
   }
 
   room = chat.room(options.room) else fail Refusal.no_room
-  start = options.since.map(transcript.korean_midnight)
-  var gathered = gather.log_for(chat, options.room, options.member, start, room.last_seq + 1)
+  start_time = options.since.map(transcript.korean_midnight)
+  var gathered = gather.log_for(chat, options.room, options.member, start_time, room.last_seq + 1)
     else fail Refusal.never_joined
 
   // The log has no join or leave from after the export began.
@@ -227,21 +231,25 @@ fn export(chat: Servers, options: Options, folder: read OwnFolder?) -> Contents 
   proof promises.presence_follows_from(gathered.log, options.member, room.last_seq)
 
   marks = read_marks(room)
-  cutoff = options.until.map(transcript.korean_day_end)
-  var entries = entries_from(gathered, options.member, marks, start, cutoff)
+  end_time = options.until.map(transcript.korean_day_end)
+  var entries = entries_from(gathered, options.member, marks, start_time, end_time)
   var listed = Listing(), expired = Set<FileId>()
   if folder is some(own) {
     wanted = attachments.listed_in(entries)
     if not wanted.is_empty() {
-      proof promises.files_follow_from(entries, options.member, marks, start, cutoff, room.last_seq)
+      proof promises.files_follow_from(
+        entries, options.member, marks, start_time, end_time, room.last_seq,
+      )
       expired = bundle.fill(own, chat, options.room, wanted)
 
       // Downloads take long, and what's deleted meanwhile mustn't be handed over.
       spec earlier = gathered
       gathered = gather.with_new_deletions(chat, options.room, gathered)
-      proof gather.stays_true(earlier, gathered, options.member, start, room.last_seq + 1)
-      entries = entries_from(gathered, options.member, marks, start, cutoff)
-      proof promises.files_follow_from(entries, options.member, marks, start, cutoff, room.last_seq)
+      proof gather.stays_true(earlier, gathered, options.member, start_time, room.last_seq + 1)
+      entries = entries_from(gathered, options.member, marks, start_time, end_time)
+      proof promises.files_follow_from(
+        entries, options.member, marks, start_time, end_time, room.last_seq,
+      )
       listed = attachments.listed_in(entries)
       bundle.prune(own, wanted, listed, expired)
     }
@@ -249,7 +257,7 @@ fn export(chat: Servers, options: Options, folder: read OwnFolder?) -> Contents 
 
   prove every whole: List<Event> {
     if is_real_log(whole) {
-      gathered.is_true_to(whole, options.member, start, room.last_seq + 1)
+      gathered.is_true_to(whole, options.member, start_time, room.last_seq + 1)
     }
   }
 
@@ -257,7 +265,7 @@ fn export(chat: Servers, options: Options, folder: read OwnFolder?) -> Contents 
   prove last Servers.room returned some(now) and every whole: List<Event> {
     if is_real_log(whole) {
       promises.are_kept(
-        entries, whole, options.member, marks, start, cutoff, room.last_seq, now.last_seq,
+        entries, whole, options.member, marks, start_time, end_time, room.last_seq, now.last_seq,
       )
     }
   }

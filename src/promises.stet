@@ -2,7 +2,8 @@
 // `room` is that log as the export began, so event N is `room[N - 1]`.
 import ./attachments { FileId, is_listed_in }
 import ./entitlement {
-  erases, is_in_time, is_listed, last_edit, saw_message, saw_reaction, saw_text, was_deleted,
+  erases, is_before_end, is_from_start, is_listed, last_edit, saw_message, saw_reaction, saw_text,
+  was_deleted,
 }
 import ./events { Attachment, Event, Log, Person, Seq }
 import ./history {
@@ -12,7 +13,7 @@ import ./history {
 import ./presence { ReadMarks, is_present, people_present, unread_after }
 import ./whole_log {
   deletes, has_deletions, has_event, has_joined, has_story, has_visits, is_enough, is_from,
-  is_in_period, is_numbered, is_safe_part, keeps_time,
+  is_numbered, is_safe_part, keeps_time,
 }
 
 part proofs/promises
@@ -71,30 +72,30 @@ pub spec fn counts_unread(entry: Entry, room: [Event], marks: ReadMarks) -> Bool
   }
 }
 
-// A message has its latest wording as of the cutoff, and quotes the original that it names if the
+// A message has its latest wording as of the end time, and quotes the original that it names if the
 // member saw that.
-pub spec fn is_up_to_date(entry: Entry, room: [Event], member: Person, cutoff: Moment?) -> Bool {
+pub spec fn is_up_to_date(entry: Entry, room: [Event], member: Person, end_time: Moment?) -> Bool {
   if entry.item is :message(message) and message.body is not :deleted {
     entry.seq <= room.size
       and room[entry.seq - 1].change is :message(post)
-      and is_latest(room, member, entry.seq, post, message.body, cutoff)
-      and quotes_rightly(room, member, post, message.quote, cutoff)
+      and is_latest(room, member, entry.seq, post, message.body, end_time)
+      and quotes_rightly(room, member, post, message.quote, end_time)
   }
 }
 
-// Each message, join and leave that the member was there for appears, if it's from `since` on and
-// before the cutoff.
+// Each message, join and leave that the member was there for appears, if it's from `start_time` on
+// and before the end time.
 pub spec fn is_complete(
   entries: [Entry],
   room: [Event],
   member: Person,
-  since: Moment?,
-  cutoff: Moment?,
+  start_time: Moment?,
+  end_time: Moment?,
 ) -> Bool {
   every i in 0..room.size {
     if is_listed(room, member, i)
-        and is_in_period(room[i].at, since)
-        and is_in_time(room[i].at, cutoff) {
+        and is_from_start(room[i].at, start_time)
+        and is_before_end(room[i].at, end_time) {
       any entry in entries { reports(entry, room[i]) }
     }
   }
@@ -116,32 +117,33 @@ pub spec fn is_due_title(shown: Str, title: Str, name: Str, room: [Event], membe
   }
 }
 
-// `whole` is the room's real log. Its last event was `began` as the export began, and `ended` once
-// all up to `began` had been fetched.
+// `whole` is the room's real log. Its last event was `began` as the export began, and `ended` at
+// the last look at the room. That comes after the history has been fetched, and after any
+// downloads.
 pub spec fn are_kept(
   entries: [Entry],
   whole: [Event],
   member: Person,
   marks: ReadMarks,
-  since: Moment?,
-  cutoff: Moment?,
+  start_time: Moment?,
+  end_time: Moment?,
   began: Int,
   ended: Int,
 ) -> Bool {
   0 <= began <= whole.size
     and is_in_order(entries)
     and (every entry in entries {
-      is_in_period(entry.at, since)
-        and has_nothing_late(entry, whole[..began], cutoff)
+      is_from_start(entry.at, start_time)
+        and has_nothing_late(entry, whole[..began], end_time)
         and hides_absences(entry, whole[..began], member)
         and hides_deletions(entry, whole, max(began, ended))
         and keeps_text(entry, whole)
         and lists_attachments(entry, whole[..began])
         and counts_unread(entry, whole[..began], marks)
     })
-    and if since is none or keeps_time(whole) {
-      is_complete(entries, whole[..began], member, since, cutoff)
-        and every entry in entries { is_up_to_date(entry, whole[..began], member, cutoff) }
+    and if start_time is none or keeps_time(whole) {
+      is_complete(entries, whole[..began], member, start_time, end_time)
+        and every entry in entries { is_up_to_date(entry, whole[..began], member, end_time) }
     }
 }
 
@@ -171,8 +173,8 @@ pub proof fn files_follow_from(
   entries: [Entry],
   member: Person,
   marks: ReadMarks,
-  since: Moment?,
-  cutoff: Moment?,
+  start_time: Moment?,
+  end_time: Moment?,
   began: Size,
 ) {
   claim every whole: List<Event> {
@@ -180,7 +182,7 @@ pub proof fn files_follow_from(
       every id: FileId {
         every file: Attachment {
           if is_numbered(whole)
-              and are_kept(entries, whole, member, marks, since, cutoff, began, ended)
+              and are_kept(entries, whole, member, marks, start_time, end_time, began, ended)
               and is_listed_in(entries, id, file) {
             may_have(id, file, whole, member, began, max(began, ended))
           }
@@ -196,27 +198,27 @@ pub proof fn follow_from(
   entries: [Entry],
   member: Person,
   marks: ReadMarks,
-  since: Moment?,
-  cutoff: Moment?,
+  start_time: Moment?,
+  end_time: Moment?,
   began: Size,
 ) {
-  require history.rebuild(log, member, marks, cutoff) returns _
-  require entries
-    == history.rebuild(log, member, marks, cutoff).filter(entry => is_in_period(entry.at, since))
+  require history.rebuild(log, member, marks, end_time) returns _
+  require entries == history.rebuild(log, member, marks, end_time)
+    .filter(entry => is_from_start(entry.at, start_time))
   claim every whole: List<Event> {
     every ended: Int {
       if is_numbered(whole)
           and began <= whole.size
           and is_safe_part(log.events, whole, began + 1)
           and has_deletions(log.events, whole, began + 1, ended)
-          and (if since is none or keeps_time(whole) {
-            is_enough(log.events, whole, member, since, began + 1)
+          and (if start_time is none or keeps_time(whole) {
+            is_enough(log.events, whole, member, start_time, began + 1)
           }) {
-        are_kept(entries, whole, member, marks, since, cutoff, began, ended)
+        are_kept(entries, whole, member, marks, start_time, end_time, began, ended)
       }
     }
   } by {
-    entries_keep_promises(log, entries, whole, member, marks, since, cutoff, began, ended)
+    entries_keep_promises(log, entries, whole, member, marks, start_time, end_time, began, ended)
   }
 }
 

@@ -1,5 +1,6 @@
 // A room's whole log, which the program never has, and what it means for the servers to be true to
 // it (API.md). Only claims use these. They call that log `whole`, and event N is `whole[N - 1]`.
+import ./entitlement { is_from_start }
 import ./events { Change, Event, Person }
 import ./pages { Filter, Page }
 
@@ -121,10 +122,6 @@ pub spec fn has_joined(whole: [Event], member: Person, seq: Int) -> Bool {
   }
 }
 
-pub spec fn is_in_period(at: Moment, since: Moment?) -> Bool {
-  if since is some(start) { at >= start }
-}
-
 // These are all real events, and from `end` on they're only deletions.
 pub spec fn is_part(events: [Event], whole: [Event], end: Int) -> Bool {
   every event in events {
@@ -159,16 +156,17 @@ pub spec fn has_deletions(events: [Event], whole: [Event], first: Int, last: Int
 }
 
 // These have every event from the member's first join on, or from the first after it that's dated
-// `since` or later, up to `end`. They also have what those reply to, if it's from after that join.
+// `start_time` or later, up to `end`. They also have what those reply to, if it's from after that
+// join.
 pub spec fn is_enough(
   events: [Event],
   whole: [Event],
   member: Person,
-  since: Moment?,
+  start_time: Moment?,
   end: Int,
 ) -> Bool {
   every due in whole {
-    if due.seq < end and has_joined(whole, member, due.seq) and is_in_period(due.at, since) {
+    if due.seq < end and has_joined(whole, member, due.seq) and is_from_start(due.at, start_time) {
       (every event in whole {
         if due.seq <= event.seq < end { has_event(events, event.seq) }
       })

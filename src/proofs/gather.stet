@@ -15,19 +15,19 @@ spec fn are_stories(events: [Event], whole: [Event], messages: [Seq], before: In
     and every message in messages { has_story(events, whole, message, before) }
 }
 
-spec fn are_quoted(messages: [Seq], window: Stretch, first_join: Seq, since: Moment?) -> Bool {
+spec fn are_quoted(messages: [Seq], window: Stretch, first_join: Seq, start_time: Moment?) -> Bool {
   every event in window.events {
     if event.change is :message(post) and post.reply_to is some(original) {
-      if first_join < original < window.from and is_in_period(event.at, since) {
+      if first_join < original < window.from and is_from_start(event.at, start_time) {
         messages.has(original)
       }
     }
   }
 }
 
-spec fn reaches_back(window: Stretch, first_join: Seq, since: Moment?) -> Bool {
+spec fn reaches_back(window: Stretch, first_join: Seq, start_time: Moment?) -> Bool {
   window.from <= first_join
-    or (since is some(start) and any event in window.events { event.at + 48h < start })
+    or (start_time is some(moment) and any event in window.events { event.at + 48h < moment })
 }
 
 spec fn includes(events: [Event], some_events: [Event]) -> Bool {
@@ -64,11 +64,11 @@ spec fn Parts.make_up(self, events: [Event]) -> Bool {
     }
 }
 
-spec fn Parts.were_chosen_for(self, member: Person, since: Moment?) -> Bool {
+spec fn Parts.were_chosen_for(self, member: Person, start_time: Moment?) -> Bool {
   @visits.has(@first_join)
     and is_first_join(@first_join, @visits, member)
-    and are_quoted(@quoted, @window, @first_join.seq, since)
-    and reaches_back(@window, @first_join.seq, since)
+    and are_quoted(@quoted, @window, @first_join.seq, start_time)
+    and reaches_back(@window, @first_join.seq, start_time)
 }
 
 spec fn Parts.come_from(self, whole: [Event], end: Int) -> Bool {
@@ -81,8 +81,14 @@ spec fn Parts.come_from(self, whole: [Event], end: Int) -> Bool {
     and every event in @late_deletions { is_copy(event, whole) and event.change is :delete(_) }
 }
 
-proof fn parts_add_up(parts: Parts, events: [Event], member: Person, since: Moment?, end: Int) {
-  require parts.make_up(events), parts.were_chosen_for(member, since)
+proof fn parts_add_up(
+  parts: Parts,
+  events: [Event],
+  member: Person,
+  start_time: Moment?,
+  end: Int,
+) {
+  require parts.make_up(events), parts.were_chosen_for(member, start_time)
 
   claim every whole: List<Event> {
     if parts.come_from(whole, end) { is_safe_part(events, whole, end) }
@@ -99,11 +105,11 @@ proof fn parts_add_up(parts: Parts, events: [Event], member: Person, since: Mome
   }
 
   claim every whole: List<Event> {
-    if parts.come_from(whole, end) and (since is none or keeps_time(whole)) {
-      is_enough(events, whole, member, since, end)
+    if parts.come_from(whole, end) and (start_time is none or keeps_time(whole)) {
+      is_enough(events, whole, member, start_time, end)
     }
   } by {
-    parts_are_enough(parts, events, whole, member, since, end)
+    parts_are_enough(parts, events, whole, member, start_time, end)
   }
 }
 
@@ -119,16 +125,18 @@ proof fn parts_are_enough(
   events: [Event],
   whole: [Event],
   member: Person,
-  since: Moment?,
+  start_time: Moment?,
   end: Int,
 ) {
-  require parts.make_up(events), parts.come_from(whole, end), parts.were_chosen_for(member, since)
-  require since is none or keeps_time(whole)
-  claim is_enough(events, whole, member, since, end)
+  require parts.make_up(events),
+    parts.come_from(whole, end),
+    parts.were_chosen_for(member, start_time)
+  require start_time is none or keeps_time(whole)
+  claim is_enough(events, whole, member, start_time, end)
 
   prove is_copy(parts.first_join, whole), is_first_join(parts.first_join, whole, member)
   prove every due in whole {
-    if parts.first_join.seq <= due.seq and is_in_period(due.at, since) {
+    if parts.first_join.seq <= due.seq and is_from_start(due.at, start_time) {
       parts.window.from <= due.seq
     }
   }
@@ -143,12 +151,12 @@ pub proof fn stays_true(
   earlier: Gathered,
   later: Gathered,
   member: Person,
-  since: Moment?,
+  start_time: Moment?,
   end: Int,
 ) {
   claim every whole: List<Event> {
-    if earlier.is_true_to(whole, member, since, end) and later.follows(earlier, whole) {
-      later.is_true_to(whole, member, since, end)
+    if earlier.is_true_to(whole, member, start_time, end) and later.follows(earlier, whole) {
+      later.is_true_to(whole, member, start_time, end)
     }
   }
 }

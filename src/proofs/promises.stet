@@ -98,16 +98,16 @@ proof fn same_edit_at(
   message: Seq,
   kept: Int,
   seq: Int,
-  cutoff: Moment?,
+  end_time: Moment?,
 ) {
   require mirrors(events, room), 0 <= seq <= room.size, is_cut(events, kept, seq)
   require has_story(events, room, message, room.size + 1), not was_deleted(events, message)
-  claim last_edit(events[..kept], member, message, cutoff)
-    == last_edit(room[..seq], member, message, cutoff)
+  claim last_edit(events[..kept], member, message, end_time)
+    == last_edit(room[..seq], member, message, end_time)
   decreases seq
 
   if kept > 0 and events[kept - 1].seq == seq {
-    same_edit_at(events, room, member, message, kept - 1, seq - 1, cutoff)
+    same_edit_at(events, room, member, message, kept - 1, seq - 1, end_time)
     agree_at(events, room, kept - 1)
     prove not erases(events[kept - 1], message)
     prove events[..kept][..kept - 1] == events[..kept - 1],
@@ -116,7 +116,7 @@ proof fn same_edit_at(
     prove not (room[seq - 1].change is :revise(revision)
       and revision.message == message
       and message < seq)
-    same_edit_at(events, room, member, message, kept, seq - 1, cutoff)
+    same_edit_at(events, room, member, message, kept, seq - 1, end_time)
   }
 }
 
@@ -127,20 +127,20 @@ proof fn same_edit(
   member: Person,
   message: Seq,
   kept: Int,
-  cutoff: Moment?,
+  end_time: Moment?,
 ) {
   require mirrors(events, room),
     0 <= kept <= events.size,
     every i in kept..events.size { events[i].seq > room.size }
   require has_story(events, room, message, room.size + 1), not was_deleted(events, message)
-  claim last_edit(events[..kept], member, message, cutoff)
-    == last_edit(room, member, message, cutoff)
+  claim last_edit(events[..kept], member, message, end_time)
+    == last_edit(room, member, message, end_time)
   decreases kept
 
   if kept > 0 and events[kept - 1].seq > room.size {
-    same_edit(events, room, member, message, kept - 1, cutoff)
+    same_edit(events, room, member, message, kept - 1, end_time)
   } else {
-    same_edit_at(events, room, member, message, kept, room.size, cutoff)
+    same_edit_at(events, room, member, message, kept, room.size, end_time)
   }
 }
 
@@ -151,7 +151,7 @@ spec fn is_rebuilt_from(
   i: Int,
   member: Person,
   marks: ReadMarks,
-  cutoff: Moment?,
+  end_time: Moment?,
 ) -> Bool {
   is_listed(events, member, i)
     and reports(entry, events[i])
@@ -160,9 +160,9 @@ spec fn is_rebuilt_from(
         and (if message.quote is some(:of(quoted, said)) {
           may_show(events, member, quoted, said.body)
         })
-        and is_latest(events, member, entry.seq, post, message.body, cutoff)
+        and is_latest(events, member, entry.seq, post, message.body, end_time)
         and (message.body is :deleted
-          or quotes_rightly(events, member, post, message.quote, cutoff))
+          or quotes_rightly(events, member, post, message.quote, end_time))
         and message.unread == unread_after(events[..i], marks, entry.seq, post.author)
         and every emote in message.reactions {
           saw_reaction(events, member, entry.seq, emote.person, emote.emoji)
@@ -175,14 +175,14 @@ spec fn is_rebuilt(
   events: [Event],
   member: Person,
   marks: ReadMarks,
-  cutoff: Moment?,
+  end_time: Moment?,
 ) -> Bool {
-  any i in 0..events.size { is_rebuilt_from(entry, events, i, member, marks, cutoff) }
+  any i in 0..events.size { is_rebuilt_from(entry, events, i, member, marks, end_time) }
 }
 
-proof fn filter_keeps_order(entries: [Entry], since: Moment?) {
+proof fn filter_keeps_order(entries: [Entry], start_time: Moment?) {
   require is_in_order(entries)
-  claim is_in_order(entries.filter(entry => is_in_period(entry.at, since)))
+  claim is_in_order(entries.filter(entry => is_from_start(entry.at, start_time)))
 }
 
 proof fn entry_is_true(
@@ -191,9 +191,9 @@ proof fn entry_is_true(
   room: [Event],
   member: Person,
   marks: ReadMarks,
-  cutoff: Moment?,
+  end_time: Moment?,
 ) {
-  require mirrors(events, room), is_rebuilt(entry, events, member, marks, cutoff)
+  require mirrors(events, room), is_rebuilt(entry, events, member, marks, end_time)
   claim hides_absences(entry, room, member), counts_unread(entry, room, marks)
 
   same_sights(events, room, member, entry.seq)
@@ -202,7 +202,7 @@ proof fn entry_is_true(
   }
 
   prove every i in 0..events.size {
-    if is_rebuilt_from(entry, events, i, member, marks, cutoff) {
+    if is_rebuilt_from(entry, events, i, member, marks, end_time) {
       hides_absences(entry, room, member) and counts_unread(entry, room, marks)
     }
   } by {
@@ -218,12 +218,12 @@ proof fn deletions_apply(
   marks: ReadMarks,
   began: Int,
   ended: Int,
-  cutoff: Moment?,
+  end_time: Moment?,
 ) {
   require is_numbered(whole),
     is_safe_part(events, whole, began + 1),
     has_deletions(events, whole, began + 1, ended)
-  require is_rebuilt(entry, events, member, marks, cutoff)
+  require is_rebuilt(entry, events, member, marks, end_time)
   claim hides_deletions(entry, whole, max(began, ended))
 
   // Each deletion of a message that the member saw is among the events that were fetched.
@@ -243,9 +243,9 @@ proof fn deletions_are_real(
   member: Person,
   marks: ReadMarks,
   end: Int,
-  cutoff: Moment?,
+  end_time: Moment?,
 ) {
-  require is_safe_part(events, whole, end), is_rebuilt(entry, events, member, marks, cutoff)
+  require is_safe_part(events, whole, end), is_rebuilt(entry, events, member, marks, end_time)
   claim keeps_text(entry, whole)
 
   prove every message: Seq {
@@ -259,23 +259,23 @@ proof fn attachments_are_real(
   room: [Event],
   member: Person,
   marks: ReadMarks,
-  cutoff: Moment?,
+  end_time: Moment?,
 ) {
   require mirrors(events, room),
-    is_rebuilt(entry, events, member, marks, cutoff),
+    is_rebuilt(entry, events, member, marks, end_time),
     lists_attachments(entry, events)
   claim lists_attachments(entry, room)
 }
 
-proof fn times_are_real(entry: Entry, events: [Event], room: [Event], cutoff: Moment?) {
-  require mirrors(events, room), has_nothing_late(entry, events, cutoff)
-  claim has_nothing_late(entry, room, cutoff)
+proof fn times_are_real(entry: Entry, events: [Event], room: [Event], end_time: Moment?) {
+  require mirrors(events, room), has_nothing_late(entry, events, end_time)
+  claim has_nothing_late(entry, room, end_time)
 }
 
 // `is_enough`, in terms of what the member was there for.
-spec fn has_enough(events: [Event], room: [Event], member: Person, since: Moment?) -> Bool {
+spec fn has_enough(events: [Event], room: [Event], member: Person, start_time: Moment?) -> Bool {
   every i in 0..room.size {
-    if is_listed(room, member, i) and is_in_period(room[i].at, since) {
+    if is_listed(room, member, i) and is_from_start(room[i].at, start_time) {
       has_event(events, i + 1)
         and if room[i].change is :message(post)
             and post.reply_to is some(original)
@@ -299,13 +299,13 @@ proof fn enough_of_room(
   events: [Event],
   whole: [Event],
   member: Person,
-  since: Moment?,
+  start_time: Moment?,
   began: Int,
 ) {
   require is_numbered(whole),
     0 <= began <= whole.size,
-    is_enough(events, whole, member, since, began + 1)
-  claim has_enough(events, whole[..began], member, since)
+    is_enough(events, whole, member, start_time, began + 1)
+  claim has_enough(events, whole[..began], member, start_time)
 
   // `is_enough` starts at the member's first join, and nothing that they're shown is before that.
   prove every i in 0..began {
@@ -322,17 +322,17 @@ proof fn same_wording(
   member: Person,
   i: Int,
   body: Body,
-  cutoff: Moment?,
+  end_time: Moment?,
 ) {
   require mirrors(events, room), 0 <= i < events.size, may_show(events, member, events[i].seq, body)
   require events[i].change is :message(post)
-    and is_latest(events, member, events[i].seq, post, body, cutoff)
+    and is_latest(events, member, events[i].seq, post, body, end_time)
   claim events[i].seq <= room.size
     and room[events[i].seq - 1].change is :message(post)
-    and is_latest(room, member, events[i].seq, post, body, cutoff)
+    and is_latest(room, member, events[i].seq, post, body, end_time)
 
   if body is not :deleted {
-    same_edit(events, room, member, events[i].seq, events.size, cutoff)
+    same_edit(events, room, member, events[i].seq, events.size, end_time)
   }
 }
 
@@ -342,23 +342,23 @@ proof fn same_description(
   member: Person,
   message: Seq,
   said: history.Said,
-  cutoff: Moment?,
+  end_time: Moment?,
 ) {
   require mirrors(events, room),
-    describes(events, member, message, said, cutoff),
+    describes(events, member, message, said, end_time),
     may_show(events, member, message, said.body)
-  claim describes(room, member, message, said, cutoff)
+  claim describes(room, member, message, said, end_time)
 
   prove every i in 0..events.size {
     if events[i].seq == message
         and events[i].change is :message(post)
         and said.author == post.author
         and said.at == events[i].at
-        and is_latest(events, member, message, post, said.body, cutoff) {
-      describes(room, member, message, said, cutoff)
+        and is_latest(events, member, message, post, said.body, end_time) {
+      describes(room, member, message, said, end_time)
     }
   } by {
-    same_wording(events, room, member, i, said.body, cutoff)
+    same_wording(events, room, member, i, said.body, end_time)
   }
 }
 
@@ -368,25 +368,25 @@ proof fn entry_is_current(
   room: [Event],
   member: Person,
   marks: ReadMarks,
-  since: Moment?,
-  cutoff: Moment?,
+  start_time: Moment?,
+  end_time: Moment?,
 ) {
-  require mirrors(events, room), has_enough(events, room, member, since)
-  require is_rebuilt(entry, events, member, marks, cutoff), is_in_period(entry.at, since)
-  claim is_up_to_date(entry, room, member, cutoff)
+  require mirrors(events, room), has_enough(events, room, member, start_time)
+  require is_rebuilt(entry, events, member, marks, end_time), is_from_start(entry.at, start_time)
+  claim is_up_to_date(entry, room, member, end_time)
 
   if entry.item is :message(message) and message.body is not :deleted {
     prove every i in 0..events.size {
-      if is_rebuilt_from(entry, events, i, member, marks, cutoff) {
-        is_up_to_date(entry, room, member, cutoff)
+      if is_rebuilt_from(entry, events, i, member, marks, end_time) {
+        is_up_to_date(entry, room, member, end_time)
       }
     } by {
       agree_at(events, room, i)
-      same_wording(events, room, member, i, message.body, cutoff)
+      same_wording(events, room, member, i, message.body, end_time)
       if events[i].change is :message(post) and post.reply_to is some(original) {
         same_sights(events, room, member, original)
         if message.quote is some(:of(_, said)) {
-          same_description(events, room, member, original, said, cutoff)
+          same_description(events, room, member, original, said, end_time)
         }
       }
     }
@@ -398,22 +398,22 @@ proof fn nothing_is_missing(
   events: [Event],
   room: [Event],
   member: Person,
-  since: Moment?,
-  cutoff: Moment?,
+  start_time: Moment?,
+  end_time: Moment?,
 ) {
-  require mirrors(events, room), has_enough(events, room, member, since)
+  require mirrors(events, room), has_enough(events, room, member, start_time)
   require every i in 0..events.size {
-    if is_listed(events, member, i) and is_in_time(events[i].at, cutoff) {
+    if is_listed(events, member, i) and is_before_end(events[i].at, end_time) {
       any entry in entries { reports(entry, events[i]) }
     }
   }
 
-  claim is_complete(entries, room, member, since, cutoff)
+  claim is_complete(entries, room, member, start_time, end_time)
 
   prove every i in 0..events.size {
     if events[i].seq <= room.size
         and is_listed(room, member, events[i].seq - 1)
-        and is_in_time(events[i].at, cutoff) {
+        and is_before_end(events[i].at, end_time) {
       any entry in entries { reports(entry, room[events[i].seq - 1]) }
     }
   } by {
@@ -427,61 +427,61 @@ proof fn entries_keep_promises(
   whole: [Event],
   member: Person,
   marks: ReadMarks,
-  since: Moment?,
-  cutoff: Moment?,
+  start_time: Moment?,
+  end_time: Moment?,
   began: Int,
   ended: Int,
 ) {
   require is_numbered(whole), 0 <= began <= whole.size
   require is_safe_part(log.events, whole, began + 1),
     has_deletions(log.events, whole, began + 1, ended)
-  require if since is none or keeps_time(whole) {
-    is_enough(log.events, whole, member, since, began + 1)
+  require if start_time is none or keeps_time(whole) {
+    is_enough(log.events, whole, member, start_time, began + 1)
   }
 
-  require history.rebuild(log, member, marks, cutoff) returns _
-  require entries
-    == history.rebuild(log, member, marks, cutoff).filter(entry => is_in_period(entry.at, since))
-  claim are_kept(entries, whole, member, marks, since, cutoff, began, ended)
+  require history.rebuild(log, member, marks, end_time) returns _
+  require entries == history.rebuild(log, member, marks, end_time)
+    .filter(entry => is_from_start(entry.at, start_time))
+  claim are_kept(entries, whole, member, marks, start_time, end_time, began, ended)
 
   spec room = whole[..began]
   spec events = log.events
-  spec all = history.rebuild(log, member, marks, cutoff)
+  spec all = history.rebuild(log, member, marks, end_time)
   prove mirrors(events, room)
-  filter_keeps_order(all, since)
-  prove every entry in all { is_rebuilt(entry, events, member, marks, cutoff) }
+  filter_keeps_order(all, start_time)
+  prove every entry in all { is_rebuilt(entry, events, member, marks, end_time) }
 
   prove every entry in entries {
     hides_absences(entry, room, member) and counts_unread(entry, room, marks)
   } by {
-    entry_is_true(entry, events, room, member, marks, cutoff)
+    entry_is_true(entry, events, room, member, marks, end_time)
   }
 
   prove every entry in entries { hides_deletions(entry, whole, max(began, ended)) } by {
-    deletions_apply(entry, events, whole, member, marks, began, ended, cutoff)
+    deletions_apply(entry, events, whole, member, marks, began, ended, end_time)
   }
 
   prove every entry in entries { keeps_text(entry, whole) } by {
-    deletions_are_real(entry, events, whole, member, marks, began + 1, cutoff)
+    deletions_are_real(entry, events, whole, member, marks, began + 1, end_time)
   }
 
   prove every entry in entries { lists_attachments(entry, room) } by {
-    attachments_are_real(entry, events, room, member, marks, cutoff)
+    attachments_are_real(entry, events, room, member, marks, end_time)
   }
 
-  prove every entry in entries { has_nothing_late(entry, room, cutoff) } by {
-    times_are_real(entry, events, room, cutoff)
+  prove every entry in entries { has_nothing_late(entry, room, end_time) } by {
+    times_are_real(entry, events, room, end_time)
   }
 
-  if since is none or keeps_time(whole) {
-    prove has_enough(events, room, member, since) by {
-      enough_of_room(events, whole, member, since, began)
+  if start_time is none or keeps_time(whole) {
+    prove has_enough(events, room, member, start_time) by {
+      enough_of_room(events, whole, member, start_time, began)
     }
 
-    prove every entry in entries { is_up_to_date(entry, room, member, cutoff) } by {
-      entry_is_current(entry, events, room, member, marks, since, cutoff)
+    prove every entry in entries { is_up_to_date(entry, room, member, end_time) } by {
+      entry_is_current(entry, events, room, member, marks, start_time, end_time)
     }
 
-    nothing_is_missing(all, events, room, member, since, cutoff)
+    nothing_is_missing(all, events, room, member, start_time, end_time)
   }
 }
