@@ -77,10 +77,10 @@ spec fn was_downloaded(id: FileId, expired: Set<FileId>) -> Bool {
 }
 
 // Downloads each file, and returns those that have expired.
-pub fn fill(folder: OwnFolder, chat: Servers, room: Str, listing: Listing) -> Set<FileId> {
+pub fn fill(folder: OwnFolder, chat: Servers, room_name: Str, listing: Listing) -> Set<FileId> {
   // Only what's listed is requested, and it's saved under its own name and held to its own size.
   claim before Servers.download(_, asked, id, size, _, name) {
-    asked == room
+    asked == room_name
       and listing.get(id) is some(file)
       and size == file.size
       and name == file_name(id, file.name)
@@ -98,7 +98,13 @@ pub fn fill(folder: OwnFolder, chat: Servers, room: Str, listing: Listing) -> Se
     invariant every done, _ in listing { _rest.has(done) or was_downloaded(done, expired) }
 
     folder.check_place()
-    match chat.download(room, id, attachment.size, folder.opened, file_name(id, attachment.name)) {
+    match chat.download(
+      room_name,
+      id,
+      attachment.size,
+      folder.opened,
+      file_name(id, attachment.name),
+    ) {
       :saved => {}
       :expired => expired.add(id)
     }

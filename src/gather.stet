@@ -40,7 +40,7 @@ fn missing_originals(window: Stretch, first_join: Seq, start_time: Moment?) -> S
 // originals that are still to be fetched.
 fn read_window(
   chat: Servers,
-  room: Str,
+  room_name: Str,
   first_join: Seq,
   start_time: Moment?,
   end: Cursor,
@@ -58,16 +58,16 @@ fn read_window(
   }
 
   horizon = start_time.map(moment => moment - clock_tolerance)
-  window = chat.read_back(room, :everything, first_join, end, horizon)
+  window = chat.read_back(room_name, :everything, first_join, end, horizon)
   quoted = missing_originals(window, first_join, start_time).keys()
   if quoted.size <= max_originals { return (window, quoted) }
 
-  (chat.read_back(room, :everything, first_join, end), [])
+  (chat.read_back(room_name, :everything, first_join, end), [])
 }
 
 // Fetches each message along with the edits and deletions that came between it and `before`. They
 // go in batches, since a server may take many pages to get back that far.
-fn fetch_originals(chat: Servers, room: Str, originals: [Seq], before: Cursor) -> List<Event> {
+fn fetch_originals(chat: Servers, room_name: Str, originals: [Seq], before: Cursor) -> List<Event> {
   claim every whole: List<Event> {
     if succeeds and is_served(whole) { are_stories(result, whole, originals, before) }
   }
@@ -90,7 +90,7 @@ fn fetch_originals(chat: Servers, room: Str, originals: [Seq], before: Cursor) -
     }
 
     prove every original in batch { batch[0] <= original and originals.has(original) }
-    found.append(chat.read_back(room, :about(copy batch), batch[0], before).events)
+    found.append(chat.read_back(room_name, :about(copy batch), batch[0], before).events)
   }
 
   found
@@ -105,7 +105,7 @@ spec fn has_looked_up_to(seq: Int) -> Bool {
 
 // An export can take minutes, and the archive goes on holding text that's deleted meanwhile.
 // Returns the deletions from `first` up to the room's last event, and that event's number.
-fn deletions_from(chat: Servers, room: Str, first: Cursor) -> (List<Event>, LastSeq) {
+fn deletions_from(chat: Servers, room_name: Str, first: Cursor) -> (List<Event>, LastSeq) {
   claim if succeeds {
     last Servers.room returned some(now) and now.last_seq == result.1 and every whole: List<Event> {
       if is_served(whole) {
@@ -115,13 +115,13 @@ fn deletions_from(chat: Servers, room: Str, first: Cursor) -> (List<Event>, Last
     }
   }
 
-  now = chat.room(room) else fail FetchFailure { message: "the room has been removed" }
+  now = chat.room(room_name) else fail FetchFailure { message: "the room has been removed" }
   if now.last_seq < first - 1 {
     fail FetchFailure { message: "the room's last event has gone backward" }
   }
 
   if now.last_seq < first { return ([], now.last_seq) }
-  later = chat.read_back(room, :everything, first, now.last_seq + 1).events
+  later = chat.read_back(room_name, :everything, first, now.last_seq + 1).events
   (later.filter(event => event.seq >= first and event.change is :delete(_)), now.last_seq)
 }
 
@@ -148,7 +148,7 @@ pub spec fn Gathered.is_true_to(
 // on.
 pub fn log_for(
   chat: Servers,
-  room: Str,
+  room_name: Str,
   member: Person,
   start_time: Moment?,
   end: Cursor,
@@ -199,16 +199,16 @@ pub fn log_for(
   }
 
   // Who was present for a message may depend on a join from long before it.
-  visits = chat.read_back(room, :membership, 1, end).events
+  visits = chat.read_back(room_name, :membership, 1, end).events
   first_join =
     try visits.last_where(event => { event.change is :join(visit) and visit.person == member })
 
   // This includes the times when the member was away, because deletions made then still apply.
-  (window, quoted) = read_window(chat, room, first_join.seq, start_time, end)
+  (window, quoted) = read_window(chat, room_name, first_join.seq, start_time, end)
 
   earlier_visits = visits.filter(event => event.seq < window.from)
-  originals = fetch_originals(chat, room, quoted, window.from)
-  (late_deletions, last_seq) = deletions_from(chat, room, end)
+  originals = fetch_originals(chat, room_name, quoted, window.from)
+  (late_deletions, last_seq) = deletions_from(chat, room_name, end)
 
   spec parts = Parts {
     visits,
@@ -242,7 +242,7 @@ pub spec fn Gathered.follows(self, earlier: Gathered, whole: [Event]) -> Bool {
 }
 
 // Looks at the room again, and adds the deletions that have been made since the last look.
-pub fn with_new_deletions(chat: Servers, room: Str, take earlier: Gathered) -> Gathered {
+pub fn with_new_deletions(chat: Servers, room_name: Str, take earlier: Gathered) -> Gathered {
   claim every whole: List<Event> {
     if succeeds and is_served(whole) { result.follows(old earlier, whole) }
   }
@@ -253,7 +253,7 @@ pub fn with_new_deletions(chat: Servers, room: Str, take earlier: Gathered) -> G
       and now.last_seq == result.last_seq
   }
 
-  (deletions, last_seq) = deletions_from(chat, room, earlier.last_seq + 1)
+  (deletions, last_seq) = deletions_from(chat, room_name, earlier.last_seq + 1)
   log = Log.of(earlier.log.events + deletions)
     else fail FetchFailure { message: "two answers disagree about an event" }
 

@@ -21,7 +21,7 @@ import ./whole_log { is_numbered, is_served }
 
 // Writes a transcript of a group chat as one member is entitled to see it.
 data Options {
-  room: RoomName,
+  room_name: RoomName,
   member: Person,     // the member that the copy is for
   since: time.Date?,  // begin on this day in Korea, such as 2027-01-04
   until: time.Date?,  // end on this day in Korea, with the wordings and reactions of that time
@@ -37,7 +37,7 @@ type RoomName = Text
     "can't be empty, or have . or .. as a part, or an unsafe % code such as %2e or %00"
 
 Options is cli.Cli {
-  room as "ROOM",
+  room_name as "ROOM",
   member as "--member ID",
   since as "--since DATE",
   until as "--until DATE",
@@ -142,7 +142,7 @@ fn export(chat: Servers, options: Options, folder: read OwnFolder?) -> Contents 
               and promises.is_due_title(
                 title,
                 room.title,
-                options.room,
+                options.room_name,
                 whole[..room.last_seq],
                 options.member,
               )
@@ -181,8 +181,8 @@ fn export(chat: Servers, options: Options, folder: read OwnFolder?) -> Contents 
   }
 
   // Every request is for the room that was asked for.
-  claim before Servers.room(_, name) { name == options.room }
-  claim before Servers.page(room: name) { name == options.room }
+  claim before Servers.room(_, name) { name == options.room_name }
+  claim before Servers.page(room_name: name) { name == options.room_name }
 
   // The transcript is of this member's history, with the room's own read marks, and it's cut at the
   // dates that were asked for and nowhere else.
@@ -216,16 +216,21 @@ fn export(chat: Servers, options: Options, folder: read OwnFolder?) -> Contents 
     }
   }
 
-  room = chat.room(options.room) else fail Refusal.no_room
+  room = chat.room(options.room_name) else fail Refusal.no_room
   start_time = options.since.map(transcript.korean_midnight)
-  var gathered = gather.log_for(chat, options.room, options.member, start_time, room.last_seq + 1)
-    else fail Refusal.never_joined
+  var gathered = gather.log_for(
+    chat,
+    options.room_name,
+    options.member,
+    start_time,
+    room.last_seq + 1,
+  ) else fail Refusal.never_joined
 
   // The log has no join or leave from after the export began.
   title = if presence.is_still_in(gathered.log.events, options.member) {
     room.title
   } else {
-    transcript.withheld_title(options.room)
+    transcript.withheld_title(options.room_name)
   }
 
   proof promises.presence_follows_from(gathered.log, options.member, room.last_seq)
@@ -240,11 +245,11 @@ fn export(chat: Servers, options: Options, folder: read OwnFolder?) -> Contents 
       proof promises.files_follow_from(
         entries, options.member, marks, start_time, end_time, room.last_seq,
       )
-      expired = bundle.fill(own, chat, options.room, wanted)
+      expired = bundle.fill(own, chat, options.room_name, wanted)
 
       // Downloads take long, and what's deleted meanwhile mustn't be handed over.
       spec earlier = gathered
-      gathered = gather.with_new_deletions(chat, options.room, gathered)
+      gathered = gather.with_new_deletions(chat, options.room_name, gathered)
       proof gather.stays_true(earlier, gathered, options.member, start_time, room.last_seq + 1)
       entries = entries_from(gathered, options.member, marks, start_time, end_time)
       proof promises.files_follow_from(

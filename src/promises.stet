@@ -1,5 +1,5 @@
 // SPEC.md's promises, of a transcript's entries and the room's real log. Only claims use these.
-// `room` is that log as the export began, so event N is `room[N - 1]`.
+// A `snapshot` is that log as the export began, so event N is `snapshot[N - 1]`.
 import ./attachments { FileId, is_listed_in }
 import ./entitlement {
   erases, is_before_end, is_from_start, is_listed, last_edit, saw_message, saw_reaction, saw_text,
@@ -18,24 +18,24 @@ import ./whole_log {
 
 part proofs/promises
 
-spec fn saw_body(room: [Event], member: Person, message: Seq, body: Body) -> Bool {
-  saw_message(room, member, message) and match body {
-    :original(text) | :edited(text) => saw_text(room, member, message, text)
+spec fn saw_body(snapshot: [Event], member: Person, message: Seq, body: Body) -> Bool {
+  saw_message(snapshot, member, message) and match body {
+    :original(text) | :edited(text) => saw_text(snapshot, member, message, text)
     :deleted => true
   }
 }
 
 // Nothing from an absence appears: no entry, no wording, no quotation and no reaction.
-pub spec fn hides_absences(entry: Entry, room: [Event], member: Person) -> Bool {
-  is_listed(room, member, entry.seq - 1)
-    and reports(entry, room[entry.seq - 1])
+pub spec fn hides_absences(entry: Entry, snapshot: [Event], member: Person) -> Bool {
+  is_listed(snapshot, member, entry.seq - 1)
+    and reports(entry, snapshot[entry.seq - 1])
     and if entry.item is :message(message) {
-      saw_body(room, member, entry.seq, message.body)
+      saw_body(snapshot, member, entry.seq, message.body)
         and (if message.quote is some(:of(quoted, said)) {
-          saw_body(room, member, quoted, said.body)
+          saw_body(snapshot, member, quoted, said.body)
         })
         and every emote in message.reactions {
-          saw_reaction(room, member, entry.seq, emote.person, emote.emoji)
+          saw_reaction(snapshot, member, entry.seq, emote.person, emote.emoji)
         }
     }
 }
@@ -65,21 +65,27 @@ pub spec fn keeps_text(entry: Entry, whole: [Event]) -> Bool {
 }
 
 // A message's count is of the people who were in the room when it was sent, and haven't read it.
-pub spec fn counts_unread(entry: Entry, room: [Event], marks: ReadMarks) -> Bool {
+pub spec fn counts_unread(entry: Entry, snapshot: [Event], marks: ReadMarks) -> Bool {
   if entry.item is :message(message) {
-    entry.seq <= room.size
-      and message.unread == unread_after(room[..entry.seq - 1], marks, entry.seq, message.author)
+    entry.seq <= snapshot.size
+      and message.unread
+        == unread_after(snapshot[..entry.seq - 1], marks, entry.seq, message.author)
   }
 }
 
 // A message has its latest wording as of the end time, and quotes the original that it names if the
 // member saw that.
-pub spec fn is_up_to_date(entry: Entry, room: [Event], member: Person, end_time: Moment?) -> Bool {
+pub spec fn is_up_to_date(
+  entry: Entry,
+  snapshot: [Event],
+  member: Person,
+  end_time: Moment?,
+) -> Bool {
   if entry.item is :message(message) and message.body is not :deleted {
-    entry.seq <= room.size
-      and room[entry.seq - 1].change is :message(post)
-      and is_latest(room, member, entry.seq, post, message.body, end_time)
-      and quotes_rightly(room, member, post, message.quote, end_time)
+    entry.seq <= snapshot.size
+      and snapshot[entry.seq - 1].change is :message(post)
+      and is_latest(snapshot, member, entry.seq, post, message.body, end_time)
+      and quotes_rightly(snapshot, member, post, message.quote, end_time)
   }
 }
 
@@ -87,16 +93,16 @@ pub spec fn is_up_to_date(entry: Entry, room: [Event], member: Person, end_time:
 // and before the end time.
 pub spec fn is_complete(
   entries: [Entry],
-  room: [Event],
+  snapshot: [Event],
   member: Person,
   start_time: Moment?,
   end_time: Moment?,
 ) -> Bool {
-  every i in 0..room.size {
-    if is_listed(room, member, i)
-        and is_from_start(room[i].at, start_time)
-        and is_before_end(room[i].at, end_time) {
-      any entry in entries { reports(entry, room[i]) }
+  every i in 0..snapshot.size {
+    if is_listed(snapshot, member, i)
+        and is_from_start(snapshot[i].at, start_time)
+        and is_before_end(snapshot[i].at, end_time) {
+      any entry in entries { reports(entry, snapshot[i]) }
     }
   }
 }
@@ -109,11 +115,18 @@ pub spec fn is_in_order(entries: [Entry]) -> Bool {
 
 // Today's title may have been written during an absence, so it's only for someone who's in the
 // room. Anyone else is shown the name that they asked for.
-pub spec fn is_due_title(shown: Str, title: Str, name: Str, room: [Event], member: Person) -> Bool {
-  if is_present(room, member) {
+pub spec fn is_due_title(
+  shown: Str,
+  title: Str,
+  room_name: Str,
+  snapshot: [Event],
+  member: Person,
+) -> Bool {
+  if is_present(snapshot, member) {
     shown == title
   } else {
-    shown.bytes == name.bytes + " (the title is left out, because you are no longer in it)".bytes
+    shown.bytes
+      == room_name.bytes + " (the title is left out, because you are no longer in it)".bytes
   }
 }
 

@@ -46,8 +46,8 @@ pub data Profile { id: Person, name: Text, last_read: LastSeq }
 
 // A room's name goes into each request's path, and the client won't send one that a server could
 // take to point somewhere else. That doesn't depend on the host, so no setting is needed.
-pub fn can_send_name(room: Str) -> Bool {
-  url: Url = "https://server.invalid/rooms/{room}"
+pub fn can_send_name(room_name: Str) -> Bool {
+  url: Url = "https://server.invalid/rooms/{room_name}"
   client.validate_url(url) catch _ { return false }
   true
 }
@@ -61,8 +61,8 @@ const room_request = web.Request {
 }
 
 // Returns none if there's no such room.
-pub fn Servers.room(self, room: Str) -> Room? {
-  @recent.request("/rooms/{room}", room_request).parse_json<Room>() catch e {
+pub fn Servers.room(self, room_name: Str) -> Room? {
+  @recent.request("/rooms/{room_name}", room_request).parse_json<Room>() catch e {
     if e.cause is :missing { return none }
     fail FetchFailure { message: "{Source.recent.title}: {e}" }
   }
@@ -76,7 +76,7 @@ pub spec fn Stretch.descends_from(self, before: Int) -> Bool {
     and every i in 1..@events.size { @events[i - 1].seq > @events[i].seq }
 }
 
-fn Servers.page(self, source: Source, room: Str, filter: Filter, before: Cursor) -> Stretch {
+fn Servers.page(self, source: Source, room_name: Str, filter: Filter, before: Cursor) -> Stretch {
   claim every whole: List<Event> {
     if succeeds and is_served(whole) {
       is_excerpt(result.events, whole, filter, result.from, before)
@@ -84,11 +84,11 @@ fn Servers.page(self, source: Source, room: Str, filter: Filter, before: Cursor)
   }
 
   path: Url = match filter {
-    :everything => "/rooms/{room}/events?before={before}"
-    :membership => "/rooms/{room}/events?before={before}&only=membership"
+    :everything => "/rooms/{room_name}/events?before={before}"
+    :membership => "/rooms/{room_name}/events?before={before}&only=membership"
     :about(messages) => {
       numbers = messages.map(seq => "{seq}").join(",")
-      "/rooms/{room}/events?before={before}&messages={numbers}"
+      "/rooms/{room_name}/events?before={before}&messages={numbers}"
     }
   }
 
@@ -110,7 +110,7 @@ const pauses: [Duration; 5] = [0s, 1s, 2s, 4s, 8s]
 fn Servers.next_page(
   self,
   edit source: Source,
-  room: Str,
+  room_name: Str,
   filter: Filter,
   before: Cursor,
 ) -> Stretch {
@@ -126,7 +126,7 @@ fn Servers.next_page(
   for pause in pauses {
     if tasks.sleep(pause) is not :woke { fail FetchFailure { message: "interrupted" } }
     for _ in Source.all {
-      page = @page(source, room, filter, before)
+      page = @page(source, room_name, filter, before)
       if page.from < before { return page }
       source = if source is :recent { :archive } else { :recent }
     }
@@ -140,7 +140,7 @@ fn Servers.next_page(
 // It stops sooner at a page whose events are all dated before `horizon`.
 pub fn Servers.read_back(
   self,
-  room: Str,
+  room_name: Str,
   filter: Filter,
   first: Seq,
   before: Cursor,
@@ -167,7 +167,7 @@ pub fn Servers.read_back(
   while stretch.from > first {
     invariant stretch.from <= before and stretch.descends_from(before)
 
-    page = @next_page(edit source, room, filter, stretch.from)
+    page = @next_page(edit source, room_name, filter, stretch.from)
     stretch.from = page.from
     is_past_horizon = horizon is some(limit) and page.events.all(event => event.at < limit)
     stretch.events.append(page.events)
@@ -243,13 +243,13 @@ pub type Download = saved | expired
 // Saves an attachment from whichever server has it, whole or not at all. It isn't synced.
 pub fn Servers.download(
   self,
-  room: Str,
+  room_name: Str,
   id: FileId,
   size: ByteCount,
   folder: io.Folder,
   name: Str,
 ) -> Download {
-  path: Url = "/rooms/{room}/attachments/{id.message}/{id.number}"
+  path: Url = "/rooms/{room_name}/attachments/{id.message}/{id.number}"
   file: LogLine = "file {id.message}-{id.number}"
   for pause in pauses {
     if tasks.sleep(pause) is not :woke { fail FetchFailure { message: "interrupted" } }

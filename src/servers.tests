@@ -47,9 +47,9 @@ test "events that neither server has end the reading" {
 
 test "a room that lists someone twice is refused, since their read mark is in doubt" {
   person = `{"id":1,"name":"a","last_read":0}`
-  room = `{"title":"t","last_seq":0,"people":[PEOPLE]}`
-  expect json.try_decode<Room>(room.replace("PEOPLE", person)) is not none
-  expect json.try_decode<Room>(room.replace("PEOPLE", "{person},{person}")) is none
+  answer = `{"title":"t","last_seq":0,"people":[PEOPLE]}`
+  expect json.try_decode<Room>(answer.replace("PEOPLE", person)) is not none
+  expect json.try_decode<Room>(answer.replace("PEOPLE", "{person},{person}")) is none
 }
 
 // Asks for a file of five bytes, to be saved as "a".

@@ -168,8 +168,8 @@ fn add_entry(edit out: Text, entry: Entry, names: Names, expired: Set<FileId>) {
 }
 
 // What a former member is shown in place of the room's title.
-pub fn withheld_title(room: Str) -> Text {
-  "{room} (the title is left out, because you are no longer in it)"
+pub fn withheld_title(room_name: Str) -> Text {
+  "{room_name} (the title is left out, because you are no longer in it)"
 }
 
 pub fn write(

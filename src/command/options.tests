@@ -48,10 +48,10 @@ fn is_about_setting(run: CommandResult) -> Bool {
   run.exit_code == 2 and run.stdout == "" and run.stderr.contains("RECENT_URL")
 }
 
-fn does_client_send(room: Str) -> Bool {
+fn does_client_send(room_name: Str) -> Bool {
   var http = web.FakeHttp {}
   api = web.Client { site: web.site("https://recent.example") }
-  with Http = edit http { _ = api.send("/rooms/{room}", web.Request {}) }
+  with Http = edit http { _ = api.send("/rooms/{room_name}", web.Request {}) }
   not http.sent.is_empty()
 }
 
