@@ -36,6 +36,24 @@ fn Servers.client(self, source: Source) -> read web.Client {
   if source is :recent { @recent } else { @archive }
 }
 
+// While an event or a file moves to the archive, neither server may have it for a moment. So both
+// are asked in five rounds over 15 seconds (API.md), and these are the waits before each round.
+const pauses: [Duration; 5] = [0s, 1s, 2s, 4s, 8s]
+
+// Asks each server in turn, beginning with `first`, until one has what's wanted. `ask` returns none
+// if that server doesn't, and so does this if neither ever did.
+fn ask_both<T, E>(first: Source, ask: fn(Source) -> T? fails E) -> T? {
+  second: Source = if first is :recent { :archive } else { :recent }
+  for pause in pauses {
+    if tasks.sleep(pause) is not :woke { fail FetchFailure { message: "interrupted" } }
+    for source in [first, second] {
+      if ask(source) is some(found) { return found }
+    }
+  }
+
+  none
+}
+
 pub data Room { title: Text, last_seq: LastSeq, people: List<Profile> }
   where Set.of(people.map(profile => profile.id)).size == people.size, "lists someone twice"
 
@@ -103,8 +121,6 @@ fn Servers.page(self, source: Source, room_name: Str, filter: Filter, before: Cu
   Stretch { from: page.from, events: found }
 }
 
-const pauses: [Duration; 5] = [0s, 1s, 2s, 4s, 8s]
-
 // Returns the page that ends at `before`, from whichever server has it. It asks `source` first, and
 // leaves it as the one that answered.
 fn Servers.next_page(
@@ -123,16 +139,13 @@ fn Servers.next_page(
     }
   }
 
-  for pause in pauses {
-    if tasks.sleep(pause) is not :woke { fail FetchFailure { message: "interrupted" } }
-    for _ in Source.all {
-      page = @page(source, room_name, filter, before)
-      if page.from < before { return page }
-      source = if source is :recent { :archive } else { :recent }
-    }
-  }
+  (holder, found) = ask_both(source, asked => {
+    page = @page(asked, room_name, filter, before)
+    if page.from < before { (asked, page) } else { none }
+  }) else fail FetchFailure { message: "neither server has event {before - 1}" }
 
-  fail FetchFailure { message: "neither server has event {before - 1}" }
+  source = holder
+  found
 }
 
 // Pages backward from `before` to `first`. The cursor is a position in the log and not in a server,
@@ -251,23 +264,18 @@ pub fn Servers.download(
 ) -> Download {
   path: Url = "/rooms/{room_name}/attachments/{id.message}/{id.number}"
   file: LogLine = "file {id.message}-{id.number}"
-  for pause in pauses {
-    if tasks.sleep(pause) is not :woke { fail FetchFailure { message: "interrupted" } }
-    for source in Source.all {
-      sent = save_patiently(@client(source), path, size, folder, name)
-      if sent is :response(response) and response.status == 200 { return :saved }
-      if sent.status() == 410 { return :expired }
-      if sent.status() == 404 { continue }
+  ask_both(:recent, source => {
+    sent = save_patiently(@client(source), path, size, folder, name)
+    if sent is :response(response) and response.status == 200 { return Download.saved }
+    if sent.status() == 410 { return Download.expired }
+    if sent.status() == 404 { return none }
 
-      reason: LogLine = if sent is :too_large(200, :body) | :truncated(200, :ended_early) {
-        "it didn't come as {size} B"
-      } else {
-        "{system.unquoted_line(sent.describe())}"
-      }
-
-      fail FetchFailure { message: "{source.title}: {file}: {reason}" }
+    reason: LogLine = if sent is :too_large(200, :body) | :truncated(200, :ended_early) {
+      "it didn't come as {size} B"
+    } else {
+      "{system.unquoted_line(sent.describe())}"
     }
-  }
 
-  fail FetchFailure { message: "neither server has {file}" }
+    fail FetchFailure { message: "{source.title}: {file}: {reason}" }
+  }) else fail FetchFailure { message: "neither server has {file}" }
 }
