@@ -3,6 +3,7 @@
 import file_details
 import io
 import ./attachments { FileId, Listing, file_name }
+import ./downloads { download }
 import ./servers { Servers }
 
 const transcript_name = "transcript.txt"
@@ -71,15 +72,15 @@ fn OwnFolder.check_place(self) {
 }
 
 spec fn was_downloaded(id: FileId, expired: Set<FileId>) -> Bool {
-  any Servers.download(id: asked) returned download {
-    asked == id and (download is :expired) == expired.has(id)
+  any download(id: asked) returned outcome {
+    asked == id and (outcome is :expired) == expired.has(id)
   }
 }
 
 // Downloads each file, and returns those that have expired.
 pub fn fill(folder: OwnFolder, chat: Servers, room_name: Str, listing: Listing) -> Set<FileId> {
   // Only what's listed is requested, and it's saved under its own name and held to its own size.
-  claim before Servers.download(_, asked, id, size, _, name) {
+  claim before download(_, asked, id, size, _, name) {
     asked == room_name
       and listing.get(id) is some(file)
       and size == file.size
@@ -87,7 +88,7 @@ pub fn fill(folder: OwnFolder, chat: Servers, room_name: Str, listing: Listing) 
   }
 
   // Each file is downloaded once, and is only called expired if a server said so.
-  claim Servers.download.calls.size <= listing.size
+  claim download.calls.size <= listing.size
   claim if succeeds {
     every id, _ in listing { was_downloaded(id, result) }
   }
@@ -98,7 +99,8 @@ pub fn fill(folder: OwnFolder, chat: Servers, room_name: Str, listing: Listing) 
     invariant every done, _ in listing { _rest.has(done) or was_downloaded(done, expired) }
 
     folder.check_place()
-    match chat.download(
+    match download(
+      chat,
       room_name,
       id,
       attachment.size,

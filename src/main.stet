@@ -9,6 +9,7 @@ import io
 import time
 import ./attachments { FileId, Listing }
 import ./bundle { Contents, OwnFolder }
+import ./downloads
 import ./entitlement { is_from_start }
 import ./events { Event, Person }
 import ./gather { Gathered }
@@ -154,7 +155,7 @@ fn export(chat: Servers, options: Options, folder: read OwnFolder?) -> Contents 
   // No file is requested or kept that was sent during an absence, or has been deleted.
   claim before bundle.fill(listing: wanted) { may_have_all(wanted, options.member) }
   claim before bundle.prune(listed: kept) { may_have_all(kept, options.member) }
-  claim if options.bundle is none { Servers.download never called }
+  claim if options.bundle is none { downloads.download never called }
 
   // The last look at the room comes after the downloads.
   claim before bundle.prune(_, _, _, _) {

@@ -1,12 +1,10 @@
 // The recent server and the archive, read together as one log (API.md).
 import client
-import io
 import json { Json }
 import system
 import tasks
 import web
-import ./attachments { FileId }
-import ./events { ByteCount, Event, Person, Seq }
+import ./events { Event, Person, Seq }
 import ./pages { Cursor, Filter, Page }
 import ./whole_log { is_excerpt, is_served }
 
@@ -15,13 +13,17 @@ pub type Servers { recent: web.Client, archive: web.Client }
 // Says why part of a room couldn't be fetched.
 pub data FetchFailure { message: LogLine }
 
-table Source | title: LogLine {
-  recent     | "the recent server"
-  archive    | "the archive"
+pub table Source | title: LogLine {
+  recent         | "the recent server"
+  archive        | "the archive"
 }
 
 // Every call only reads, so any that fails can be made again.
-const retry = web.Retry { max_attempts: 5, statuses: [429, 500, 502, 503, 504], first_delay: 500ms }
+pub const retry = web.Retry {
+  max_attempts: 5,
+  statuses: [429, 500, 502, 503, 504],
+  first_delay: 500ms,
+}
 
 fn patient(api: web.Client) -> web.Client { web.Client { ..api, timeout: 30s, retry } }
 
@@ -32,7 +34,7 @@ pub fn Servers.from_env() -> Servers {
   }
 }
 
-fn Servers.client(self, source: Source) -> read web.Client {
+pub fn Servers.client(self, source: Source) -> read web.Client {
   if source is :recent { @recent } else { @archive }
 }
 
@@ -42,7 +44,7 @@ const pauses: [Duration; 5] = [0s, 1s, 2s, 4s, 8s]
 
 // Asks each server in turn, beginning with `first`, until one has what's wanted. `ask` returns none
 // if that server doesn't, and so does this if neither ever did.
-fn ask_both<T, E>(first: Source, ask: fn(Source) -> T? fails E) -> T? {
+pub fn ask_both<T, E>(first: Source, ask: fn(Source) -> T? fails E) -> T? {
   second: Source = if first is :recent { :archive } else { :recent }
   for pause in pauses {
     if tasks.sleep(pause) is not :woke { fail FetchFailure { message: "interrupted" } }
@@ -188,94 +190,4 @@ pub fn Servers.read_back(
   }
 
   stretch
-}
-
-const file_request = web.Request {
-  max_body: system.no_limit,    // The length is checked as the body arrives,
-  allow_close_delimited: true,  // so a body that ends at a bare close can't pass for whole.
-  truncate_body: true,          // A 429 or 503 is retried even if its body breaks off.
-}
-
-// Makes one request, and saves a 200's body a piece at a time, if it has exactly `size` bytes.
-// The client's timeout is for each wait, so a large file can take as long as it needs.
-fn save_body(
-  api: web.Client,
-  path: Url,
-  size: ByteCount,
-  folder: io.Folder,
-  name: Str,
-) -> web.Response {
-  var call = api.open(path, file_request)
-  if call.response.status != 200 { return call.response }
-
-  folder.save_with(name, mode: 0o600, durable: false, add => {
-    var piece = List<u8>(), left: Int = size
-    while call.next(edit piece) {
-      if piece.size > left { fail web.SendResult.too_large(200, :body) }
-      left -= piece.size
-      add(piece)
-    }
-
-    if left > 0 { fail web.SendResult.truncated(200, :ended_early) }
-    if folder.exists(name) { fail folder.error(name, :exists) }  // It's someone else's.
-  })
-
-  call.response
-}
-
-// The client's own retries end once a body has begun, so they're made here instead.
-fn save_patiently(
-  api: web.Client,
-  path: Url,
-  size: ByteCount,
-  folder: io.Folder,
-  name: Str,
-) -> web.SendResult {
-  once = web.Client { ..api, retry: none }
-  var disk_failure: io.Error? = none
-  sent = web.with_retries(file_request, web.Retry { ..retry, retry_truncated: true }, () => {
-    response = save_body(once, path, size, folder, name) catch e {
-      match e {
-        web.SendResult(failure) => return failure
-        io.Error(failure) => {
-          disk_failure = failure
-          return :canceled(none)
-        }
-      }
-    }
-
-    :response(response)
-  })
-
-  if disk_failure is some(failure) { fail failure }
-  sent
-}
-
-pub type Download = saved | expired
-
-// Saves an attachment from whichever server has it, whole or not at all. It isn't synced.
-pub fn Servers.download(
-  self,
-  room_name: Str,
-  id: FileId,
-  size: ByteCount,
-  folder: io.Folder,
-  name: Str,
-) -> Download {
-  path: Url = "/rooms/{room_name}/attachments/{id.message}/{id.number}"
-  file: LogLine = "file {id.message}-{id.number}"
-  ask_both(:recent, source => {
-    sent = save_patiently(@client(source), path, size, folder, name)
-    if sent is :response(response) and response.status == 200 { return Download.saved }
-    if sent.status() == 410 { return Download.expired }
-    if sent.status() == 404 { return none }
-
-    reason: LogLine = if sent is :too_large(200, :body) | :truncated(200, :ended_early) {
-      "it didn't come as {size} B"
-    } else {
-      "{system.unquoted_line(sent.describe())}"
-    }
-
-    fail FetchFailure { message: "{source.title}: {file}: {reason}" }
-  }) else fail FetchFailure { message: "neither server has {file}" }
 }
