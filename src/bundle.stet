@@ -4,7 +4,8 @@ import file_details
 import io
 import ./attachments { FileId, Listing, file_name }
 import ./downloads { download }
-import ./servers { Servers }
+import ./export { Draft, Request, may_have_all }
+import ./servers { FetchFailure, Servers }
 
 const transcript_name = "transcript.txt"
 
@@ -16,14 +17,33 @@ pub data Displaced { path: Text }
 
 // The folder that this run made. Its name may be given to another at any time, so all that's in it
 // is reached through `opened`, and never through `dir`.
-pub type OwnFolder { dir: Path, opened: io.Folder, lock: io.Lock? }
+type OwnFolder { dir: Path, opened: io.Folder, lock: io.Lock? }
 
 pub fn check_free(dir: Path) {
   if io.exists(dir) { fail Taken { path: dir.display() } }
 }
 
+// Makes a folder at `dir`, with the member's transcript and its files.
+pub fn make(chat: Servers, request: Request, dir: Path) {
+  // The transcript is only saved once its files are there.
+  claim before finish(_, contents) {
+    any collect(_, _, _) returned whole { whole == contents }
+  }
+
+  // A run that fails discards the folder that it made.
+  claim if fails { create failed _ or discard called }
+  claim before discard(_) { create returned _ }
+
+  folder = create(dir)
+  finish(folder, collect(chat, request, folder)) catch e {
+    was_displaced = discard(folder)
+    if was_displaced and e is not FetchFailure(_) { fail Displaced { path: dir.display() } }
+    fail e
+  }
+}
+
 // Fails if anything is there, so two runs never share a folder.
-pub fn create(dir: Path) -> OwnFolder {
+fn create(dir: Path) -> OwnFolder {
   file_details.make_folder(dir, 0o700, durable: false) catch io.Error { reason: :exists, .. } {
     fail Taken { path: dir.display() }
   }
@@ -71,6 +91,63 @@ fn OwnFolder.check_place(self) {
   if not @is_in_place() { fail Displaced { path: @dir.display() } }
 }
 
+// A transcript, the files that it lists, and which of those have expired.
+data Contents { transcript: Text, listed: Listing, expired: Set<FileId> }
+
+// Fetches the history, and downloads the files that the transcript lists.
+fn collect(chat: Servers, request: Request, folder: OwnFolder) -> Contents {
+  claim before Draft.write(draft, _) { draft.is_ready_for(request) }
+
+  // No file is requested or kept that was sent during an absence, or has been deleted.
+  claim before fill(listing: wanted) { may_have_all(wanted, request.member) }
+  claim before prune(listed: kept) { may_have_all(kept, request.member) }
+
+  // The last look at the room comes after the downloads.
+  claim before prune(_, _, _, _) {
+    after fill returned _ { Servers.room returned _ }
+  }
+
+  // The files that are kept are those that the transcript lists.
+  claim before Draft.write(draft, expired) {
+    has_just(attachments.listed_in(draft.entries), expired)
+  }
+
+  claim if succeeds {
+    any Draft.write(draft, expired) returned text {
+      text == result.transcript
+        and expired == result.expired
+        and result.listed == attachments.listed_in(draft.entries)
+    }
+  }
+
+  var draft = export.fetch(chat, request)
+  var listed = draft.files(), expired = Set<FileId>()
+  if not listed.is_empty() {
+    wanted = listed
+    expired = fill(folder, chat, request.room_name, wanted)
+
+    // Downloads take long, and what's deleted meanwhile mustn't be handed over.
+    draft = draft.look_again(chat)
+    listed = draft.files()
+    prune(folder, wanted, listed, expired)
+  }
+
+  Contents { transcript: draft.write(expired), listed, expired }
+}
+
+// The folder has been filled, and then pruned to these files. If there were none, it needed
+// neither.
+spec fn has_just(listed: Listing, expired: Set<FileId>) -> Bool {
+  if fill called {
+    any fill(listing: wanted) returned gone {
+      gone == expired
+        and any prune(_, filled, kept, _) returned _ { filled == wanted and kept == listed }
+    }
+  } else {
+    expired.is_empty() and listed.is_empty()
+  }
+}
+
 spec fn was_downloaded(id: FileId, expired: Set<FileId>) -> Bool {
   any download(id: asked) returned outcome {
     asked == id and (outcome is :expired) == expired.has(id)
@@ -78,7 +155,7 @@ spec fn was_downloaded(id: FileId, expired: Set<FileId>) -> Bool {
 }
 
 // Downloads each file, and returns those that have expired.
-pub fn fill(folder: OwnFolder, chat: Servers, room_name: Str, listing: Listing) -> Set<FileId> {
+fn fill(folder: OwnFolder, chat: Servers, room_name: Str, listing: Listing) -> Set<FileId> {
   // Only what's listed is requested, and it's saved under its own name and held to its own size.
   claim before download(_, asked, id, size, _, name) {
     asked == room_name
@@ -117,7 +194,7 @@ pub fn fill(folder: OwnFolder, chat: Servers, room_name: Str, listing: Listing) 
 }
 
 // Removes the files that `fill` saved and that are no longer listed.
-pub fn prune(folder: OwnFolder, filled: Listing, listed: Listing, expired: Set<FileId>) {
+fn prune(folder: OwnFolder, filled: Listing, listed: Listing, expired: Set<FileId>) {
   require listed.all((id, attachment) => filled.get(id) == attachment)
 
   for id, attachment in filled {
@@ -126,9 +203,6 @@ pub fn prune(folder: OwnFolder, filled: Listing, listed: Listing, expired: Set<F
     }
   }
 }
-
-// A transcript, the files that it lists, and which of those have expired.
-pub data Contents { transcript: Text, listed: Listing, expired: Set<FileId> }
 
 fn OwnFolder.check_file(self, name: Str, size: Int) {
   found = @opened.stat(name) else fail @opened.error(name, :missing)
@@ -141,7 +215,7 @@ fn OwnFolder.check_files(self, contents: Contents) {
   }
 }
 
-pub fn finish(folder: OwnFolder, contents: Contents) {
+fn finish(folder: OwnFolder, contents: Contents) {
   // The files and the folder's place are checked both before the transcript is saved and after.
   claim before io.Folder.save_new(_, _, _, _, _) {
     OwnFolder.check_files returned _ and last OwnFolder.is_in_place returned true
@@ -185,7 +259,7 @@ fn OwnFolder.empty(self) {
 
 // Empties the folder, wherever it is now, and removes it if it's still in its place. Returns true
 // if it wasn't.
-pub fn discard(folder: OwnFolder) -> Bool {
+fn discard(folder: OwnFolder) -> Bool {
   claim before io.remove_folder_if_empty(_, _) { last OwnFolder.is_in_place returned true }
 
   {
