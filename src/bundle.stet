@@ -17,7 +17,13 @@ pub data Displaced { path: Text }
 
 // The folder that this run made. Its name may be given to another at any time, so all that's in it
 // is reached through `opened`, and never through `dir`.
-type OwnFolder { dir: Path, opened: io.Folder, lock: io.Lock? }
+type OwnFolder {
+  dir: Path,
+  opened: io.Folder,
+  // Nothing reads this, but the lock ends if it's dropped, and another run's `open_new` could then
+  // take this folder while it's empty. It's none on a disk that has no locks.
+  lock: io.Lock?,
+}
 
 pub fn check_free(dir: Path) {
   if io.exists(dir) { fail Taken { path: dir.display() } }
@@ -36,8 +42,13 @@ pub fn make(chat: Servers, request: Request, dir: Path) {
 
   folder = create(dir)
   finish(folder, collect(chat, request, folder)) catch e {
-    was_displaced = discard(folder)
-    if was_displaced and e is not FetchFailure(_) { fail Displaced { path: dir.display() } }
+    // Losing the folder can show up as another failure, such as a missing file, so the loss is
+    // reported in its place. A failed fetch is exempt: the folder can't have caused it, and the
+    // next run may well meet it too.
+    if discard(folder) is :displaced and e is not FetchFailure(_) {
+      fail Displaced { path: dir.display() }
+    }
+
     fail e
   }
 }
@@ -176,14 +187,8 @@ fn fill(folder: OwnFolder, chat: Servers, room_name: Str, listing: Listing) -> S
     invariant every done, _ in listing { _rest.has(done) or was_downloaded(done, expired) }
 
     folder.check_place()
-    match download(
-      chat,
-      room_name,
-      id,
-      attachment.size,
-      folder.opened,
-      file_name(id, attachment.name),
-    ) {
+    name = file_name(id, attachment.name)
+    match download(chat, room_name, id, attachment.size, folder.opened, name) {
       :saved => {}
       :expired => expired.add(id)
     }
@@ -243,7 +248,7 @@ fn report_stuck(failure: io.Error) {
 }
 
 // Removes all that it can, and then fails if anything is left.
-fn OwnFolder.empty(self) {
+fn OwnFolder.remove_contents(self) {
   // A save can fail after the file has its name. If the transcript won't go, its files stay too.
   @opened.remove_tree(transcript_name) catch e {
     if @opened.exists(transcript_name) { fail e }
@@ -257,22 +262,27 @@ fn OwnFolder.empty(self) {
   if stuck is some(failure) { fail failure }
 }
 
-// Empties the folder, wherever it is now, and removes it if it's still in its place. Returns true
-// if it wasn't.
-fn discard(folder: OwnFolder) -> Bool {
+// What became of a failed run's folder.
+type Discarded =
+  | removed
+  | displaced  // It was no longer in its place, so it was only emptied.
+  | stuck      // Some or all of it may remain, and the user has been told.
+
+// Empties the folder, wherever it is now, and removes it if it's still in its place.
+fn discard(folder: OwnFolder) -> Discarded {
   claim before io.remove_folder_if_empty(_, _) { last OwnFolder.is_in_place returned true }
 
   {
-    folder.empty()
+    folder.remove_contents()
     if folder.is_in_place() {
-      if io.remove_folder_if_empty(folder.dir) { return false }
+      if io.remove_folder_if_empty(folder.dir) { return :removed }
       if folder.is_in_place() { fail io.error(folder.dir, :not_empty) }
     }
 
     folder.opened.sync()
-    true
-  } catch stuck {
-    report_stuck(stuck)
-    false
+    :displaced
+  } catch failure {
+    report_stuck(failure)
+    :stuck
   }
 }
