@@ -183,8 +183,9 @@ fn fill(folder: OwnFolder, chat: Servers, room_name: Str, listing: Listing) -> S
 
   var expired = Set<FileId>()
   for id, attachment in listing {
-    invariant every gone in expired { not _rest.has(gone) }
+    // Each file so far has had its answer, and none that's still to come is called expired.
     invariant every done, _ in listing { _rest.has(done) or was_downloaded(done, expired) }
+    invariant every gone in expired { not _rest.has(gone) }
 
     folder.check_place()
     name = file_name(id, attachment.name)
