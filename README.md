@@ -49,7 +49,7 @@ Only a member who is in the room as the export begins gets its title, whatever t
 | 3 | Part of the history or a file couldn't be fetched or understood, or a file had the wrong length, so nothing was kept. |
 | 4 | The transcript or a file couldn't be saved or printed. That includes a DIR that was removed or renamed during the run, and a file in it that went or changed length. |
 
-The history is held in memory. Against the stand-ins, two million events and 3,000 people take 5 to 15 seconds and 700 MB, and a list of a million people takes 500 MB. Files go straight to the disk, one at a time.
+The history is held in memory. Against the stand-ins, two million events and 3,000 people take 5 to 15 seconds and 700 MB, and a room that lists a million people in 330 MiB takes 500 MB. Files go straight to the disk, one at a time.
 
 ## Limits
 ### Know these before you hand over a copy
